@@ -1,0 +1,16 @@
+# Notes
+
+## Open questions
+- **What if the water gets too warm in the middle of a passage?** The spec says both that every fish then passes and that repeated reads get the same verdict. Here a passage is judged once, at its first read, so the gate never swings on a fish that's going through it. The fish that takes the tank's last place needs the same reading.
+- **Is a sampling interval a number of fish, or a time?** Here it's a number of fish, as in "every fifth", so the sample follows the size of the run.
+- **What is a shortfall measured against?** Here it's an even pace from a study's first day to its last, and a study may not get ahead of that pace. So a study whose dates outlast its run ends short.
+- **Should a study get its credit back if the gate misses the fish?** Here it doesn't, since the server can't see the gate. The crew frees the fish's place by reporting it as handled.
+
+## Rules that must always hold
+1. A fish that was handled recently, or is still listed in the tank, is never diverted again.
+2. No passage is diverted if it begins when the water is too warm, or its temperature is unknown.
+3. No fish is sent to a full tank.
+4. Repeated reads of one passage get the same verdict and count once, even across a crash. Only the crew's handling of the fish ends a passage early.
+5. No study gets more than its quota, for a day or for the season.
+6. No study uses up its sample early in the run.
+7. A fish is diverted only for studies that asked for its release group, and the reply names exactly the studies that were credited.
