@@ -1,0 +1,36 @@
+// salmon-gate --listen HOST:PORT
+//
+// A UDP server that tells a fish ladder's gate whether to divert a tagged salmon.
+
+import cli
+import net
+import serving
+import system
+import tasks
+import server/config
+import server/saved_state
+import ./state { database }
+import ./udp
+
+data Options is cli.Cli {
+  listen: net.Address,  // where requests arrive, over UDP
+}
+
+fn serve_until_stopped(address: net.Address) {
+  socket = net.listen_udp(address.host, address.port)
+  Console.line("listening on {address}")
+  was_told_to_stop =
+    tasks.cancel_when(() => udp.serve(socket), () => { _ = Signal.wait_for_term() })
+  if not was_told_to_stop { fail config.exit_error(1, "the socket failed") }
+}
+
+// The exit code is 2 for a bad setting, 3 if the data is in use, 4 if it's damaged, and 1 for any
+// other failure.
+fn main() {
+  system.private_file_modes()  // so that this machine's other users can't read what it saves
+  options = cli.read<Options>("salmon-gate")
+  _serving = serving.begin()
+  with saved_state.Store = database.open() {
+    database.upkeep().run(() => serve_until_stopped(options.listen))
+  }
+}

@@ -1,0 +1,40 @@
+// These tests run the real main on a simulated network, disk and clock.
+import server/scenarios {
+  checkpoint, power_loss, send_sigterm, start, stored_rows, udp_connect_to, write_bytes,
+}
+
+with scenarios
+
+fn with_server(scenario: fn()) {
+  scenarios.run(main, settings: ["--listen", "127.0.0.1:8090"], scenario)
+}
+
+// Sends a datagram, and returns the reply, which is empty if there wasn't one.
+fn send(request: Str, client: Str = "gate") -> Text {
+  udp_connect_to(client, 8090)
+  write_bytes(client, request, 5s).bytes().utf8_lossy().trim_end()
+}
+
+test "a report of handling outlasts a power failure" {
+  with_server(() => {
+    expect send("HANDLED 3dd.00000000a1\n") == "HANDLED 3DD.00000000A1"
+    power_loss()
+    start([])
+    expect stored_rows("handled_at").size == 1
+  })
+}
+
+test "a malformed request is told what's wrong" {
+  with_server(() => {
+    expect send("HANDLED") == "ERROR bad_request"
+    expect send("HANDLED salmon") == "ERROR bad_tag"
+  })
+}
+
+test "a shutdown is prompt" {
+  with_server(() => {
+    since = checkpoint()
+    send_sigterm()
+    expect since.exit_codes() == [0] and checkpoint().at - since.at < 1000
+  })
+}

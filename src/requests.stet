@@ -1,0 +1,24 @@
+// Carries out a request. A change is on disk before its reply is sent.
+import server/rules
+import ./protocol
+import ./state { State, database }
+import ./tag { Tag }
+
+pub fn respond(line: [u8]) -> Text {
+  request = protocol.parse(line) catch mistake { return "ERROR {mistake.name}" }
+  match request {
+    :handled(tag) => save(tag, (state, now) => {
+      state.mark_handled(tag, now)
+      "HANDLED {tag}"
+    })
+  }
+}
+
+// Makes a change, and returns its reply. A change that fails may still have been saved, so the
+// client is told only to ask again.
+fn save(tag: Tag, change: pure fn(edit State, Moment) -> Text) -> Text {
+  database.change(rules.no_caller(), (state, tx) => change(edit state, tx.now)) catch e {
+    Log.line("can't save a change for {tag}: {e}")
+    "RETRY {tag}"
+  }
+}
