@@ -1,10 +1,12 @@
-// salmon-gate --listen HOST:PORT
+// STATION_TOKEN=… salmon-gate --listen HOST:PORT
 //
 // A UDP server that tells a fish ladder's gate whether to divert a tagged salmon.
 
 import cli
+import keys
 import net
 import serving
+import settings
 import system
 import tasks
 import server/config
@@ -16,11 +18,20 @@ data Options is cli.Cli {
   listen: net.Address,  // where requests arrive, over UDP
 }
 
-fn serve_until_stopped(address: net.Address) {
+fn read_token() -> keys.Key {
+  token = Keys.get("STATION_TOKEN") else fail settings.invalid("STATION_TOKEN", "must be set")
+  if not keys.has_min_size(token, 16) {
+    fail settings.invalid("STATION_TOKEN", "must have at least 16 bytes")
+  }
+
+  token
+}
+
+fn serve_until_stopped(address: net.Address, token: keys.Key) {
   socket = net.listen_udp(address.host, address.port)
   Console.line("listening on {address}")
   was_told_to_stop =
-    tasks.cancel_when(() => udp.serve(socket), () => { _ = Signal.wait_for_term() })
+    tasks.cancel_when(() => udp.serve(socket, token), () => { _ = Signal.wait_for_term() })
   if not was_told_to_stop { fail config.exit_error(1, "the socket failed") }
 }
 
@@ -29,8 +40,9 @@ fn serve_until_stopped(address: net.Address) {
 fn main() {
   system.private_file_modes()  // so that this machine's other users can't read what it saves
   options = cli.read<Options>("salmon-gate")
+  token = read_token()
   _serving = serving.begin()
   with saved_state.Store = database.open() {
-    database.upkeep().run(() => serve_until_stopped(options.listen))
+    database.upkeep().run(() => serve_until_stopped(options.listen, token))
   }
 }

@@ -1,19 +1,24 @@
 // These tests run the real main on a simulated network, disk and clock.
 import server/scenarios {
-  checkpoint, power_loss, send_sigterm, start, stored_rows, udp_connect_to, write_bytes,
+  checkpoint, power_loss, send_sigterm, start, start_command, stored_rows, udp_connect_to,
+  write_bytes,
 }
 
 with scenarios
 
+const token = "0123456789abcdef"
+
 fn with_server(scenario: fn()) {
-  scenarios.run(main, settings: ["--listen", "127.0.0.1:8090"], scenario)
+  scenarios.run(main, settings: ["STATION_TOKEN={token}", "--listen", "127.0.0.1:8090"], scenario)
 }
 
 // Sends a datagram, and returns the reply, which is empty if there wasn't one.
-fn send(request: Str, client: Str = "gate") -> Text {
+fn send_datagram(datagram: [u8], client: Str = "gate") -> Text {
   udp_connect_to(client, 8090)
-  write_bytes(client, request, 5s).bytes().utf8_lossy().trim_end()
+  write_bytes(client, datagram, 5s).bytes().utf8_lossy().trim_end()
 }
+
+fn send(request: Str, client: Str = "gate") -> Text { send_datagram("{token} {request}", client) }
 
 test "a report of handling outlasts a power failure" {
   with_server(() => {
@@ -36,5 +41,23 @@ test "a shutdown is prompt" {
     since = checkpoint()
     send_sigterm()
     expect since.exit_codes() == [0] and checkpoint().at - since.at < 1000
+  })
+}
+
+test "a datagram without the token gets no reply, and changes nothing" {
+  with_server(() => {
+    for prefix in ["", " ", "0123456789abcde ", "0123456789abcdeX ", "{token}0 "] {
+      expect send_datagram("{prefix}HANDLED 3DD.00000000A1") == ""
+    }
+
+    expect stored_rows("handled_at").is_empty()
+  })
+}
+
+test "the server won't start without a long enough token" {
+  scenarios.run(main, autostart: false, settings: each([], ["STATION_TOKEN=short"]), () => {
+    since = checkpoint()
+    expect start_command("--listen 127.0.0.1:8090").wait_for_exit(5s) == 2
+    expect since.was_logged("STATION_TOKEN")
   })
 }
