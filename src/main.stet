@@ -1,4 +1,4 @@
-// STATION_TOKEN=… salmon-gate --listen HOST:PORT
+// STATION_TOKEN=… salmon-gate --listen HOST:PORT --plan FILE
 //
 // A UDP server that tells a fish ladder's gate whether to divert a tagged salmon.
 
@@ -11,11 +11,13 @@ import system
 import tasks
 import server/config
 import server/saved_state
+import ./plan
 import ./state { database }
 import ./udp
 
 data Options is cli.Cli {
   listen: net.Address,  // where requests arrive, over UDP
+  plan: cli.File,       // the station's limits, the release groups and the studies, as JSON
 }
 
 fn read_token() -> keys.Key {
@@ -41,6 +43,8 @@ fn main() {
   system.private_file_modes()  // so that this machine's other users can't read what it saves
   options = cli.read<Options>("salmon-gate")
   token = read_token()
+  loaded = plan.load(options.plan.path())
+  Log.line("the plan has {loaded.studies.size} studies and {loaded.group_by_tag.size} tags")
   _serving = serving.begin()
   with saved_state.Store = database.open() {
     database.upkeep().run(() => serve_until_stopped(options.listen, token))

@@ -8,8 +8,16 @@ with scenarios
 
 const token = "0123456789abcdef"
 
-fn with_server(scenario: fn()) {
-  scenarios.run(main, settings: ["STATION_TOKEN={token}", "--listen", "127.0.0.1:8090"], scenario)
+const example_plan: Str = embed "../plan.example.json"
+
+// The scene begins on 2027-03-01, just after 01:00 at the station.
+fn with_server(plan_text: Str = example_plan, scenario: fn()) {
+  scenarios.run(
+    main,
+    settings: ["STATION_TOKEN={token}", "--listen", "127.0.0.1:8090", "--plan", "plan.json"],
+    files: [("plan.json", plan_text)],
+    scenario,
+  )
 }
 
 // Sends a datagram, and returns the reply, which is empty if there wasn't one.
@@ -57,7 +65,21 @@ test "a datagram without the token gets no reply, and changes nothing" {
 test "the server won't start without a long enough token" {
   scenarios.run(main, autostart: false, settings: each([], ["STATION_TOKEN=short"]), () => {
     since = checkpoint()
-    expect start_command("--listen 127.0.0.1:8090").wait_for_exit(5s) == 2
+    expect start_command("--listen 127.0.0.1:8090 --plan plan.json").wait_for_exit(5s) == 2
     expect since.was_logged("STATION_TOKEN")
   })
+}
+
+test "the server won't start on a plan with a mistake" {
+  scenarios.run(
+    main,
+    autostart: false,
+    files: [("plan.json", example_plan.replace("00B1", "00A1"))],
+    () => {
+      since = checkpoint()
+      arguments = "STATION_TOKEN={token} --listen 127.0.0.1:8090 --plan plan.json"
+      expect start_command(arguments).wait_for_exit(5s) == 2
+      expect since.was_logged("is in both")
+    },
+  )
 }

@@ -1,0 +1,81 @@
+// The operator's plan: the station's limits, the release groups, and what each study wants.
+import json { Json }
+import settings
+import time
+import ./tag { Tag, parse_tag }
+
+// These keep every reply within one datagram.
+pub const max_studies = 100
+pub const max_name_size = 32
+
+pub type Name = Text where is_name(it), "must be 1 to 32 lower-case letters, digits or hyphens"
+pub type Quota = Int where 0 <= it <= 1_000_000
+pub type Interval = Int where 1 <= it <= 1_000_000
+pub type Places = Int where 0 <= it <= 1_000_000
+pub type Celsius = Decimal(4)
+
+type RestHours = Int where 1 <= it <= 24 * 366
+type GapSeconds = Int where 1 <= it <= 3_600
+type OffsetMinutes = Int where -12 * 60 <= it <= 14 * 60
+
+fn is_name(text: Str) -> Bool {
+  1 <= text.size <= max_name_size and text.bytes.all(c => c is 'a'..='z' | '0'..='9' | '-')
+}
+
+pub data Station {
+  tank_places: Places,
+  max_water_celsius: Celsius,       // Anything above this is too warm.
+  rest_hours: RestHours,            // how long a fish is left alone after it's handled
+  passage_gap_seconds: GapSeconds,  // the longest silence between two reads of one passage
+  utc_offset_minutes: OffsetMinutes,
+}
+
+// Both days are part of the study's season.
+pub data Study {
+  groups: List<Name>,
+  first_day: time.Date,
+  last_day: time.Date,
+  season_quota: Quota,
+  daily_quota: Quota,
+  interval: Interval,  // With 5, it takes at most every fifth fish of its groups.
+} where first_day <= last_day, "first_day can't be after last_day"
+
+pub data Plan { station: Station, studies: Map<Name, Study>, group_by_tag: Map<Tag, Name> }
+
+data PlanFile is Json { station: Station, groups: Map<Name, List<Text>>, studies: Map<Name, Study> }
+
+pub fn load(path: Path) -> Plan { from_file(settings.json_file<PlanFile>(path)) }
+
+fn from_file(file: PlanFile) -> Plan {
+  if file.studies.size > max_studies { fail invalid("there are over {max_studies} studies") }
+  for name, study in file.studies {
+    if study.groups.first_where(group => not file.groups.has(group)) is some(unknown) {
+      fail invalid("the study {name} asks for {unknown}, which isn't a group")
+    }
+  }
+
+  Plan { station: file.station, studies: file.studies, group_by_tag: index_tags(file.groups) }
+}
+
+fn index_tags(groups: Map<Name, List<Text>>) -> Map<Tag, Name> {
+  var group_by_tag = Map<Tag, Name>()
+  for group, words in groups {
+    for word in words {
+      tag = parse_tag(word) else fail invalid("{word} in the group {group} isn't a tag")
+      if group_by_tag.get(tag) is some(other) and other != group {
+        fail invalid("the tag {tag} is in both {other} and {group}")
+      }
+
+      group_by_tag[tag] = group
+    }
+  }
+
+  group_by_tag
+}
+
+fn invalid(reason: LogLine) -> settings.Invalid { settings.invalid("--plan", reason) }
+
+// The offset is fixed, so every day is 24 hours long.
+pub fn Station.day_of(self, moment: Moment) -> time.Date {
+  time.date(moment + 1m * @utc_offset_minutes)
+}

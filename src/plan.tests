@@ -1,0 +1,45 @@
+const example: Str = embed "../plan.example.json"
+
+fn parse(text: Str) -> Plan { from_file(json.decode_strict<PlanFile>(text)) }
+
+// Returns what's wrong with the example plan once `good` is replaced by `bad`.
+fn complaint(good: Str, bad: Str) -> Text {
+  _ = parse(example.replace(good, bad)) catch e { return "{e}" }
+  "nothing"
+}
+
+test "a tag's release group is found, however the plan spells it" {
+  plan = parse(example.replace("3DD.00000000B2", "3dd.00000000b2"))
+  expect plan.group_by_tag.get("3DD.00000000A1") == "snake-wild"
+  expect plan.group_by_tag.get("3DD.00000000B2") == "yakima-hatchery"
+  expect plan.group_by_tag.get("3DD.00000000C1") is none
+}
+
+test "a plan with a mistake is refused, and the message says where" {
+  expect complaint("00B1", "00a1").contains("is in both")
+  expect complaint("00B1", "00B").contains("isn't a tag")
+  expect complaint(`["snake-wild"]`, `["snake"]`).contains("isn't a group")
+  expect complaint("2027-06-30", "2026-06-30").contains("first_day can't be after last_day")
+  expect complaint(`"interval": 2`, `"interval": 0`).contains("interval")
+  expect complaint(`"daily_quota": 2`, `"daily_quota": -1`).contains("daily_quota")
+  expect complaint(`"rest_hours": 72,`, "").contains("rest_hours")
+  expect complaint("genetics", "two words").contains("lower-case letters")
+  expect complaint("genetics", "telemetry").contains("appears twice")
+}
+
+test "a plan has at most 100 studies" {
+  var file = json.decode<PlanFile>(example)
+  study = file.studies.values()[0]
+  while file.studies.size < 100 { file.studies["study-{file.studies.size}"] = study }
+  expect from_file(file).studies.size == 100
+
+  file.studies["one-more"] = study
+  expect from_file(file) fails _
+}
+
+test "a day begins at the station's midnight" {
+  station = parse(example).station
+  midnight = time.parse("2027-03-02T00:00:00-08:00") else panic("that's a time")
+  expect "{station.day_of(midnight - 1ms)}" == "2027-03-01"
+  expect "{station.day_of(midnight)}" == "2027-03-02"
+}
