@@ -11,7 +11,7 @@ import system
 import tasks
 import server/config
 import server/saved_state
-import ./plan
+import ./plan { Plan }
 import ./state { database }
 import ./udp
 
@@ -29,11 +29,11 @@ fn read_token() -> keys.Key {
   token
 }
 
-fn serve_until_stopped(address: net.Address, token: keys.Key) {
+fn serve_until_stopped(address: net.Address, token: keys.Key, loaded: Plan) {
   socket = net.listen_udp(address.host, address.port)
   Console.line("listening on {address}")
   was_told_to_stop =
-    tasks.cancel_when(() => udp.serve(socket, token), () => { _ = Signal.wait_for_term() })
+    tasks.cancel_when(() => udp.serve(socket, token, loaded), () => { _ = Signal.wait_for_term() })
   if not was_told_to_stop { fail config.exit_error(1, "the socket failed") }
 }
 
@@ -47,6 +47,6 @@ fn main() {
   Log.line("the plan has {loaded.studies.size} studies and {loaded.group_by_tag.size} tags")
   _serving = serving.begin()
   with saved_state.Store = database.open() {
-    database.upkeep().run(() => serve_until_stopped(options.listen, token))
+    database.upkeep().run(() => serve_until_stopped(options.listen, token, loaded))
   }
 }

@@ -41,6 +41,10 @@ test "a malformed request is told what's wrong" {
   with_server(() => {
     expect send("HANDLED") == "ERROR bad_request"
     expect send("HANDLED salmon") == "ERROR bad_tag"
+    expect send("READ 3DD.00000000A1") == "ERROR bad_request"
+    for water in ["warm", "NaN", "12,5", "21.00001", "9".repeat(30)] {
+      expect send("READ 3DD.00000000A1 {water}") == "ERROR bad_temperature"
+    }
   })
 }
 
@@ -82,4 +86,13 @@ test "the server won't start on a plan with a mistake" {
       expect since.was_logged("is in both")
     },
   )
+}
+
+test "a reply gives the gate's position, with the studies or the reason" {
+  with_server(() => {
+    expect send("READ 3dd.00000000b1 14.5\r\n") == "DIVERT 3DD.00000000B1 genetics"
+    expect send("READ 3DD.00000000B2 21.0625") == "PASS 3DD.00000000B2 too_warm"
+    expect send("READ 3DD.00000000B3 -") == "PASS 3DD.00000000B3 no_temperature"
+    expect send("READ 3DD.00000000C1 -0.5") == "PASS 3DD.00000000C1 unknown_tag"
+  })
 }

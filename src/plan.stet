@@ -79,3 +79,7 @@ fn invalid(reason: LogLine) -> settings.Invalid { settings.invalid("--plan", rea
 pub fn Station.day_of(self, moment: Moment) -> time.Date {
   time.date(moment + 1m * @utc_offset_minutes)
 }
+
+pub fn Study.is_in_season(self, day: time.Date) -> Bool {
+  @first_day.day_number() <= day.day_number() <= @last_day.day_number()
+}

@@ -1,12 +1,15 @@
 // Carries out a request. A change is on disk before its reply is sent.
 import server/rules
+import ./plan { Plan }
 import ./protocol
 import ./state { State, database }
 import ./tag { Tag }
 
-pub fn respond(line: [u8]) -> Text {
+pub fn respond(plan: Plan, line: [u8]) -> Text {
   request = protocol.parse(line) catch mistake { return "ERROR {mistake.name}" }
   match request {
+    :read(read) =>
+      save(read.tag, (state, now) => protocol.verdict_line(read.tag, state.judge(plan, read, now)))
     :handled(tag) => save(tag, (state, now) => {
       state.mark_handled(tag, now)
       "HANDLED {tag}"

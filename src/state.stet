@@ -1,9 +1,21 @@
 // What the station remembers, and how each request changes it.
 import server/saved_state
 import server/store
+import ./plan { Celsius, Name, Plan, Station }
+import ./sampling
 import ./tag { Tag }
+import ./tallies { Tallies }
+import ./verdict { Reason, Verdict }
 
-pub type State { handled_at: store.Table<Tag, Moment> = store.Table() }
+// No river is colder, but a broken probe can say that it is.
+const coldest_water: Celsius = -2
+
+pub type State {
+  // The fish that were diverted and haven't been handled yet, with the studies that they're for.
+  pub readonly tank: store.Table<Tag, List<Name>> = store.Table(),
+  handled_at: store.Table<Tag, Moment> = store.Table(),
+  pub readonly tallies: Tallies = Tallies(),
+}
 
 pub State is store.Tables
 
@@ -13,8 +25,42 @@ pub State is saved_state.Stored {
   fn rules(_before: State, _after: State, edit _tx: saved_state.Tx) {}
 }
 
+// An antenna's read of a tag. `water` is none if the controller has no temperature.
+pub data Read { tag: Tag, water: Celsius? }
+
+pub fn State.judge(edit self, plan: Plan, read: Read, now: Moment) -> Verdict {
+  if @was_recently_handled(plan.station, read.tag, now) { return :pass(:recently_handled) }
+  group = plan.group_by_tag.get(read.tag) else return :pass(:unknown_tag)
+  if @hazard(plan.station, read.water) is some(reason) { return :pass(reason) }
+
+  day = plan.station.day_of(now)
+  standings = plan.studies.map((name, study) => @tallies.standing(name, study, day))
+  verdict = sampling.choose(standings, group)
+  if verdict is :divert(studies) {
+    @tallies.record(studies, day)
+    @tank.insert(read.tag, studies)
+  }
+
+  verdict
+}
+
+// A fish that's read while it's listed in the tank was let go before the crew could report it.
+fn State.was_recently_handled(self, station: Station, tag: Tag, now: Moment) -> Bool {
+  @tank.has(tag) or (@handled_at.get(tag) is some(then) and now - then < 1h * station.rest_hours)
+}
+
+// Returns why no fish can be diverted just now, if that's so.
+fn State.hazard(self, station: Station, water: Celsius?) -> Reason? {
+  celsius = water else return :no_temperature
+  if celsius < coldest_water { return :no_temperature }
+  if celsius > station.max_water_celsius { return :too_warm }
+  if @tank.size() >= station.tank_places { :tank_full } else { none }
+}
+
 // Records that someone has handled this fish and put it back in the river.
 pub fn State.mark_handled(edit self, tag: Tag, now: Moment) {
+  @tank.remove(tag)
+
   // A clock that was set back mustn't shorten the fish's rest.
   @handled_at.put(tag, max(now, @handled_at.get(tag) else now))
 }

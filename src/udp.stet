@@ -2,6 +2,7 @@
 import keys
 import net
 import tasks
+import ./plan { Plan }
 import ./requests
 
 const max_request_size = 512
@@ -10,11 +11,11 @@ data Datagram { sender: net.Peer, bytes: List<u8> }
 
 // Gives each datagram a task of its own. Returns true if it was canceled, and false if the socket
 // failed.
-pub fn serve(socket: net.Socket, token: keys.Key) -> Bool {
+pub fn serve(socket: net.Socket, token: keys.Key, plan: Plan) -> Bool {
   tasks.workers<Datagram>(
     limits: tasks.request_limits,
     () => next_datagram(socket),
-    datagram => answer(socket, token, datagram),
+    datagram => answer(socket, token, plan, datagram),
   )
   tasks.is_canceled()
 }
@@ -28,13 +29,13 @@ fn next_datagram(socket: net.Socket) -> tasks.Next<Datagram> {
   }
 }
 
-fn answer(socket: net.Socket, token: keys.Key, datagram: Datagram) {
+fn answer(socket: net.Socket, token: keys.Key, plan: Plan, datagram: Datagram) {
   // A stranger gets no reply, since a sender's address can be forged to flood someone else.
   (given, request) = datagram.bytes.cut(' ')
   matched = keys.equal(token, given) catch e { return Log.line("can't check a token: {e}") }
   if matched is none { return }
 
-  reply = requests.respond(request else [])
+  reply = requests.respond(plan, request else [])
 
   // A reply that can't be sent is like one that's lost, and the client asks again.
   _ = Udp.reply(socket, datagram.sender, "{reply}\n")

@@ -1,0 +1,133 @@
+import time
+import ./plan { Interval, Places, Quota, Study }
+
+const first_day = time.Date { year: 2027, month: 5, day: 1 }
+const noon = first_day.start_of_day() + 12h
+
+fn day(number: Int) -> time.Date { first_day.plus_days(number - 1) else panic("it's in range") }
+
+// Fish 0 to 99 are wild, 100 to 199 are from a hatchery, and the rest are in no group.
+fn fish(number: Int) -> Tag { "3DD.{number.zero_pad(10)}" }
+
+fn study(
+  groups: List<Name> = ["wild"],
+  days: Int = 1,
+  season_quota: Quota = 100,
+  daily_quota: Quota = 100,
+  interval: Interval = 1,
+) -> Study {
+  Study { groups, first_day, last_day: day(days), season_quota, daily_quota, interval }
+}
+
+type Ladder { plan: Plan, state: State = State {}, now: Moment = noon }
+
+fn Ladder.new(studies: [(Name, Study)], tank_places: Places = 100) -> Ladder {
+  var group_by_tag = Map<Tag, Name>()
+  for number in 0..200 {
+    group_by_tag[fish(number)] = if number < 100 { "wild" } else { "hatchery" }
+  }
+
+  station = Station {
+    tank_places,
+    max_water_celsius: 21,
+    rest_hours: 2,
+    passage_gap_seconds: 60,
+    utc_offset_minutes: 0,
+  }
+
+  Ladder { plan: Plan { station, studies: Map.of_pairs(studies), group_by_tag } }
+}
+
+fn Ladder.read(edit self, number: Int, water: Celsius? = 12) -> Verdict {
+  @state.judge(@plan, Read { tag: fish(number), water }, @now)
+}
+
+fn Ladder.handle(edit self, number: Int) { @state.mark_handled(fish(number), @now) }
+
+// Reads each of these fish, and returns the ones that were diverted.
+fn Ladder.run(edit self, first: Int, last: Int) -> List<Int> {
+  var diverted = List<Int>()
+  for number in first..=last {
+    if @read(number) is :divert(_) { diverted.push(number) }
+  }
+
+  diverted
+}
+
+test "a fish is credited to each study that asked for its group" {
+  var ladder = Ladder([("a", study()), ("b", study(groups: ["wild", "hatchery"]))])
+  expect ladder.read(0) == :divert(["a", "b"])
+  expect ladder.read(100) == :divert(["b"])
+  expect ladder.read(200) == :pass(:unknown_tag)
+}
+
+test "a study takes fish only in its season" {
+  var ladder = Ladder([("a", study())])
+  ladder.now = noon - 12h - 1ms
+  expect ladder.read(0) == :pass(:not_wanted)
+  ladder.now = noon - 12h
+  expect ladder.read(1) == :divert(["a"])
+  ladder.now = noon + 12h - 1ms
+  expect ladder.read(2) == :divert(["a"])
+  ladder.now = noon + 12h
+  expect ladder.read(3) == :pass(:not_wanted)
+}
+
+test "a study stops at its quota, while others carry on" {
+  var ladder = Ladder([
+    ("daily", study(daily_quota: 1)),
+    ("season", study(season_quota: 2)),
+    ("paused", study(daily_quota: 0)),
+  ])
+  expect ladder.read(0) == :divert(["daily", "season"])
+  expect ladder.read(1) == :divert(["season"])
+  expect ladder.read(2) == :pass(:not_wanted)
+}
+
+test "a daily quota is renewed by a new day, but not by setting the clock back" {
+  var ladder = Ladder([("a", study(days: 2, daily_quota: 2))])
+  expect ladder.run(0, 4) == [0, 1]
+  ladder.now += 24h
+  expect ladder.run(5, 9) == [5, 6]
+  ladder.now -= 24h
+  expect ladder.run(10, 14) == []
+}
+
+test "every fish passes unless the water is known to be cool enough" {
+  var ladder = Ladder([("a", study())])
+  expect ladder.read(0, water: 21.0001) == :pass(:too_warm)
+  expect ladder.read(1, water: none) == :pass(:no_temperature)
+  expect ladder.read(2, water: -127) == :pass(:no_temperature)
+  expect ladder.read(3, water: 21) == :divert(["a"])
+  expect ladder.read(4, water: -2) == :divert(["a"])
+}
+
+test "a full tank takes nothing until one of its own fish is handled" {
+  var ladder = Ladder([("a", study())], tank_places: 2)
+  expect ladder.run(0, 1) == [0, 1]
+  ladder.handle(50)
+  expect ladder.read(2) == :pass(:tank_full)
+
+  ladder.handle(0)
+  ladder.handle(0)
+  expect ladder.run(3, 9) == [3]
+}
+
+test "a handled fish passes until it has rested" {
+  var ladder = Ladder([("a", study())])
+  for number in [0, 1] { ladder.handle(number) }
+  ladder.now = noon - 5h
+  ladder.handle(0)
+
+  ladder.now = noon + 2h - 1ms
+  expect ladder.read(0) == :pass(:recently_handled)
+  ladder.now = noon + 2h
+  expect ladder.read(1) == :divert(["a"])
+}
+
+test "a fish that's still listed in the tank passes when it comes by again" {
+  var ladder = Ladder([("a", study())])
+  expect ladder.read(0) == :divert(["a"])
+  ladder.now += 5h
+  expect ladder.read(0) == :pass(:recently_handled)
+}
