@@ -1,4 +1,5 @@
 // These tests run the real main on a simulated network, disk and clock.
+import tasks
 import server/scenarios {
   checkpoint, power_loss, send_sigterm, start, start_command, stored_rows, udp_connect_to,
   write_bytes,
@@ -94,5 +95,32 @@ test "a reply gives the gate's position, with the studies or the reason" {
     expect send("READ 3DD.00000000B2 21.0625") == "PASS 3DD.00000000B2 too_warm"
     expect send("READ 3DD.00000000B3 -") == "PASS 3DD.00000000B3 no_temperature"
     expect send("READ 3DD.00000000C1 -0.5") == "PASS 3DD.00000000C1 unknown_tag"
+  })
+}
+
+test "antennas that read one fish at once get one verdict, and it counts once" {
+  with_server(() => {
+    replies = simulate(only: [], () => {
+      tasks.map_index(3, i => send("READ 3DD.00000000B1 12", client: "antenna-{i}"))
+    })
+
+    expect replies.all(reply => reply == "DIVERT 3DD.00000000B1 genetics")
+
+    // That left two of the day's three.
+    expect send("READ 3DD.00000000B2 12").starts_with("DIVERT")
+    expect send("READ 3DD.00000000B3 12").starts_with("DIVERT")
+  })
+}
+
+test "of several fish that arrive at once, only one gets the last place or the last of a quota" {
+  (from, to) =
+    each((`"tank_places": 4`, `"tank_places": 1`), (`"daily_quota": 3`, `"daily_quota": 1`))
+  with_server(example_plan.replace(from, to), () => {
+    replies = simulate(only: [], () => {
+      tasks.map_index(3, i => send("READ 3DD.00000000B{i + 1} 12", client: "antenna-{i}"))
+    })
+
+    expect replies.count(reply => reply.starts_with("DIVERT")) == 1
+    expect replies.count(reply => reply.starts_with("PASS")) == 2
   })
 }

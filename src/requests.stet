@@ -9,7 +9,7 @@ pub fn respond(plan: Plan, line: [u8]) -> Text {
   request = protocol.parse(line) catch mistake { return "ERROR {mistake.name}" }
   match request {
     :read(read) =>
-      save(read.tag, (state, now) => protocol.verdict_line(read.tag, state.judge(plan, read, now)))
+      save(read.tag, (state, now) => protocol.verdict_line(read.tag, state.answer(plan, read, now)))
     :handled(tag) => save(tag, (state, now) => {
       state.mark_handled(tag, now)
       "HANDLED {tag}"

@@ -10,7 +10,12 @@ import ./verdict { Reason, Verdict }
 // No river is colder, but a broken probe can say that it is.
 const coldest_water: Celsius = -2
 
+// One fish's way past the antennas, which may read it many times.
+data Passage { verdict: Verdict, last_read: Moment }
+
 pub type State {
+  passages: store.Table<Tag, Passage> = store.Table(),  // each fish's latest
+
   // The fish that were diverted and haven't been handled yet, with the studies that they're for.
   pub readonly tank: store.Table<Tag, List<Name>> = store.Table(),
   handled_at: store.Table<Tag, Moment> = store.Table(),
@@ -28,7 +33,20 @@ pub State is saved_state.Stored {
 // An antenna's read of a tag. `water` is none if the controller has no temperature.
 pub data Read { tag: Tag, water: Celsius? }
 
-pub fn State.judge(edit self, plan: Plan, read: Read, now: Moment) -> Verdict {
+// Judges a passage at its first read, and repeats that verdict for the rest.
+pub fn State.answer(edit self, plan: Plan, read: Read, now: Moment) -> Verdict {
+  verdict = @ongoing_verdict(plan.station, read.tag, now) else @judge(plan, read, now)
+  @passages.put(read.tag, Passage { verdict, last_read: now })
+  verdict
+}
+
+// A passage goes on for as long as its reads keep coming.
+fn State.ongoing_verdict(self, station: Station, tag: Tag, now: Moment) -> Verdict? {
+  passage = try @passages.get(tag)
+  if now - passage.last_read <= 1s * station.passage_gap_seconds { passage.verdict } else { none }
+}
+
+fn State.judge(edit self, plan: Plan, read: Read, now: Moment) -> Verdict {
   if @was_recently_handled(plan.station, read.tag, now) { return :pass(:recently_handled) }
   group = plan.group_by_tag.get(read.tag) else return :pass(:unknown_tag)
   if @hazard(plan.station, read.water) is some(reason) { return :pass(reason) }
@@ -60,6 +78,9 @@ fn State.hazard(self, station: Station, water: Celsius?) -> Reason? {
 // Records that someone has handled this fish and put it back in the river.
 pub fn State.mark_handled(edit self, tag: Tag, now: Moment) {
   @tank.remove(tag)
+
+  // If it's put back beside the antenna, its old verdict mustn't send it to the tank again.
+  @passages.remove(tag)
 
   // A clock that was set back mustn't shorten the fish's rest.
   @handled_at.put(tag, max(now, @handled_at.get(tag) else now))

@@ -39,7 +39,7 @@ fn Ladder.new(studies: [(Name, Study)], tank_places: Places = 100) -> Ladder {
 }
 
 fn Ladder.read(edit self, number: Int, water: Celsius? = 12) -> Verdict {
-  @state.judge(@plan, Read { tag: fish(number), water }, @now)
+  @state.answer(@plan, Read { tag: fish(number), water }, @now)
 }
 
 fn Ladder.handle(edit self, number: Int) { @state.mark_handled(fish(number), @now) }
@@ -129,5 +129,44 @@ test "a fish that's still listed in the tank passes when it comes by again" {
   var ladder = Ladder([("a", study())])
   expect ladder.read(0) == :divert(["a"])
   ladder.now += 5h
+  expect ladder.read(0) == :pass(:recently_handled)
+}
+
+test "repeated reads get the same verdict and count once, even if the fish filled the tank" {
+  var ladder = Ladder([("a", study(daily_quota: 2))], tank_places: 1)
+  for _ in 0..5 {
+    expect ladder.read(0) == :divert(["a"])
+    ladder.now += 60s
+  }
+
+  ladder.handle(0)
+  expect ladder.run(1, 3) == [1]
+}
+
+test "a passage keeps its verdict when the water, the tank or the day changes" {
+  var ladder = Ladder([("a", study(days: 2))], tank_places: 1)
+  ladder.now = noon + 12h - 1s
+  expect ladder.read(0, water: 22) == :pass(:too_warm)
+  expect ladder.read(1) == :divert(["a"])
+  expect ladder.read(2) == :pass(:tank_full)
+
+  ladder.now += 2s
+  expect ladder.read(1, water: 22) == :divert(["a"])
+  ladder.handle(1)
+  expect ladder.read(0) == :pass(:too_warm)
+  expect ladder.read(2) == :pass(:tank_full)
+}
+
+test "a longer silence begins a new passage" {
+  var ladder = Ladder([("a", study())])
+  expect ladder.read(0, water: 22) == :pass(:too_warm)
+  ladder.now += 60s + 1ms
+  expect ladder.read(0) == :divert(["a"])
+}
+
+test "a fish that's handled and put back at once isn't diverted again" {
+  var ladder = Ladder([("a", study())])
+  expect ladder.read(0) == :divert(["a"])
+  ladder.handle(0)
   expect ladder.read(0) == :pass(:recently_handled)
 }
