@@ -92,6 +92,8 @@ test "the server won't start on a plan with a mistake" {
 test "a reply gives the gate's position, with the studies or the reason" {
   with_server(() => {
     expect send("READ 3dd.00000000b1 14.5\r\n") == "DIVERT 3DD.00000000B1 genetics"
+    expect send("READ 3DD.00000000A1 14.5") == "DIVERT 3DD.00000000A1 genetics"
+    expect send("READ 3DD.00000000A2 14.5") == "DIVERT 3DD.00000000A2 genetics,telemetry"
     expect send("READ 3DD.00000000B2 21.0625") == "PASS 3DD.00000000B2 too_warm"
     expect send("READ 3DD.00000000B3 -") == "PASS 3DD.00000000B3 no_temperature"
     expect send("READ 3DD.00000000C1 -0.5") == "PASS 3DD.00000000C1 unknown_tag"

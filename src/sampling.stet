@@ -1,6 +1,6 @@
 // Decides which studies get a fish that could safely be diverted.
 import time
-import ./plan { Name, Study }
+import ./plan { Name, Quota, Study }
 import ./verdict { Verdict }
 
 // Where a study stands on one day.
@@ -10,16 +10,30 @@ pub data Standing {
   day: time.Date,
   taken_today: Size,
   taken_in_season: Size,
+  skipped: Size,  // the fish of its groups that have gone by since it last took one
 }
+
+// How many fish the study should have by the end of the day, at an even pace. It's rounded up, so
+// that a small study can start on its first day.
+fn target(study: Study, day: time.Date) -> Quota {
+  days_so_far = day.day_number() - study.first_day.day_number() + 1
+  season_days = study.last_day.day_number() - study.first_day.day_number() + 1
+  if days_so_far <= 0 { return 0 }
+  if days_so_far >= season_days { return study.season_quota }
+  (study.season_quota * days_so_far).ceil_div(season_days)
+}
+
+pub fn Standing.shortfall(self) -> Quota { max(target(@study, @day) - @taken_in_season, 0) }
 
 // Whether the study may have another fish today.
 fn Standing.is_open(self) -> Bool {
-  @study.is_in_season(@day)
-    and @taken_today < @study.daily_quota
-    and @taken_in_season < @study.season_quota
+  @study.is_in_season(@day) and @taken_today < @study.daily_quota and @shortfall() > 0
 }
 
-fn Standing.wants(self, group: Name) -> Bool { @study.groups.has(group) and @is_open() }
+// A study that's due a fish stays due until it gets one.
+fn Standing.wants(self, group: Name) -> Bool {
+  @study.groups.has(group) and @is_open() and @skipped >= @study.interval - 1
+}
 
 // One fish serves every study that wants it.
 pub fn choose(standings: [Standing], group: Name) -> Verdict {

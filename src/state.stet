@@ -49,16 +49,14 @@ fn State.ongoing_verdict(self, station: Station, tag: Tag, now: Moment) -> Verdi
 fn State.judge(edit self, plan: Plan, read: Read, now: Moment) -> Verdict {
   if @was_recently_handled(plan.station, read.tag, now) { return :pass(:recently_handled) }
   group = plan.group_by_tag.get(read.tag) else return :pass(:unknown_tag)
-  if @hazard(plan.station, read.water) is some(reason) { return :pass(reason) }
-
   day = plan.station.day_of(now)
-  standings = plan.studies.map((name, study) => @tallies.standing(name, study, day))
-  verdict = sampling.choose(standings, group)
-  if verdict is :divert(studies) {
-    @tallies.record(studies, day)
-    @tank.insert(read.tag, studies)
+  verdict: Verdict = match @hazard(plan.station, read.water) {
+    some(reason) => :pass(reason)
+    none => sampling.choose(@tallies.standings(plan.studies, day), group)
   }
 
+  @tallies.record(plan.studies, group, day, verdict)
+  if verdict is :divert(studies) { @tank.insert(read.tag, studies) }
   verdict
 }
 

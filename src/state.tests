@@ -170,3 +170,58 @@ test "a fish that's handled and put back at once isn't diverted again" {
   ladder.handle(0)
   expect ladder.read(0) == :pass(:recently_handled)
 }
+
+test "a study takes every third fish of its own groups, however often each is read" {
+  var ladder = Ladder([("a", study(interval: 3))])
+  expect ladder.run(0, 1) == []
+  expect ladder.run(0, 1) == []
+  expect ladder.run(100, 110) == []
+  expect ladder.run(2, 10) == [2, 5, 8]
+}
+
+test "a study whose turn falls in warm water takes the next fish, and only that one" {
+  var ladder = Ladder([("a", study(interval: 3))])
+  for number in 0..7 { expect ladder.read(number, water: 25) == :pass(:too_warm) }
+  expect ladder.run(7, 11) == [7, 10]
+}
+
+test "fish that are resting, or come before the season, don't count toward an interval" {
+  var ladder = Ladder([("a", study(interval: 2))])
+  ladder.now = noon - 24h
+  expect ladder.run(0, 0) == []
+  ladder.now = noon
+  ladder.handle(1)
+  expect ladder.run(1, 3) == [3]
+}
+
+// Returns how many fish are diverted on each day, when these many arrive.
+fn daily_catch(sampled: Study, arrivals: [Int]) -> List<Int> {
+  var ladder = Ladder([("a", sampled)]), next = 0, catches = List<Int>()
+  for count in arrivals {
+    catches.push(ladder.run(next, next + count - 1).size)
+    next += count
+    ladder.now += 24h
+  }
+
+  catches
+}
+
+test "a sample is spread evenly, even if the first day could fill it" {
+  expect daily_catch(study(days: 4, season_quota: 10), [20; 5]) == [3, 2, 3, 2, 0]
+  expect daily_catch(study(days: 6, season_quota: 2), [9; 6]) == [1, 0, 0, 1, 0, 0]
+}
+
+test "a shortfall is made up as fast as the daily quota allows" {
+  sampled = study(days: 6, season_quota: 12, daily_quota: 4)
+  expect daily_catch(sampled, [0, 1, 9, 9, 9, 9]) == [0, 1, 4, 3, 2, 2]
+}
+
+test "the longest season and the largest quota keep their pace" {
+  longest = Study {
+    ..study(season_quota: 1_000_000),
+    first_day: time.Date { year: 0, month: 1, day: 1 },
+    last_day: time.Date { year: 9999, month: 12, day: 31 },
+  }
+
+  expect Tallies().standing("a", longest, first_day).shortfall() == 202_734
+}

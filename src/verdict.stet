@@ -11,3 +11,7 @@ pub type Reason =
   | too_warm
   | tank_full
   | not_wanted  // No study is due a fish of its group.
+
+pub fn Verdict.credits(self, study: Name) -> Bool {
+  self is :divert(studies) and studies.has(study)
+}
