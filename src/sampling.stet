@@ -1,6 +1,6 @@
 // Decides which studies get a fish that could safely be diverted.
 import time
-import ./plan { Name, Quota, Study }
+import ./plan { Name, Places, Quota, Study }
 import ./verdict { Verdict }
 
 // Where a study stands on one day.
@@ -35,9 +35,21 @@ fn Standing.wants(self, group: Name) -> Bool {
   @study.groups.has(group) and @is_open() and @skipped >= @study.interval - 1
 }
 
-// One fish serves every study that wants it.
-pub fn choose(standings: [Standing], group: Name) -> Verdict {
+// Compares shortfalls as shares of each study's sample, so that a large study can't always outrank
+// a small one.
+fn Standing.is_further_behind(self, other: Standing) -> Bool {
+  @shortfall() * other.study.season_quota > other.shortfall() * @study.season_quota
+}
+
+// One fish serves every study that wants it. But a place is held for each open study that's further
+// behind than all of those. At most half the tank is held, since their fish may never come.
+pub fn choose(standings: [Standing], group: Name, room: Places, tank_places: Places) -> Verdict {
   takers = standings.filter(standing => standing.wants(group))
   if takers.is_empty() { return :pass(:not_wanted) }
+
+  needier = standings.count(
+    other => other.is_open() and takers.all(taker => other.is_further_behind(taker))
+  )
+  if room <= min(needier, tank_places / 2) { return :pass(:room_held) }
   :divert(takers.map(taker => taker.name))
 }

@@ -1,7 +1,7 @@
 // What the station remembers, and how each request changes it.
 import server/saved_state
 import server/store
-import ./plan { Celsius, Name, Plan, Station }
+import ./plan { Celsius, Name, Places, Plan, Station }
 import ./sampling
 import ./tag { Tag }
 import ./tallies { Tallies }
@@ -52,7 +52,12 @@ fn State.judge(edit self, plan: Plan, read: Read, now: Moment) -> Verdict {
   day = plan.station.day_of(now)
   verdict: Verdict = match @hazard(plan.station, read.water) {
     some(reason) => :pass(reason)
-    none => sampling.choose(@tallies.standings(plan.studies, day), group)
+    none => sampling.choose(
+      @tallies.standings(plan.studies, day),
+      group,
+      @room(plan.station),
+      plan.station.tank_places,
+    )
   }
 
   @tallies.record(plan.studies, group, day, verdict)
@@ -70,8 +75,11 @@ fn State.hazard(self, station: Station, water: Celsius?) -> Reason? {
   celsius = water else return :no_temperature
   if celsius < coldest_water { return :no_temperature }
   if celsius > station.max_water_celsius { return :too_warm }
-  if @tank.size() >= station.tank_places { :tank_full } else { none }
+  if @room(station) == 0 { :tank_full } else { none }
 }
+
+// A new plan can leave the tank with more fish than places.
+pub fn State.room(self, station: Station) -> Places { max(station.tank_places - @tank.size(), 0) }
 
 // Records that someone has handled this fish and put it back in the river.
 pub fn State.mark_handled(edit self, tag: Tag, now: Moment) {

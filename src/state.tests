@@ -225,3 +225,39 @@ test "the longest season and the largest quota keep their pace" {
 
   expect Tallies().standing("a", longest, first_day).shortfall() == 202_734
 }
+
+test "the tank's last place is held for a small study that's further behind than a large one" {
+  var ladder = Ladder(
+    [("large", study()), ("small", study(groups: ["hatchery"], season_quota: 2))],
+    tank_places: 4,
+  )
+  expect ladder.run(0, 2) == [0, 1, 2]
+  expect ladder.read(3) == :pass(:room_held)
+  expect ladder.read(100) == :divert(["small"])
+}
+
+test "no place is held for a study that's level, ahead, or finished for the day" {
+  other = study(groups: ["hatchery"], season_quota: 2)
+  var level = Ladder([("a", study()), ("b", other)], tank_places: 2)
+  for number in 0..50 {
+    expect level.read(number) == :divert(["a"])
+    level.handle(number)
+  }
+
+  expect level.read(100) == :divert(["b"])
+  expect level.read(50) == :divert(["a"])
+
+  var ahead = Ladder([("a", study()), ("b", other)], tank_places: 2)
+  expect ahead.read(100) == :divert(["b"])
+  expect ahead.read(0) == :divert(["a"])
+
+  var finished = Ladder([("a", study()), ("b", Study { ..other, daily_quota: 0 })], tank_places: 2)
+  expect finished.run(0, 2) == [0, 1]
+}
+
+test "studies whose fish never come hold at most half the tank" {
+  absent = study(groups: ["hatchery"])
+  (tank_places, usable) = each((1, 1), (2, 1), (5, 3), (10, 7))
+  var ladder = Ladder([("a", study()), ("b", absent), ("c", absent), ("d", absent)], tank_places)
+  expect ladder.run(0, 20).size == usable
+}

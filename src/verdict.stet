@@ -11,6 +11,7 @@ pub type Reason =
   | too_warm
   | tank_full
   | not_wanted  // No study is due a fish of its group.
+  | room_held   // The tank's last places are held for studies that are further behind.
 
 pub fn Verdict.credits(self, study: Name) -> Bool {
   self is :divert(studies) and studies.has(study)
