@@ -1,8 +1,8 @@
 // These tests run the real main on a simulated network, disk and clock.
 import tasks
 import server/scenarios {
-  checkpoint, power_loss, send_sigterm, start, start_command, stored_rows, udp_connect_to,
-  write_bytes,
+  checkpoint, move_clock, power_loss, send_sigterm, start, start_command, stored_rows,
+  udp_connect_to, write_bytes,
 }
 
 with scenarios
@@ -124,5 +124,25 @@ test "of several fish that arrive at once, only one gets the last place or the l
 
     expect replies.count(reply => reply.starts_with("DIVERT")) == 1
     expect replies.count(reply => reply.starts_with("PASS")) == 2
+  })
+}
+
+test "the crew sees what's in the tank, and a team sees how its study stands" {
+  with_server(() => {
+    for tag in ["A2", "A1"] {
+      expect send("READ 3DD.00000000{tag} 12").starts_with("DIVERT")
+    }
+
+    expect send("TANK") == "TANK 2/4\n3DD.00000000A1 genetics,telemetry\n3DD.00000000A2 genetics"
+    expect send("TANK 3DD.00000000A1") == "TANK 2/4\n3DD.00000000A2 genetics"
+    expect send("HANDLED 3DD.00000000A1") == "HANDLED 3DD.00000000A1"
+    expect send("TANK") == "TANK 1/4\n3DD.00000000A2 genetics"
+
+    expect send("STUDY genetics")
+      == "STUDY genetics 2027-03-01 today=2/3 season=2/730 shortfall=118"
+    move_clock(23h)
+    expect send("STUDY genetics")
+      == "STUDY genetics 2027-03-02 today=0/3 season=2/730 shortfall=120"
+    for name in ["diet", "Diet!"] { expect send("STUDY {name}") == "ERROR unknown_study" }
   })
 }

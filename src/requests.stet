@@ -2,11 +2,12 @@
 import server/rules
 import ./plan { Plan }
 import ./protocol
+import ./reports
 import ./state { State, database }
 import ./tag { Tag }
 
 pub fn respond(plan: Plan, line: [u8]) -> Text {
-  request = protocol.parse(line) catch mistake { return "ERROR {mistake.name}" }
+  request = protocol.parse(line) catch mistake { return protocol.error_line(mistake) }
   match request {
     :read(read) =>
       save(read.tag, (state, now) => protocol.verdict_line(read.tag, state.answer(plan, read, now)))
@@ -14,6 +15,9 @@ pub fn respond(plan: Plan, line: [u8]) -> Text {
       state.mark_handled(tag, now)
       "HANDLED {tag}"
     })
+    :tank(after) => reports.tank(database.state(), plan, after)
+    :study(name) => reports.study(database.state(), plan, name, Clock.now())
+      else protocol.error_line(:unknown_study)
   }
 }
 
