@@ -5,6 +5,7 @@
 import cli
 import keys
 import net
+import semaphore
 import serving
 import settings
 import system
@@ -12,6 +13,7 @@ import tasks
 import server/config
 import server/saved_state
 import ./plan { Plan }
+import ./requests { Turns }
 import ./state { database }
 import ./udp
 
@@ -46,7 +48,7 @@ fn main() {
   loaded = plan.load(options.plan.path())
   Log.line("the plan has {loaded.studies.size} studies and {loaded.group_by_tag.size} tags")
   _serving = serving.begin()
-  with saved_state.Store = database.open() {
+  with saved_state.Store = database.open(), Turns = semaphore.Semaphore.new(1) {
     database.upkeep().run(() => serve_until_stopped(options.listen, token, loaded))
   }
 }

@@ -1,8 +1,8 @@
 // These tests run the real main on a simulated network, disk and clock.
 import tasks
 import server/scenarios {
-  checkpoint, move_clock, power_loss, send_sigterm, start, start_command, stored_rows,
-  udp_connect_to, write_bytes,
+  checkpoint, move_clock, power_loss, send_sigterm, set_disk_fault, start, start_command,
+  stored_rows, udp_connect_to, wait, write_bytes,
 }
 
 with scenarios
@@ -144,5 +144,86 @@ test "the crew sees what's in the tank, and a team sees how its study stands" {
     expect send("STUDY genetics")
       == "STUDY genetics 2027-03-02 today=0/3 season=2/730 shortfall=120"
     for name in ["diet", "Diet!"] { expect send("STUDY {name}") == "ERROR unknown_study" }
+  })
+}
+
+test "passages, counts, the tank and rests all outlast a power failure" {
+  with_server(() => {
+    expect send("READ 3DD.00000000B1 12") == "DIVERT 3DD.00000000B1 genetics"
+    expect send("READ 3DD.00000000A1 25") == "PASS 3DD.00000000A1 too_warm"
+    expect send("HANDLED 3DD.00000000B2") == "HANDLED 3DD.00000000B2"
+
+    power_loss()
+    start([])
+    expect send("READ 3DD.00000000B1 12") == "DIVERT 3DD.00000000B1 genetics"
+    expect send("READ 3DD.00000000A1 12") == "PASS 3DD.00000000A1 too_warm"
+    expect send("READ 3DD.00000000B2 12") == "PASS 3DD.00000000B2 recently_handled"
+    expect send("READ 3DD.00000000A2 12") == "DIVERT 3DD.00000000A2 genetics,telemetry"
+    expect send("STUDY genetics").contains("today=2/3 season=2/730")
+    expect send("TANK").starts_with("TANK 2/4")
+  })
+}
+
+// This runs many times, with a crash, a power loss or a bad disk at each write and sync in turn.
+test "whatever fails, a verdict that was sent stands, and the fish counts once" {
+  // `simulate` can take a minute to end a fault, and the passage has to last through that.
+  with_server(
+    example_plan.replace(`"passage_gap_seconds": 60`, `"passage_gap_seconds": 3600`),
+    () => {
+      diverted = "DIVERT 3DD.00000000B1 genetics"
+      first = simulate(() => send("READ 3DD.00000000B1 12", client: "first"))
+      expect first == diverted or first == "RETRY 3DD.00000000B1" or first == ""
+      if first == diverted { expect send("TANK") == "TANK 1/4\n3DD.00000000B1 genetics" }
+
+      expect send("READ 3DD.00000000B1 12") == diverted
+      power_loss()
+      start([])
+      expect send("STUDY genetics").contains("today=1/3 season=1/730")
+      expect send("TANK") == "TANK 1/4\n3DD.00000000B1 genetics"
+    },
+  )
+}
+
+test "no fish is diverted or counted while the disk is full" {
+  with_server(() => {
+    set_disk_fault(:full)
+    expect send("READ 3DD.00000000B1 12") == "RETRY 3DD.00000000B1"
+    expect send("TANK") == "TANK 0/4"
+
+    set_disk_fault(:ok)
+    expect send("READ 3DD.00000000B1 12") == "DIVERT 3DD.00000000B1 genetics"
+  })
+}
+
+test "a read that runs out of time behind a slow write isn't counted" {
+  with_server(() => {
+    set_disk_fault(:slow(3s))
+    (writing, waiting) = tasks.all(
+      () => send("READ 3DD.00000000B1 12", client: "first"),
+      () => {
+        wait(1s)
+        send("READ 3DD.00000000B2 12", client: "second")
+      },
+    )
+    expect writing == "DIVERT 3DD.00000000B1 genetics"
+    expect waiting == "RETRY 3DD.00000000B2"
+
+    set_disk_fault(:ok)
+    wait(10s)
+    expect send("TANK") == "TANK 1/4\n3DD.00000000B1 genetics"
+  })
+}
+
+test "a shutdown lets a verdict that's being saved reach the gate" {
+  with_server(() => {
+    set_disk_fault(:slow(200ms))
+    (reply, _) = tasks.all(
+      () => send("READ 3DD.00000000B1 12"),
+      () => {
+        wait(50ms)
+        send_sigterm()
+      },
+    )
+    expect reply == "DIVERT 3DD.00000000B1 genetics"
   })
 }

@@ -6,6 +6,7 @@ import ./plan { Plan }
 import ./requests
 
 const max_request_size = 512
+const time_to_finish = 5s
 
 data Datagram { sender: net.Peer, bytes: List<u8> }
 
@@ -35,8 +36,9 @@ fn answer(socket: net.Socket, token: keys.Key, plan: Plan, datagram: Datagram) {
   matched = keys.equal(token, given) catch e { return Log.line("can't check a token: {e}") }
   if matched is none { return }
 
-  reply = requests.respond(plan, request else [])
-
-  // A reply that can't be sent is like one that's lost, and the client asks again.
-  _ = Udp.reply(socket, datagram.sender, "{reply}\n")
+  // A shutdown lets the request finish. If its reply is lost, the client asks again.
+  tasks.uncanceled(time_to_finish, () => {
+    reply = requests.respond(plan, request else [])
+    _ = Udp.reply(socket, datagram.sender, "{reply}\n")
+  })
 }
