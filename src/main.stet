@@ -12,6 +12,7 @@ import system
 import tasks
 import server/config
 import server/saved_state
+import ./cleanup
 import ./plan { Plan }
 import ./requests { Turns }
 import ./state { database }
@@ -49,6 +50,8 @@ fn main() {
   Log.line("the plan has {loaded.studies.size} studies and {loaded.group_by_tag.size} tags")
   _serving = serving.begin()
   with saved_state.Store = database.open(), Turns = semaphore.Semaphore.new(1) {
-    database.upkeep().run(() => serve_until_stopped(options.listen, token, loaded))
+    database.upkeep().run(() => {
+      tasks.cancel_when(() => serve_until_stopped(options.listen, token, loaded), cleanup.run)
+    })
   }
 }

@@ -227,3 +227,17 @@ test "a shutdown lets a verdict that's being saved reach the gate" {
     expect reply == "DIVERT 3DD.00000000B1 genetics"
   })
 }
+
+test "old passages are cleaned up, but the tank and the rests are kept" {
+  with_server(() => {
+    expect send("READ 3DD.00000000B1 12") == "DIVERT 3DD.00000000B1 genetics"
+    expect send("HANDLED 3DD.00000000B2") == "HANDLED 3DD.00000000B2"
+    expect stored_rows("passages").size == 1
+
+    wait(3h)
+    expect stored_rows("passages").is_empty()
+    for tag in ["B1", "B2"] {
+      expect send("READ 3DD.00000000{tag} 12").ends_with("recently_handled")
+    }
+  })
+}

@@ -8,6 +8,8 @@ import ./tag { Tag, parse_tag }
 pub const max_studies = 100
 pub const max_name_size = 32
 
+pub const max_gap_seconds = 3_600
+
 pub type Name = Text where is_name(it), "must be 1 to 32 lower-case letters, digits or hyphens"
 pub type Quota = Int where 0 <= it <= 1_000_000
 pub type Interval = Int where 1 <= it <= 1_000_000
@@ -15,7 +17,7 @@ pub type Places = Int where 0 <= it <= 1_000_000
 pub type Celsius = Decimal(4)
 
 type RestHours = Int where 1 <= it <= 24 * 366
-type GapSeconds = Int where 1 <= it <= 3_600
+type GapSeconds = Int where 1 <= it <= max_gap_seconds
 type OffsetMinutes = Int where -12 * 60 <= it <= 14 * 60
 
 fn is_name(text: Str) -> Bool {

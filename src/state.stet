@@ -1,7 +1,7 @@
 // What the station remembers, and how each request changes it.
 import server/saved_state
 import server/store
-import ./plan { Celsius, Name, Places, Plan, Station }
+import ./plan { Celsius, Name, Places, Plan, Station, max_gap_seconds }
 import ./sampling
 import ./tag { Tag }
 import ./tallies { Tallies }
@@ -13,8 +13,15 @@ const coldest_water: Celsius = -2
 // One fish's way past the antennas, which may read it many times.
 data Passage { verdict: Verdict, last_read: Moment }
 
+data PassageIndexes { last_read: store.Index<Moment> }
+
+PassageIndexes is store.Indexes<Tag, Passage> {
+  fn add_keys(edit self, _tag: Tag, passage: Passage) { @last_read.add(passage.last_read) }
+}
+
 pub type State {
-  passages: store.Table<Tag, Passage> = store.Table(),  // each fish's latest
+  // Each fish's latest passage.
+  passages: store.Table<Tag, Passage, store.InMemory, PassageIndexes> = store.Table(),
 
   // The fish that were diverted and haven't been handled yet, with the studies that they're for.
   pub readonly tank: store.Table<Tag, List<Name>> = store.Table(),
@@ -90,4 +97,10 @@ pub fn State.mark_handled(edit self, tag: Tag, now: Moment) {
 
   // A clock that was set back mustn't shorten the fish's rest.
   @handled_at.put(tag, max(now, @handled_at.get(tag) else now))
+}
+
+// Removes up to `limit` passages that are over under any plan, and returns how many.
+pub fn State.forget_old_passages(edit self, now: Moment, limit: Size) -> Size {
+  cutoff = now - 1s * max_gap_seconds
+  @passages.remove_range_by(it => it.last_read, :before(cutoff), limit).size
 }

@@ -261,3 +261,18 @@ test "studies whose fish never come hold at most half the tank" {
   var ladder = Ladder([("a", study()), ("b", absent), ("c", absent), ("d", absent)], tank_places)
   expect ladder.run(0, 20).size == usable
 }
+
+test "only passages that are over are forgotten, a batch at a time" {
+  var ladder = Ladder([("a", study())])
+  ladder.plan.station.passage_gap_seconds = 3_600
+  _ = ladder.run(0, 3)
+  ladder.now += 1ms
+  _ = ladder.read(0)
+
+  ladder.now += 1h
+  for removed in [2, 1, 0] {
+    expect ladder.state.forget_old_passages(ladder.now, 2) == removed
+  }
+
+  expect ladder.read(0) == :divert(["a"])
+}
