@@ -1,0 +1,180 @@
+// Compares the station with a slow model, which works everything out afresh from a diary of events.
+// The model is written from README.md, and shares no logic with the station.
+import random
+import time
+import ./plan { Celsius, Name, Plan, Station, Study }
+import ./state { Read, State }
+import ./tag { Tag }
+import ./verdict { Reason, Verdict }
+
+// Times are in seconds, and days are counted from 1970.
+type Event { tag: Tag, at: Int, kind: Kind }
+type Kind = first_read(Verdict) | repeat(Verdict) | handled
+
+type Model { plan: Plan, diary: List<Event> = [] }
+
+fn Model.day(self, at: Int) -> Int { (at + 60 * @plan.station.utc_offset_minutes) / 86_400 }
+
+fn is_sample(event: Event, name: Name) -> Bool {
+  event.kind is :first_read(:divert(names)) and names.has(name)
+}
+
+fn Model.tank(self) -> Set<Tag> {
+  var tank = Set<Tag>()
+  for event in @diary {
+    if event.kind is :first_read(:divert(_)) { tank.add(event.tag) }
+    if event.kind is :handled { tank.swap_remove(event.tag) }
+  }
+
+  tank
+}
+
+fn Model.is_in_season(self, study: Study, at: Int) -> Bool {
+  study.first_day.day_number() <= @day(at) <= study.last_day.day_number()
+}
+
+// Counts up to the first whole number of fish that keeps pace.
+fn Model.shortfall(self, name: Name, study: Study, at: Int) -> Int {
+  days = study.first_day.through(study.last_day)
+  days_begun = days.count(day => day.day_number() <= @day(at))
+  taken = @diary.count(event => is_sample(event, name))
+  var missing = 0
+  while (taken + missing) * days.size < study.season_quota * days_begun { missing += 1 }
+  missing
+}
+
+fn Model.is_open(self, name: Name, study: Study, at: Int) -> Bool {
+  today = @diary.count(event => is_sample(event, name) and @day(event.at) == @day(at))
+  @is_in_season(study, at) and today < study.daily_quota and @shortfall(name, study, at) > 0
+}
+
+fn Model.is_due(self, name: Name, study: Study) -> Bool {
+  var position = 1
+  for event in reverse @diary {
+    if is_sample(event, name) { break }
+    :first_read(verdict) = event.kind else continue
+    if verdict == :pass(:recently_handled) or not @is_in_season(study, event.at) { continue }
+    if @plan.group_by_tag.get(event.tag) is some(group) and study.groups.has(group) {
+      position += 1
+    }
+  }
+
+  position >= study.interval
+}
+
+fn Model.judge(self, tag: Tag, water: Celsius?, at: Int) -> Verdict {
+  station = @plan.station
+  is_resting = @diary.any(event => {
+    event.tag == tag and event.kind is :handled and at < event.at + 3_600 * station.rest_hours
+  })
+
+  if is_resting or @tank().has(tag) { return :pass(:recently_handled) }
+  group = @plan.group_by_tag.get(tag) else return :pass(:unknown_tag)
+  celsius = water else return :pass(:no_temperature)
+  if celsius > station.max_water_celsius { return :pass(:too_warm) }
+  if @tank().size >= station.tank_places { return :pass(:tank_full) }
+
+  var takers = List<Name>(), greatest_need = 0.0, needs = List<F64>()
+  for name, study in @plan.studies {
+    if not @is_open(name, study, at) { continue }
+    need = F64(@shortfall(name, study, at)) / F64(study.season_quota)
+    needs.push(need)
+    if study.groups.has(group) and @is_due(name, study) {
+      takers.push(name)
+      if need > greatest_need { greatest_need = need }
+    }
+  }
+
+  if takers.is_empty() { return :pass(:not_wanted) }
+  room = station.tank_places - @tank().size
+  is_held = needs.count(need => need > greatest_need) >= room and 2 * room <= station.tank_places
+  if is_held { :pass(:room_held) } else { :divert(takers) }
+}
+
+fn Model.read(edit self, tag: Tag, water: Celsius?, at: Int) -> Verdict {
+  if @diary.last_where(event => event.tag == tag) is some(latest)
+      and latest.kind is :first_read(earlier) | :repeat(earlier)
+      and at <= latest.at + @plan.station.passage_gap_seconds {
+    verdict = copy earlier
+    @diary.push(Event { tag, at, kind: :repeat(verdict) })
+    return verdict
+  }
+
+  verdict = @judge(tag, water, at)
+  @diary.push(Event { tag, at, kind: :first_read(verdict) })
+  verdict
+}
+
+const opening_day = time.Date { year: 2027, month: 5, day: 1 }
+const groups: List<Name> = ["x", "y", "z"]
+const waters: List<Celsius?> = [none, 20.0001, 20, 12, 12, 12, 12, 12]
+
+// Mostly forward, and often just at the end of a passage or a rest.
+const clock_steps = [0, 0, 0, 1, 1, 59, 60, 61, 600, 3_599, 3_600, 30_000, -100, -20_000]
+
+fn fish(number: Int) -> Tag { "3DD.{number.zero_pad(10)}" }
+
+fn days_after(day: time.Date, days: Int) -> time.Date {
+  day.plus_days(days) else panic("it's in range")
+}
+
+// Fish 12 is in no group.
+fn random_plan(edit rng: random.Rng) -> Plan {
+  var studies = Map<Name, Study>(), group_by_tag = Map<Tag, Name>()
+  for number in 0..12 { group_by_tag[fish(number)] = groups[number % 3] }
+  for number in 0..1 + rng.below(4) {
+    first_day = days_after(opening_day, rng.below(2))
+    studies["study-{number}"] = Study {
+      groups: [groups[rng.below(3)], groups[rng.below(3)]],
+      first_day,
+      last_day: days_after(first_day, rng.below(5)),
+      season_quota: rng.below(25),
+      daily_quota: rng.below(8),
+      interval: 1 + rng.below(3),
+    }
+  }
+
+  station = Station {
+    tank_places: rng.below(6),
+    max_water_celsius: 20,
+    rest_hours: 1,
+    passage_gap_seconds: 60,
+    utc_offset_minutes: 60 * (rng.below(17) - 8),
+  }
+
+  Plan { station, studies, group_by_tag }
+}
+
+// Plays a few random days on both, and returns the verdicts.
+fn compare(seed: u64) -> List<Verdict> {
+  var rng = random.new(seed), state = State(), verdicts = List<Verdict>()
+  var model = Model { plan: random_plan(edit rng) }, at = 86_400 * opening_day.day_number()
+  for _ in 0..250 {
+    at += clock_steps[rng.below(clock_steps.size)]
+    (tag, now) = (fish(rng.below(13)), Moment.from_seconds(at))
+    if rng.below(5) == 0 {
+      state.mark_handled(tag, now)
+      model.diary.push(Event { tag, at, kind: :handled })
+    } else {
+      water = waters[rng.below(waters.size)]
+      verdict = state.answer(model.plan, Read { tag, water }, now)
+      expect verdict == model.read(tag, water, at)
+      verdicts.push(verdict)
+    }
+
+    expect state.tank.all().keys() == model.tank().keys().sorted()
+  }
+
+  verdicts
+}
+
+test "the station agrees with the model, on runs that reach every kind of verdict" {
+  var verdicts = List<Verdict>()
+  for seed in 0..150 { verdicts.append(compare(u64(seed))) }
+
+  for reason in Reason.all {
+    expect verdicts.count(verdict => verdict == :pass(reason)) > 20
+  }
+
+  expect verdicts.count(verdict => verdict is :divert(names) and names.size > 1) > 20
+}
