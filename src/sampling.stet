@@ -30,8 +30,22 @@ fn Standing.is_open(self) -> Bool {
   @study.is_in_season(@day) and @taken_today < @study.daily_quota and @shortfall() > 0
 }
 
+// Whether the study asked for this group, is in season, has some of the day's quota left, is behind
+// an even pace, and has waited out its interval.
+pub spec fn Standing.is_due(self, group: Name) -> Bool {
+  days_so_far = @day.day_number() - @study.first_day.day_number() + 1
+  season_days = @study.last_day.day_number() - @study.first_day.day_number() + 1
+  @study.groups.has(group)
+    and 1 <= days_so_far <= season_days
+    and @taken_today < @study.daily_quota
+    and @taken_in_season * season_days < @study.season_quota * days_so_far
+    and @skipped + 1 >= @study.interval
+}
+
 // A study that's due a fish stays due until it gets one.
 fn Standing.wants(self, group: Name) -> Bool {
+  claim result == @is_due(group)
+
   @study.groups.has(group) and @is_open() and @skipped >= @study.interval - 1
 }
 
@@ -44,6 +58,20 @@ fn Standing.is_further_behind(self, other: Standing) -> Bool {
 // One fish serves every study that wants it. But a place is held for each open study that's further
 // behind than all of those. At most half the tank is held, since their fish may never come.
 pub fn choose(standings: [Standing], group: Name, room: Places, tank_places: Places) -> Verdict {
+  claim if result is :divert(names) {
+    not names.is_empty()
+      and (every standing in standings {
+        if standing.is_due(group) { names.has(standing.name) }
+      })
+      and every name in names {
+        any standing in standings { standing.name == name and standing.is_due(group) }
+      }
+  }
+
+  claim every standing in standings {
+    if standing.is_due(group) and 2 * room > tank_places { result is :divert(_) }
+  }
+
   takers = standings.filter(standing => standing.wants(group))
   if takers.is_empty() { return :pass(:not_wanted) }
 

@@ -1,8 +1,8 @@
 // What the station remembers, and how each request changes it.
+import time
 import server/saved_state
 import server/store
 import ./plan { Celsius, Name, Places, Plan, Station, max_gap_seconds }
-import ./sampling
 import ./tag { Tag }
 import ./tallies { Tallies }
 import ./verdict { Reason, Verdict }
@@ -42,8 +42,84 @@ pub State is saved_state.Stored {
 // An antenna's read of a tag. `water` is none if the controller has no temperature.
 pub data Read { tag: Tag, water: Celsius? }
 
+spec fn State.is_resting(self, station: Station, tag: Tag, now: Moment) -> Bool {
+  @tank.row(tag) is not none
+    or (@handled_at.row(tag) is some(then) and now - then < 1h * station.rest_hours)
+}
+
+spec fn State.is_due(self, plan: Plan, name: Name, tag: Tag, day: time.Date) -> Bool {
+  plan.group_by_tag.get(tag) is some(group) and @tallies.is_due(plan.studies, name, group, day)
+}
+
 // Judges a passage at its first read, and repeats that verdict for the rest.
 pub fn State.answer(edit self, plan: Plan, read: Read, now: Moment) -> Verdict {
+  spec before = old self
+  spec station = plan.station
+  spec is_repeat = before.passages.row(read.tag) is some(passage)
+    and now - passage.last_read <= 1s * station.passage_gap_seconds
+
+  // **Repeats.** Every read is remembered, and one that follows soon enough gets the same verdict
+  // and counts for nothing.
+  claim @passages.row(read.tag) == Passage { verdict: result, last_read: now }
+  claim @passages.differs_only_at(before.passages, read.tag)
+  claim if is_repeat {
+    before.passages.row(read.tag)?.verdict == result
+      and identical(@tallies, before.tallies)
+      and identical(@tank, before.tank)
+  }
+
+  // **Welfare.** No passage is diverted if that could harm the fish.
+  claim if not is_repeat and result is :divert(_) {
+    not before.is_resting(station, read.tag, now)
+      and read.water is some(celsius)
+      and celsius <= station.max_water_celsius
+      and @tank.size() == before.tank.size() + 1
+      and @tank.size() <= station.tank_places
+  }
+
+  claim if result is :pass(_) { identical(@tank, before.tank) }
+  claim identical(@handled_at, before.handled_at)
+
+  // **Credit.** The studies that the verdict names gain one fish each, and no other count changes.
+  spec today = station.day_of(now)
+  claim every name: Name {
+    @tallies.taken(name)
+      == before.tallies.taken(name) + if not is_repeat and result.credits(name) { 1 } else { 0 }
+  }
+
+  claim every name: Name, day: time.Date {
+    @tallies.taken_on(name, day)
+      == before.tallies.taken_on(name, day)
+        + if not is_repeat and result.credits(name) and day == today { 1 } else { 0 }
+  }
+
+  // **Quotas.** A study that gains a fish is still within both of its quotas.
+  claim every name, study in plan.studies {
+    if not is_repeat and result.credits(name) {
+      @tallies.taken(name) <= study.season_quota
+        and @tallies.taken_on(name, today) <= study.daily_quota
+    }
+  }
+
+  // **Sampling.** A fish is diverted for just the studies that are due it, and never for none.
+  claim if not is_repeat and result is :divert(names) {
+    not names.is_empty() and every name: Name {
+      names.has(name) == before.is_due(plan, name, read.tag, today)
+    }
+  }
+
+  // A fish that a study is due is diverted if that's safe, and over half of the tank is free.
+  claim every name: Name {
+    if not is_repeat
+        and before.is_due(plan, name, read.tag, today)
+        and not before.is_resting(station, read.tag, now)
+        and read.water is some(celsius)
+        and -2 <= celsius <= station.max_water_celsius
+        and 2 * before.tank.size() < station.tank_places {
+      result.credits(name)
+    }
+  }
+
   verdict = @ongoing_verdict(plan.station, read.tag, now) else @judge(plan, read, now)
   @passages.put(read.tag, Passage { verdict, last_read: now })
   verdict
@@ -61,12 +137,7 @@ fn State.judge(edit self, plan: Plan, read: Read, now: Moment) -> Verdict {
   day = plan.station.day_of(now)
   verdict: Verdict = match @hazard(plan.station, read.water) {
     some(reason) => :pass(reason)
-    none => sampling.choose(
-      @tallies.standings(plan.studies, day),
-      group,
-      @room(plan.station),
-      plan.station.tank_places,
-    )
+    none => @tallies.choose(plan.studies, group, day, @room(plan.station), plan.station.tank_places)
   }
 
   @tallies.record(plan.studies, group, day, verdict)
@@ -92,6 +163,20 @@ pub fn State.room(self, station: Station) -> Places { max(station.tank_places - 
 
 // Records that someone has handled this fish and put it back in the river.
 pub fn State.mark_handled(edit self, tag: Tag, now: Moment) {
+  // The fish's rest runs from now at the earliest, and its next read begins a new passage.
+  claim @handled_at.row(tag) is some(then) and then >= now
+  claim if (old @handled_at).row(tag) is some(earlier) {
+    @handled_at.row(tag) is some(then) and then >= earlier
+  }
+
+  claim @passages.row(tag) is none and @tank.row(tag) is none
+
+  // Nothing else changes.
+  claim @handled_at.differs_only_at(old @handled_at, tag)
+    and @passages.differs_only_at(old @passages, tag)
+    and @tank.differs_only_at(old @tank, tag)
+    and identical(@tallies, old @tallies)
+
   @tank.remove(tag)
 
   // If it's put back beside the antenna, its old verdict mustn't send it to the tank again.
@@ -103,6 +188,8 @@ pub fn State.mark_handled(edit self, tag: Tag, now: Moment) {
 
 // Removes up to `limit` passages that are over under any plan, and returns how many.
 pub fn State.forget_old_passages(edit self, now: Moment, limit: Size) -> Size {
+  claim identical(self, State { ..old self, passages: @passages })
+
   cutoff = now - 1s * max_gap_seconds
   @passages.remove_range_by(it => it.last_read, :before(cutoff), limit).size
 }

@@ -1,7 +1,7 @@
 // How many fish each study has had. Other modules can add to these only through `record`.
 import time
 import server/store
-import ./plan { Name, Study }
+import ./plan { Name, Places, Study }
 import ./sampling { Standing }
 import ./verdict { Verdict }
 
@@ -18,6 +18,12 @@ pub Tallies is store.Tables
 
 pub fn Tallies.new() -> Tallies { Tallies {} }
 
+pub spec fn Tallies.taken(self, name: Name) -> Int { @season.row(name)?.taken else 0 }
+
+pub spec fn Tallies.taken_on(self, name: Name, day: time.Date) -> Int {
+  @daily.row((name, day)) else 0
+}
+
 pub fn Tallies.standing(self, name: Name, study: Study, day: time.Date) -> Standing {
   season = @season.get(name) else Season {}
   Standing {
@@ -30,8 +36,42 @@ pub fn Tallies.standing(self, name: Name, study: Study, day: time.Date) -> Stand
   }
 }
 
-pub fn Tallies.standings(self, studies: Map<Name, Study>, day: time.Date) -> List<Standing> {
-  studies.map((name, study) => @standing(name, study, day))
+pub spec fn Tallies.is_due(
+  self,
+  studies: Map<Name, Study>,
+  name: Name,
+  group: Name,
+  day: time.Date,
+) -> Bool {
+  studies.get(name) is some(study) and @standing(name, study, day).is_due(group)
+}
+
+// Decides on a fish that could safely be diverted.
+pub fn Tallies.choose(
+  self,
+  studies: Map<Name, Study>,
+  group: Name,
+  day: time.Date,
+  room: Places,
+  tank_places: Places,
+) -> Verdict {
+  claim if result is :divert(names) {
+    not names.is_empty()
+      and every name: Name { names.has(name) == @is_due(studies, name, group, day) }
+  }
+
+  claim every name: Name {
+    if @is_due(studies, name, group, day) and 2 * room > tank_places { result.credits(name) }
+  }
+
+  claim every name, study in studies {
+    if result.credits(name) {
+      @taken(name) < study.season_quota and @taken_on(name, day) < study.daily_quota
+    }
+  }
+
+  standings = studies.map((name, study) => @standing(name, study, day))
+  sampling.choose(standings, group, room, tank_places)
 }
 
 // Counts one passage. Each study that follows this group either takes the fish or skips it.
@@ -42,7 +82,31 @@ pub fn Tallies.record(
   day: time.Date,
   verdict: Verdict,
 ) {
+  claim every name: Name {
+    @taken(name)
+      == (old self).taken(name) + if studies.has(name) and verdict.credits(name) { 1 } else { 0 }
+  }
+
+  claim every name: Name, other: time.Date {
+    @taken_on(name, other)
+      == (old self).taken_on(name, other)
+        + if other == day and studies.has(name) and verdict.credits(name) { 1 } else { 0 }
+  }
+
   for name, study in studies {
+    invariant every each: Name, other: time.Date {
+      @taken_on(each, other)
+        == (old self).taken_on(each, other)
+          + if other == day
+              and studies.has(each)
+              and not _rest.has(each)
+              and verdict.credits(each) {
+                1
+              } else {
+                0
+              }
+    }
+
     season = @season.get(name) else Season {}
     if verdict.credits(name) {
       @season.put(name, Season { taken: season.taken + 1, skipped: 0 })
