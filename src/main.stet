@@ -1,6 +1,7 @@
 // STATION_TOKEN=… salmon-gate --listen HOST:PORT --plan FILE
 //
 // A UDP server that tells a fish ladder's gate whether to divert a tagged salmon.
+must only panic explicitly
 
 import cli
 import keys

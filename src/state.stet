@@ -36,7 +36,30 @@ pub fn State.new() -> State { State {} }
 pub const database = saved_state.Database<State>.new()
 
 pub State is saved_state.Stored {
-  fn rules(_before: State, _after: State, edit _tx: saved_state.Tx) {}
+  // This runs after every change, and nothing is saved if a rule is broken.
+  fn rules(before: State, after: State, edit tx: saved_state.Tx) {
+    now: Moment = tx.now
+    leaves_to_rest = after.tank.all_changes(before.tank, (tag, _, studies) => {
+      studies is not none
+        or (after.handled_at.get(tag) is some(then) and then >= now and not after.passages.has(tag))
+    })
+
+    tx.guard_rule(
+      "a fish that leaves the tank begins its rest, and its passage ends",
+      leaves_to_rest,
+    )
+
+    passages_last = after.passages.all_changes(before.passages, (tag, was, passage) => {
+      passage is not none
+        or (was is some(ended) and now - ended.last_read > 1s * max_gap_seconds)
+        or (after.handled_at.get(tag) is some(then) and then >= now)
+    })
+
+    tx.guard_rule(
+      "a passage is forgotten only once it's over, or its fish is handled",
+      passages_last,
+    )
+  }
 }
 
 // An antenna's read of a tag. `water` is none if the controller has no temperature.

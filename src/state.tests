@@ -276,3 +276,26 @@ test "only passages that are over are forgotten, a batch at a time" {
 
   expect ladder.read(0) == :divert(["a"])
 }
+
+// Returns whether the store's rules allow this edit, just after fish 0 was diverted.
+fn is_allowed(make_edit: fn(edit State), now: Moment = noon) -> Bool {
+  var ladder = Ladder([("a", study())])
+  _ = ladder.read(0)
+
+  var after = copy ladder.state, tx = saved_state.fake_tx("", now)
+  make_edit(edit after)
+  saved_state.run_rules(ladder.state, after, edit tx)
+  tx.broken_rule is none
+}
+
+test "the store refuses to lose track of a fish" {
+  expect is_allowed(state => state.mark_handled(fish(0), noon))
+  expect not is_allowed(state => state.tank.remove(fish(0)))
+  expect not is_allowed(state => {
+    state.tank.remove(fish(0))
+    state.handled_at.put(fish(0), noon)
+  })
+
+  expect not is_allowed(state => state.passages.remove(fish(0)), now: noon + 1h)
+  expect is_allowed(state => state.passages.remove(fish(0)), now: noon + 1h + 1ms)
+}

@@ -109,10 +109,12 @@ pub fn Tallies.record(
 
     season = @season.get(name) else Season {}
     if verdict.credits(name) {
-      @season.put(name, Season { taken: season.taken + 1, skipped: 0 })
-      @daily.put((name, day), (@daily.get((name, day)) else 0) + 1)
+      @season.put(name, Season { taken: one_more(season.taken), skipped: 0 })
+      @daily.put((name, day), one_more(@daily.get((name, day)) else 0))
     } else if study.groups.has(group) and study.is_in_season(day) {
-      @season.put(name, Season { ..season, skipped: season.skipped + 1 })
+      @season.put(name, Season { ..season, skipped: one_more(season.skipped) })
     }
   }
 }
+
+fn one_more(count: Size) -> Size { Size.of(count + 1) else panic("no run has 2^56 fish") }

@@ -31,6 +31,9 @@ fn next_datagram(socket: net.Socket) -> tasks.Next<Datagram> {
 }
 
 fn answer(socket: net.Socket, token: keys.Key, plan: Plan, datagram: Datagram) {
+  claim before requests.respond(_, _) { keys.equal(token, _) returned some(_) }
+  claim before Udp.reply(_, _, _) { keys.equal(token, _) returned some(_) }
+
   // A stranger gets no reply, since a sender's address can be forged to flood someone else.
   (given, request) = datagram.bytes.cut(' ')
   matched = keys.equal(token, given) catch e { return Log.line("can't check a token: {e}") }
