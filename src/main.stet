@@ -35,7 +35,8 @@ fn read_token() -> keys.Key {
 
 fn serve_until_stopped(address: net.Address, token: keys.Key, loaded: Plan) {
   socket = net.listen_udp(address.host, address.port)
-  Console.line("listening on {address}")
+  port = LocalPort.of_socket(socket) else panic("the socket is open")
+  Console.line("listening on {address.line_with_port(port)}")
   was_told_to_stop =
     tasks.cancel_when(() => udp.serve(socket, token, loaded), () => { _ = Signal.wait_for_term() })
   if not was_told_to_stop { fail config.exit_error(1, "the socket failed") }

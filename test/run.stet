@@ -1,0 +1,94 @@
+// Runs the built server on real sockets, with the largest replies and a million tags. Several
+// antennas read the same fish at once, and then the server is killed and started again.
+//
+// It runs in an empty folder, with the program's path in PROGRAM and a free port in PORT.
+import exec
+import io
+import net
+import settings
+import tasks
+import time
+
+const token = "0123456789abcdef"
+const tag_count = 1_000_000
+const fish_count = 200
+const quota = 150
+
+fn fish(number: Int) -> Text { "3DD.{number.zero_pad(10)}" }
+
+fn study_names() -> List<Text> { List.filled_by(100, number => number.zero_pad(32)) }
+
+// The season's quota is reached before the day's, and by today its pace has caught up with it. So
+// the counts are the same even if midnight comes during the run.
+fn largest_plan() -> Text {
+  tags = List.filled_by(tag_count, number => "\"{fish(number)}\"").join(",")
+  study = """
+    \{"groups": ["all"], "first_day": "0001-01-01", "last_day": "{time.date(Clock.now() + 48h)}",
+     "season_quota": {quota}, "daily_quota": 1000000, "interval": 1}
+    """
+  studies = study_names().map(name => "\"{name}\": {study}").join(",")
+  """
+    \{"station": \{"tank_places": 1000000, "max_water_celsius": 21, "rest_hours": 72,
+                 "passage_gap_seconds": 3600, "utc_offset_minutes": 0},
+     "groups": \{"all": [{tags}]}, "studies": \{{studies}}}
+    """
+}
+
+fn start_server(port: net.Port) -> exec.Child {
+  program = Env.get("PROGRAM") else panic("PROGRAM isn't set")
+  command = exec.any_program(program, ["--listen", "127.0.0.1:{port}", "--plan", "plan.json"])
+  options = exec.Start {
+    output: :pipe,
+    error: :inherit,
+    settings: [exec.EnvVar { name: "STATION_TOKEN", value: "0123456789abcdef" }],
+  }
+
+  :started(server) = exec.start(command, options) else panic("the server didn't start")
+  if Exec.stream(server, :output)?.next() is none { panic("the server didn't listen") }
+  server
+}
+
+// Asks again when it's told to, as a client should, since this machine's disk may be busy.
+fn ask(port: net.Port, request: Str) -> Text {
+  :ok(socket) = Udp.connect("127.0.0.1", port) else panic("there's no socket")
+  for _ in 0..20 {
+    _ = Udp.write(socket, "{token} {request}")
+    var bytes = List<u8>()
+    received = tasks.limit_waits(20s, () => Udp.receive(socket, edit bytes, 65_507))
+    if received is not :ok(_, _) { panic("{request} got no reply") }
+    if not bytes.starts_with("RETRY") { return bytes.utf8_lossy().trim_end() }
+  }
+
+  panic("{request} was never saved")
+}
+
+fn check(reply: Str, expected: Str) {
+  if reply != expected { panic("expected {expected}, but got {reply}") }
+}
+
+fn expected_verdict(number: Int) -> Text {
+  if number >= quota { return "PASS {fish(number)} not_wanted" }
+  "DIVERT {fish(number)} {study_names().join(",")}"
+}
+
+fn main() {
+  port = settings.port("PORT") else panic("PORT isn't set")
+  io.save("plan.json", largest_plan())
+
+  first = start_server(port)
+  for number in 0..fish_count {
+    for reply in tasks.map_index(3, _ => ask(port, "READ {fish(number)} 12.5")) {
+      check(reply, expected_verdict(number))
+    }
+  }
+
+  _ = exec.stop(first, :kill, 10s)
+  second = start_server(port)
+  for number in [0, quota - 1, quota, tag_count - 1] {
+    check(ask(port, "READ {fish(number)} 12.5"), expected_verdict(number))
+  }
+
+  page = List.filled_by(16, number => "{fish(number)} {study_names().join(",")}").join("\n")
+  check(ask(port, "TANK".pad_end(512 - token.size - 1)), "TANK {quota}/1000000\n{page}")
+  if exec.stop(second, :term, 10s) is not :exited(0) { panic("the server didn't stop cleanly") }
+}
