@@ -1,3 +1,85 @@
 # Salmon sorting gate
 
-A UDP server that tells a fish ladder's gate whether to divert a tagged salmon.
+A UDP server that tells a fish ladder's gate whether to divert a tagged salmon into the holding tank. It shares the fish among several studies, and spreads each study's sample across the run.
+
+## Running it
+
+    stet build
+    export STATION_TOKEN=$(python3 -c 'import secrets; print(secrets.token_hex(16))')
+    tmp/main --listen 127.0.0.1:7400 --plan plan.example.json &
+
+Once it says that it's listening, ask about a fish, in bash:
+
+    exec 3<>/dev/udp/127.0.0.1/7400
+    ask() { echo "$STATION_TOKEN $*" >&3; timeout 2 dd bs=64k count=1 status=none <&3; }
+    ask READ 3DD.00000000A1 14.5    # DIVERT 3DD.00000000A1 genetics
+    ask READ 3DD.00000000A2 14.5    # DIVERT 3DD.00000000A2 genetics,telemetry
+    ask READ 3DD.00000000B1 22.0    # PASS 3DD.00000000B1 too_warm
+    ask HANDLED 3DD.00000000A1      # HANDLED 3DD.00000000A1
+    ask READ 3DD.00000000A1 14.5    # PASS 3DD.00000000A1 recently_handled
+
+Those replies are for the first half of 2027, when both of the example's studies are in season. The server saves its data in the folder that `DATA` names, or in ./data.
+
+## The plan
+[plan.example.json](plan.example.json) shows every field, and all are required. To change the plan, restart the server.
+
+| Field | Meaning |
+|-|-|
+| `tank_places` | How many fish the tank holds |
+| `max_water_celsius` | Anything above this is too warm |
+| `rest_hours` | How long a fish is left alone after it's handled |
+| `passage_gap_seconds` | Reads of a tag at most this far apart are one passage. It can be up to an hour |
+| `utc_offset_minutes` | The station's time zone, whose midnight renews the daily quotas |
+| `groups` | Each release group's tags. A tag can be in only one |
+| `studies` | Up to 100, each with the fields below |
+| a study's `groups` | The release groups that it samples |
+| `first_day`, `last_day` | Its season, including both |
+| `season_quota`, `daily_quota` | The most fish that it may have in all, and on one day |
+| `interval` | With 5, it takes at most every fifth fish of its groups |
+
+## The protocol
+A request is one datagram of up to 512 bytes: the token, a space, and then one of these. Anything longer, or without the token, gets no reply. The token isn't encrypted, so keep the server on the station's own network.
+
+| Request | Reply |
+|-|-|
+| `READ tag celsius`, from the gate controller. It sends `-` if it has no water temperature | `DIVERT tag study,study` or `PASS tag reason` |
+| `HANDLED tag`, from the crew, as they put a fish back in the river. It frees the fish's place, if it had one, and starts its rest | `HANDLED tag` |
+| `TANK`, or `TANK tag` to go on after that tag | `TANK 2/4`, and then a line `tag study,study` for each of up to 16 fish |
+| `STUDY name` | `STUDY name 2027-03-01 today=2/3 season=2/730 shortfall=118` |
+
+A tag is written as `3DD.003BC95F21`, in either case, and a temperature has up to four decimals. A malformed request gets `ERROR` and one of `bad_request`, `bad_tag`, `bad_temperature` or `unknown_study`.
+
+A verdict is on disk before it's sent. `RETRY tag` means that the request may not have been saved. After that or a lost reply, it's safe to send it again. A controller should let a fish pass unless it has a `DIVERT` for that tag, and should stop asking once the fish has gone by.
+
+## How a fish is judged
+A repeated read gets its passage's verdict. A new passage passes for the first of these reasons that applies, and otherwise is diverted and credited to every study that's due it.
+
+| Reason | When |
+|-|-|
+| `recently_handled` | The fish is resting, or is still listed in the tank |
+| `unknown_tag` | It's in no release group |
+| `no_temperature` | The controller has none, or it's below -2 °C, which means a broken probe |
+| `too_warm` | The water is above the limit |
+| `tank_full` | There's no free place |
+| `not_wanted` | No study is due it |
+| `room_held` | The free places are all held for other studies |
+
+- A study's **shortfall** is what it should have by tonight at an even pace through its season, rounded up, less what it has.
+- A study is **open** if it's in season, has a shortfall and has some of today's quota left. It's **due** a fish of its groups if it's open and its interval has gone by.
+- One place is **held** for each open study whose shortfall, as a share of its season's quota, is greater than that of every study that's due this fish. At most half the tank is held.
+
+## What's proved
+These hold for every plan, state and read.
+- No new passage is diverted if the fish is resting or in the tank, if the temperature is too high or missing, or if the tank has no place for it.
+- A report of handling starts the fish's rest and ends its passage. Nothing shortens a rest but a change of plan or of the clock.
+- A repeated read of a stored passage gets the same verdict, and changes neither the tank nor any study's counts.
+- A new passage is diverted for exactly the studies that are due the fish, and never for none. Each gains one fish, and no other study does.
+- A study that gains a fish is still within its daily and season quotas, and was behind an even pace.
+- A study that's due a fish gets it, if that's safe and over half the tank is free.
+- A datagram without the token isn't carried out or answered.
+
+Two rules are checked on every save: a fish that leaves the tank begins its rest, and a passage is forgotten only once it's over or its fish is handled.
+
+The rest is only tested. That includes which places are held, counting the fish toward an interval, which reason is given, the station's midnight, reading the plan and the requests, writing the replies, simultaneous reads, and surviving crashes and disk faults. The verdicts are also compared with a separate, plain model on random runs.
+
+With a million tags and 100 studies that all take every fish, a verdict took 0.3 ms on the development machine, and 21 ms at worst. Each needs one sync, so a slower disk will add to that.
