@@ -38,7 +38,7 @@ Those replies are for the first half of 2027, when both of the example's studies
 | `interval` | With 5, it takes at most every fifth fish of its groups |
 
 ## The protocol
-A request is one datagram of up to 512 bytes: the token, a space, and then one of these. Anything longer, or without the token, gets no reply. The token isn't encrypted, so keep the server on the station's own network.
+A request is one datagram of up to 512 bytes: the token (which has no spaces), a space, and then one of these. Anything longer, or without the token, gets no reply. The token isn't encrypted, so keep the server on the station's own network.
 
 | Request | Reply |
 |-|-|

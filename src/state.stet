@@ -100,6 +100,10 @@ pub fn State.answer(edit self, plan: Plan, read: Read, now: Moment) -> Verdict {
       and @tank.size() <= station.tank_places
   }
 
+  claim if not is_repeat and result is :divert(names) {
+    @tank.row(read.tag) == names and @tank.differs_only_at(before.tank, read.tag)
+  }
+
   claim if result is :pass(_) { identical(@tank, before.tank) }
   claim identical(@handled_at, before.handled_at)
 

@@ -25,6 +25,10 @@ pub spec fn Tallies.taken_on(self, name: Name, day: time.Date) -> Int {
 }
 
 pub fn Tallies.standing(self, name: Name, study: Study, day: time.Date) -> Standing {
+  claim result.name == name and result.study == study and result.day == day
+  claim result.taken_today == @taken_on(name, day) and result.taken_in_season == @taken(name)
+  claim result.skipped == (@season.row(name)?.skipped else 0)
+
   season = @season.get(name) else Season {}
   Standing {
     name,

@@ -14,5 +14,10 @@ pub type Reason =
   | room_held   // The tank's last places are held for studies that are further behind.
 
 pub fn Verdict.credits(self, study: Name) -> Bool {
+  claim match self {
+    :pass(_) => not result
+    :divert(studies) => result == any name in studies { name == study }
+  }
+
   self is :divert(studies) and studies.has(study)
 }
