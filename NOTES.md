@@ -5,6 +5,7 @@
 - **Is a sampling interval a number of fish, or a time?** Here it's a number of fish, as in "every fifth", so the sample follows the size of the run.
 - **What is a shortfall measured against?** Here it's an even pace from a study's first day to its last, and a study may not get ahead of that pace. So a study whose dates outlast its run ends short.
 - **Should a study get its credit back if the gate misses the fish?** Here it doesn't, since the server can't see the gate. The crew frees the fish's place by reporting it as handled.
+- **How long should a passage last if the clock is set far back?** Here it lasts until the clock catches up, or the fish is handled, so that it can't count twice. The price is that a fish that was read while the clock ran a day fast keeps that verdict for a day, even a `DIVERT`, and even if it really comes by again.
 
 ## Rules that must always hold
 1. A fish that was handled recently, or is still listed in the tank, is never diverted again.
@@ -20,7 +21,7 @@
 - A fish that has rested can be sampled again, even by the same study.
 - A fish stays listed in the tank until the crew reports it, however long that takes. They can also report a fish that was handled somewhere else. A repeated report starts the rest again.
 - A study's counts go with its name, and outlast a change of plan. So a new season needs a new name or a new data folder. If a quota or the tank is cut below what's already used, nothing more is added to it.
-- Time is the server's clock, and the station's offset doesn't follow daylight saving. Setting the clock back renews no quota and shortens no rest. A read that seems earlier than its tag's last one is part of that passage.
+- Time is the server's clock, and the station's offset doesn't follow daylight saving. Setting the clock back renews no quota, and shortens no rest or passage. A passage's gap runs from the latest time of any of its reads, and a read that seems earlier than that is part of it.
 - Requests are saved one at a time. One that has waited half a second for its turn gets `RETRY`, and isn't counted. So a stalled disk credits at most the one fish that was being written, whose verdict comes late.
 - The token needs at least 16 bytes, and can't contain a space. Whoever has it may send any request.
 - Names have up to 32 lower-case letters, digits and hyphens. Quotas, intervals and the tank go up to a million, and a rest is from an hour to 366 days.

@@ -91,10 +91,21 @@ fn Model.judge(self, tag: Tag, water: Celsius?, at: Int) -> Verdict {
   if is_held { :pass(:room_held) } else { :divert(takers) }
 }
 
+// Whether this time is soon enough after any of the reads in the fish's latest passage.
+fn Model.continues_passage(self, tag: Tag, at: Int) -> Bool {
+  for event in reverse @diary {
+    if event.tag != tag { continue }
+    if at <= event.at + @plan.station.passage_gap_seconds { return true }
+    if event.kind is :first_read(_) { break }
+  }
+
+  false
+}
+
 fn Model.read(edit self, tag: Tag, water: Celsius?, at: Int) -> Verdict {
   if @diary.last_where(event => event.tag == tag) is some(latest)
       and latest.kind is :first_read(earlier) | :repeat(earlier)
-      and at <= latest.at + @plan.station.passage_gap_seconds {
+      and @continues_passage(tag, at) {
     verdict = copy earlier
     @diary.push(Event { tag, at, kind: :repeat(verdict) })
     return verdict

@@ -65,6 +65,11 @@ pub State is saved_state.Stored {
 // An antenna's read of a tag. `water` is none if the controller has no temperature.
 pub data Read { tag: Tag, water: Celsius? }
 
+spec fn State.is_repeat(self, station: Station, tag: Tag, now: Moment) -> Bool {
+  @passages.row(tag) is some(passage)
+    and now - passage.last_read <= 1s * station.passage_gap_seconds
+}
+
 spec fn State.is_resting(self, station: Station, tag: Tag, now: Moment) -> Bool {
   @tank.row(tag) is not none
     or (@handled_at.row(tag) is some(then) and now - then < 1h * station.rest_hours)
@@ -78,17 +83,25 @@ spec fn State.is_due(self, plan: Plan, name: Name, tag: Tag, day: time.Date) -> 
 pub fn State.answer(edit self, plan: Plan, read: Read, now: Moment) -> Verdict {
   spec before = old self
   spec station = plan.station
-  spec is_repeat = before.passages.row(read.tag) is some(passage)
-    and now - passage.last_read <= 1s * station.passage_gap_seconds
+  spec is_repeat = before.is_repeat(station, read.tag, now)
 
   // **Repeats.** Every read is remembered, and one that follows soon enough gets the same verdict
   // and counts for nothing.
-  claim @passages.row(read.tag) == Passage { verdict: result, last_read: now }
+  claim @passages.row(read.tag) == Passage {
+    verdict: result,
+    last_read: max(now, before.passages.row(read.tag)?.last_read else now),
+  }
+
   claim @passages.differs_only_at(before.passages, read.tag)
   claim if is_repeat {
     before.passages.row(read.tag)?.verdict == result
       and identical(@tallies, before.tallies)
       and identical(@tank, before.tank)
+  }
+
+  // Whatever the clock says, no read brings the end of a passage forward.
+  claim every tag: Tag, moment: Moment {
+    if before.is_repeat(station, tag, moment) { @is_repeat(station, tag, moment) }
   }
 
   // **Welfare.** No passage is diverted if that could harm the fish.
@@ -148,7 +161,10 @@ pub fn State.answer(edit self, plan: Plan, read: Read, now: Moment) -> Verdict {
   }
 
   verdict = @ongoing_verdict(plan.station, read.tag, now) else @judge(plan, read, now)
-  @passages.put(read.tag, Passage { verdict, last_read: now })
+
+  // A clock that was set back mustn't end the passage early.
+  last_read = max(now, @passages.get(read.tag)?.last_read else now)
+  @passages.put(read.tag, Passage { verdict, last_read })
   verdict
 }
 

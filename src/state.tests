@@ -164,6 +164,18 @@ test "a longer silence begins a new passage" {
   expect ladder.read(0) == :divert(["a"])
 }
 
+test "a clock that goes back and returns doesn't split a passage" {
+  (interval, verdict) = each((1, Verdict.divert(["a"])), (2, Verdict.pass(:not_wanted)))
+  var ladder = Ladder([("a", study(interval: interval))])
+  for now in [noon, noon - 2m, noon + 1s] {
+    ladder.now = now
+    expect ladder.read(0) == verdict
+  }
+
+  ladder.now += 60s + 1ms
+  expect ladder.read(0) != verdict
+}
+
 test "a fish that's handled and put back at once isn't diverted again" {
   var ladder = Ladder([("a", study())])
   expect ladder.read(0) == :divert(["a"])
