@@ -241,3 +241,34 @@ test "old passages are cleaned up, but the tank and the rests are kept" {
     }
   })
 }
+
+test "a passage keeps its verdict through a cleanup" {
+  with_server(() => {
+    expect send("READ 3DD.00000000A1 25") == "PASS 3DD.00000000A1 too_warm"
+    wait(2h - 20s)
+    expect send("READ 3DD.00000000B1 12") == "DIVERT 3DD.00000000B1 genetics"
+    expect send("READ 3DD.00000000B2 25") == "PASS 3DD.00000000B2 too_warm"
+    expect stored_rows("passages").size == 3
+
+    wait(40s)
+    expect stored_rows("passages").size == 2
+    expect send("READ 3DD.00000000B1 25") == "DIVERT 3DD.00000000B1 genetics"
+    expect send("READ 3DD.00000000B2 12") == "PASS 3DD.00000000B2 too_warm"
+  })
+}
+
+test "a cleanup that fails is tried again, and the server carries on" {
+  with_server(() => {
+    since = checkpoint()
+    expect send("READ 3DD.00000000A1 25") == "PASS 3DD.00000000A1 too_warm"
+    wait(2h - 20s)
+    set_disk_fault(:full)
+    wait(40s)
+    expect since.was_logged("can't remove old passages")
+
+    set_disk_fault(:ok)
+    wait(61m)
+    expect stored_rows("passages").is_empty()
+    expect send("READ 3DD.00000000A1 12") == "DIVERT 3DD.00000000A1 genetics,telemetry"
+  })
+}

@@ -229,10 +229,37 @@ pub fn State.mark_handled(edit self, tag: Tag, now: Moment) {
   @handled_at.put(tag, max(now, @handled_at.get(tag) else now))
 }
 
+spec fn State.is_over(self, tag: Tag, now: Moment) -> Bool {
+  @passages.row(tag) is some(passage) and now - passage.last_read > 1s * max_gap_seconds
+}
+
 // Removes up to `limit` passages that are over under any plan, and returns how many.
 pub fn State.forget_old_passages(edit self, now: Moment, limit: Size) -> Size {
   claim identical(self, State { ..old self, passages: @passages })
 
+  // Each passage is left just as it was, or else was over and is gone.
+  claim every tag: Tag {
+    @passages.row(tag) == (old @passages).row(tag)
+      or ((old self).is_over(tag, now) and @passages.row(tag) is none)
+  }
+
+  // Each batch makes headway, and a short one means that there's no more to do.
+  claim result <= limit
+  claim if result > 0 {
+    any tag: Tag { (old self).is_over(tag, now) and @passages.row(tag) is none }
+  }
+
+  claim if result < limit {
+    every tag: Tag { not @is_over(tag, now) }
+  }
+
+  // `remove_range_by` would do the same, but a proof can't tell which rows that removes.
   cutoff = now - 1s * max_gap_seconds
-  @passages.remove_range_by(it => it.last_read, :before(cutoff), limit).size
+  ended = @passages.all_by(it => it.last_read).before(cutoff).limit(limit).keys()
+  for tag in ended { @passages.remove(tag) }
+  prove if ended.first() is some(tag) {
+    (old self).is_over(tag, now) and @passages.row(tag) is none
+  }
+
+  ended.size
 }
