@@ -4,7 +4,7 @@ import server/saved_state
 import server/store
 import ./plan { Celsius, Name, Places, Plan, Station, max_gap_seconds }
 import ./tag { Tag }
-import ./tallies { Tallies }
+import ./tallies { Tallies, is_followed }
 import ./verdict { Reason, Verdict }
 
 // No river is colder, but a broken probe can say that it is.
@@ -139,6 +139,22 @@ pub fn State.answer(edit self, plan: Plan, read: Read, now: Moment) -> Verdict {
       @tallies.taken(name) <= study.season_quota
         and @tallies.taken_on(name, today) <= study.daily_quota
     }
+  }
+
+  // **Intervals.** A study's interval starts again with each fish that it takes. Any other fish
+  // that it follows counts once, whatever the verdict, unless it's resting.
+  spec is_counted = not is_repeat and not before.is_resting(station, read.tag, now)
+  claim every name: Name {
+    @tallies.skipped(name)
+      == if is_counted and result.credits(name) {
+        0
+      } else if is_counted
+          and plan.group_by_tag.get(read.tag) is some(group)
+          and is_followed(plan.studies, name, group, today) {
+            before.tallies.skipped(name) + 1
+          } else {
+            before.tallies.skipped(name)
+          }
   }
 
   // **Sampling.** A fish is diverted for just the studies that are due it, and never for none.

@@ -24,10 +24,24 @@ pub spec fn Tallies.taken_on(self, name: Name, day: time.Date) -> Int {
   @daily.row((name, day)) else 0
 }
 
+pub spec fn Tallies.skipped(self, name: Name) -> Int { @season.row(name)?.skipped else 0 }
+
+// Whether a fish of this group counts toward the study's interval on this day.
+pub spec fn is_followed(
+  studies: Map<Name, Study>,
+  name: Name,
+  group: Name,
+  day: time.Date,
+) -> Bool {
+  studies.get(name) is some(study)
+    and study.groups.has(group)
+    and study.first_day.day_number() <= day.day_number() <= study.last_day.day_number()
+}
+
 pub fn Tallies.standing(self, name: Name, study: Study, day: time.Date) -> Standing {
   claim result.name == name and result.study == study and result.day == day
   claim result.taken_today == @taken_on(name, day) and result.taken_in_season == @taken(name)
-  claim result.skipped == (@season.row(name)?.skipped else 0)
+  claim result.skipped == @skipped(name)
 
   season = @season.get(name) else Season {}
   Standing {
@@ -95,6 +109,15 @@ pub fn Tallies.record(
     @taken_on(name, other)
       == (old self).taken_on(name, other)
         + if other == day and studies.has(name) and verdict.credits(name) { 1 } else { 0 }
+  }
+
+  claim every name: Name {
+    @skipped(name)
+      == if studies.has(name) and verdict.credits(name) {
+        0
+      } else {
+        (old self).skipped(name) + if is_followed(studies, name, group, day) { 1 } else { 0 }
+      }
   }
 
   for name, study in studies {
