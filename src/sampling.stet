@@ -23,23 +23,38 @@ fn target(study: Study, day: time.Date) -> Quota {
   (study.season_quota * days_so_far).ceil_div(season_days)
 }
 
-pub fn Standing.shortfall(self) -> Quota { max(target(@study, @day) - @taken_in_season, 0) }
+// Whether this many fish are fewer than an even pace would give the study by the end of the day.
+pub spec fn Standing.is_behind_with(self, fish: Int) -> Bool {
+  days_so_far = @day.day_number() - @study.first_day.day_number() + 1
+  season_days = @study.last_day.day_number() - @study.first_day.day_number() + 1
+  fish * season_days < @study.season_quota * min(days_so_far, season_days)
+}
+
+pub fn Standing.shortfall(self) -> Quota {
+  // It's the fewest fish that would catch the study up.
+  claim not @is_behind_with(@taken_in_season + result)
+  claim result == 0 or @is_behind_with(@taken_in_season + result - 1)
+
+  max(target(@study, @day) - @taken_in_season, 0)
+}
+
+// Whether the study is in season, has some of the day's quota left, and is behind an even pace.
+pub spec fn Standing.may_take_more(self) -> Bool {
+  @study.first_day.day_number() <= @day.day_number() <= @study.last_day.day_number()
+    and @taken_today < @study.daily_quota
+    and @is_behind_with(@taken_in_season)
+}
 
 // Whether the study may have another fish today.
 fn Standing.is_open(self) -> Bool {
+  claim result == @may_take_more()
+
   @study.is_in_season(@day) and @taken_today < @study.daily_quota and @shortfall() > 0
 }
 
-// Whether the study asked for this group, is in season, has some of the day's quota left, is behind
-// an even pace, and has waited out its interval.
+// Whether the study asked for this group, may take more, and has waited out its interval.
 pub spec fn Standing.is_due(self, group: Name) -> Bool {
-  days_so_far = @day.day_number() - @study.first_day.day_number() + 1
-  season_days = @study.last_day.day_number() - @study.first_day.day_number() + 1
-  @study.groups.has(group)
-    and 1 <= days_so_far <= season_days
-    and @taken_today < @study.daily_quota
-    and @taken_in_season * season_days < @study.season_quota * days_so_far
-    and @skipped + 1 >= @study.interval
+  @study.groups.has(group) and @may_take_more() and @skipped + 1 >= @study.interval
 }
 
 // A study that's due a fish stays due until it gets one.
@@ -53,6 +68,22 @@ fn Standing.wants(self, group: Name) -> Bool {
 // a small one.
 fn Standing.is_further_behind(self, other: Standing) -> Bool {
   @shortfall() * other.study.season_quota > other.shortfall() * @study.season_quota
+}
+
+// Whether this study lacks a greater share of its sample than every study that's due the fish.
+pub spec fn Standing.outranks(self, standings: [Standing], group: Name) -> Bool {
+  every other in standings {
+    if other.is_due(group) {
+      other.shortfall() * @study.season_quota < @shortfall() * other.study.season_quota
+    }
+  }
+}
+
+// How many of the tank's places a fish of this group may not have.
+pub spec fn held_places(standings: [Standing], group: Name, tank_places: Places) -> Int {
+  needier =
+    standings.count(standing => standing.may_take_more() and standing.outranks(standings, group))
+  min(needier, tank_places / 2)
 }
 
 // One fish serves every study that wants it. But a place is held for each open study that's further
@@ -72,8 +103,30 @@ pub fn choose(standings: [Standing], group: Name, room: Places, tank_places: Pla
     if standing.is_due(group) and 2 * room > tank_places { result is :divert(_) }
   }
 
+  spec is_wanted = any standing in standings { standing.is_due(group) }
+  claim match result {
+    :pass(:not_wanted) => not is_wanted
+    :pass(:room_held) => is_wanted and room <= held_places(standings, group, tank_places)
+    :pass(_) => false
+    :divert(_) => room > held_places(standings, group, tank_places)
+  }
+
+  // The study that's furthest behind is never refused a free place.
+  claim every neediest in standings {
+    if neediest.is_due(group) and room > 0 and result is :pass(_) {
+      any other in standings {
+        other.shortfall() * neediest.study.season_quota
+          > neediest.shortfall() * other.study.season_quota
+      }
+    }
+  }
+
   takers = standings.filter(standing => standing.wants(group))
   if takers.is_empty() { return :pass(:not_wanted) }
+
+  prove every other in standings {
+    takers.all(taker => other.is_further_behind(taker)) == other.outranks(standings, group)
+  }
 
   needier = standings.count(
     other => other.is_open() and takers.all(taker => other.is_further_behind(taker))

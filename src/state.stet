@@ -79,6 +79,22 @@ spec fn State.is_due(self, plan: Plan, name: Name, tag: Tag, day: time.Date) -> 
   plan.group_by_tag.get(tag) is some(group) and @tallies.is_due(plan.studies, name, group, day)
 }
 
+// README.md's table of the reasons for a new passage to pass. It's none if the fish is diverted.
+spec fn State.reason_to_pass(self, plan: Plan, read: Read, now: Moment) -> Reason? {
+  station = plan.station
+  if @is_resting(station, read.tag, now) { return :recently_handled }
+  group = plan.group_by_tag.get(read.tag) else return :unknown_tag
+  celsius = read.water else return :no_temperature
+  if celsius < -2 { return :no_temperature }
+  if celsius > station.max_water_celsius { return :too_warm }
+  if @tank.size() >= station.tank_places { return :tank_full }
+
+  today = station.day_of(now)
+  if every name: Name { not @is_due(plan, name, read.tag, today) } { return :not_wanted }
+  held = @tallies.held_places(plan.studies, group, today, station.tank_places)
+  if @tank.size() + held >= station.tank_places { :room_held } else { none }
+}
+
 // Judges a passage at its first read, and repeats that verdict for the rest.
 pub fn State.answer(edit self, plan: Plan, read: Read, now: Moment) -> Verdict {
   spec before = old self
@@ -173,6 +189,15 @@ pub fn State.answer(edit self, plan: Plan, read: Read, now: Moment) -> Verdict {
         and -2 <= celsius <= station.max_water_celsius
         and 2 * before.tank.size() < station.tank_places {
       result.credits(name)
+    }
+  }
+
+  // **Reasons.** A new passage passes for the first reason that applies, and is diverted if none
+  // does.
+  claim if not is_repeat {
+    match before.reason_to_pass(plan, read, now) {
+      some(reason) => result == :pass(reason)
+      none => result is :divert(_)
     }
   }
 

@@ -64,6 +64,20 @@ pub spec fn Tallies.is_due(
   studies.get(name) is some(study) and @standing(name, study, day).is_due(group)
 }
 
+pub spec fn Tallies.held_places(
+  self,
+  studies: Map<Name, Study>,
+  group: Name,
+  day: time.Date,
+  tank_places: Places,
+) -> Int {
+  sampling.held_places(
+    studies.map((name, study) => @standing(name, study, day)),
+    group,
+    tank_places,
+  )
+}
+
 // Decides on a fish that could safely be diverted.
 pub fn Tallies.choose(
   self,
@@ -86,6 +100,14 @@ pub fn Tallies.choose(
     if result.credits(name) {
       @taken(name) < study.season_quota and @taken_on(name, day) < study.daily_quota
     }
+  }
+
+  spec is_wanted = any name: Name { @is_due(studies, name, group, day) }
+  claim match result {
+    :pass(:not_wanted) => not is_wanted
+    :pass(:room_held) => is_wanted and room <= @held_places(studies, group, day, tank_places)
+    :pass(_) => false
+    :divert(_) => room > @held_places(studies, group, day, tank_places)
   }
 
   standings = studies.map((name, study) => @standing(name, study, day))
