@@ -79,6 +79,10 @@ fn invalid(reason: LogLine) -> settings.Invalid { settings.invalid("--plan", rea
 
 // The offset is fixed, so every day is 24 hours long.
 pub fn Station.day_of(self, moment: Moment) -> time.Date {
+  // Dates only cover the years 0 to 9999.
+  spec days = (moment.ms() + 60_000 * @utc_offset_minutes).floor_div(86_400_000)
+  claim if -719_528 <= days <= 2_932_896 { result.day_number() == days }
+
   time.date(moment + 1m * @utc_offset_minutes)
 }
 
