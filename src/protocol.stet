@@ -1,14 +1,49 @@
 // The text of requests and replies. README.md describes the protocol.
 import ./plan { Celsius, Name }
 import ./state { Read }
-import ./tag { Tag, parse_tag }
+import ./tag { Tag, parse_tag, spells_tag }
 import ./verdict { Verdict }
 
 pub type Request = read(Read) | handled(Tag) | tank(after: Tag?) | study(Name)
 
 pub type Mistake = bad_request | bad_tag | bad_temperature | unknown_study
 
+spec fn spells_water(word: [u8], water: Celsius?) -> Bool {
+  if water is some(celsius) {
+    word.utf8() is some(text) and Celsius.read(text) == celsius
+  } else {
+    word == "-"
+  }
+}
+
+// Whether the line is a READ of just this tag and temperature.
+pub spec fn spells_read(line: [u8], read: Read) -> Bool {
+  words = line.word_list()
+  is_utf8(line)
+    and words.size == 3
+    and words[0] == "READ"
+    and spells_tag(words[1], read.tag)
+    and spells_water(words[2], read.water)
+}
+
+// Whether the line reports that just this fish was handled.
+pub spec fn spells_handled(line: [u8], tag: Tag) -> Bool {
+  words = line.word_list()
+  is_utf8(line) and words.size == 2 and words[0] == "HANDLED" and spells_tag(words[1], tag)
+}
+
 pub fn parse(line: [u8]) -> Request fails Mistake {
+  // The requests that change something are taken just as they were sent, and none is refused.
+  claim if succeeds and result is :read(read) { spells_read(line, read) }
+  claim if succeeds and result is :handled(tag) { spells_handled(line, tag) }
+  claim every read: Read {
+    if spells_read(line, read) { succeeds and result == :read(read) }
+  }
+
+  claim every tag: Tag {
+    if spells_handled(line, tag) { succeeds and result == :handled(tag) }
+  }
+
   text = line.utf8() else fail :bad_request
   match text.words().list() {
     ["READ", tag, water] => :read(Read { tag: read_tag(tag), water: read_water(water) })

@@ -9,8 +9,19 @@ fn is_tag(text: Str) -> Bool {
 
 fn is_hex(digits: [u8]) -> Bool { digits.all(digit => digit is '0'..='9' | 'A'..='F') }
 
-// Accepts either case.
-pub fn parse_tag(word: Str) -> Tag? { Tag.of(word.upper_ascii()) }
+// Whether the word is this tag, in either case.
+pub spec fn spells_tag(word: [u8], tag: Tag) -> Bool {
+  word.size == tag.size and every i in 0..word.size { word[i].upper_ascii() == tag[i] }
+}
+
+pub fn parse_tag(word: Str) -> Tag? {
+  claim if result is some(tag) { spells_tag(word, tag) }
+  claim every tag: Tag {
+    if spells_tag(word, tag) { result == tag }
+  }
+
+  Tag.of(word.upper_ascii())
+}
 
 expect parse_tag("3dd.003bc95f21") == "3DD.003BC95F21"
 

@@ -1,0 +1,11 @@
+const fish: Tag = "3DD.003BC95F21"
+
+test "a temperature is read exactly" (water: Celsius) {
+  expect parse("READ 3dd.003bc95f21 {water}\r\n") == :read(Read { tag: fish, water })
+}
+
+test "a request is refused if it has an extra word, or isn't text" {
+  expect parse("READ {fish} 2 5") fails :bad_request
+  expect parse("HANDLED {fish}\nHANDLED {fish}") fails :bad_request
+  expect parse(concat(["READ {fish} 2", [0xff]])) fails :bad_request
+}
