@@ -63,10 +63,49 @@ fn read_water(word: Str) -> Celsius? fails Mistake {
   celsius
 }
 
+// Whether a controller that splits the line at its spaces and commas finds just this verdict.
+pub spec fn spells_verdict(line: [u8], tag: Tag, verdict: Verdict) -> Bool {
+  words = line.parts(' ')
+  words.size == 3 and words[1] == tag and match verdict {
+    :pass(reason) => words[0] == "PASS" and words[2] == reason.name
+    :divert(studies) => words[0] == "DIVERT" and words[2].parts(',') == studies
+  }
+}
+
+proof fn words_split_apart(first: [u8], tag: Tag, last: [u8]) {
+  require not first.has(' '), not last.has(' ')
+  claim (first + " " + tag + " " + last).parts(' ') == [first, tag, last]
+
+  prove not tag.bytes.has(' ')
+
+  parts_join(first, ' ', tag)
+  parts_join(first + " " + tag, ' ', last)
+}
+
+proof fn names_split_apart(names: [Name]) {
+  claim not names.join(",").has(' ')
+  claim names.is_empty() or names.join(",").parts(',') == names
+
+  if names.last() is some(last) {
+    others = names[..names.size - 1]
+    names_split_apart(others)
+    parts_join(others.join(","), ',', last)
+  }
+}
+
 pub fn verdict_line(tag: Tag, verdict: Verdict) -> Text {
+  claim verdict == :divert([]) or spells_verdict(result, tag, verdict)
+
   match verdict {
-    :pass(reason) => "PASS {tag} {reason.name}"
-    :divert(studies) => "DIVERT {tag} {studies.join(",")}"
+    :pass(reason) => {
+      proof words_split_apart("PASS", tag, reason.name)
+      "PASS {tag} {reason.name}"
+    }
+    :divert(studies) => {
+      proof names_split_apart(studies)
+      proof words_split_apart("DIVERT", tag, studies.join(","))
+      "DIVERT {tag} {studies.join(",")}"
+    }
   }
 }
 
