@@ -16,8 +16,14 @@ import server/saved_state
 import ./cleanup
 import ./plan { Plan }
 import ./requests { Turns }
-import ./state { database }
+import ./state { State, database }
 import ./udp
+
+// Nothing goes round the functions whose claims follow a read from its datagram to its reply.
+claim never uses Udp.reply except [udp.answer]
+claim never uses requests.respond except [udp.answer]
+claim never uses State.answer except [requests.respond]
+claim never uses State.mark_handled except [requests.respond]
 
 data Options is cli.Cli {
   listen: net.Address,  // where requests arrive, over UDP

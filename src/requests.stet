@@ -1,10 +1,11 @@
 // Carries out a request. A change is on disk before its reply is sent.
 import semaphore
 import server/rules
+import server/saved_state
 import ./plan { Plan }
 import ./protocol
 import ./reports
-import ./state { State, database }
+import ./state { Read, State, database }
 import ./tag { Tag }
 
 // The store would queue any number of changes behind a stalled disk, and so credit studies with
@@ -14,7 +15,34 @@ pub shared port Turns = semaphore.Semaphore
 
 const max_wait = 500ms
 
+spec fn was_saved(reply: Text) -> Bool { saved_state.Database<State>.change<Text> returned reply }
+
 pub fn respond(plan: Plan, line: [u8]) -> Text {
+  // Only the fish that the line names is judged or marked, and by the temperature that it gives.
+  claim before State.answer(_, judged_by, read, _) {
+    protocol.spells_read(line, read) and identical(judged_by, plan)
+  }
+
+  claim before State.mark_handled(_, tag, _) { protocol.spells_handled(line, tag) }
+
+  // A reply tells what was done once that's saved. It's RETRY only if the save or its wait failed.
+  claim every read: Read {
+    if protocol.spells_read(line, read) {
+      (semaphore.with_permit failed and result == "RETRY {read.tag}")
+        or (was_saved(result)
+          and any State.answer(_, _, _, _) returned verdict {
+            result == protocol.verdict_line(read.tag, verdict)
+          })
+    }
+  }
+
+  claim every tag: Tag {
+    if protocol.spells_handled(line, tag) {
+      (semaphore.with_permit failed and result == "RETRY {tag}")
+        or (was_saved(result) and State.mark_handled called and result == "HANDLED {tag}")
+    }
+  }
+
   request = protocol.parse(line) catch mistake { return protocol.error_line(mistake) }
   match request {
     :read(read) =>

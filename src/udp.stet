@@ -34,6 +34,17 @@ fn answer(socket: net.Socket, token: keys.Key, plan: Plan, datagram: Datagram) {
   claim before requests.respond(_, _) { keys.equal(token, _) returned some(_) }
   claim before Udp.reply(_, _, _) { keys.equal(token, _) returned some(_) }
 
+  // What follows the token is carried out once, and its sender gets the reply unchanged.
+  claim before requests.respond(judged_by, line) {
+    line == (datagram.bytes.cut(' ').1 else []) and identical(judged_by, plan)
+  }
+
+  claim requests.respond.calls.size <= 1
+  claim after requests.respond(_, _) returned _ { Udp.reply called }
+  claim before Udp.reply(_, to, bytes) {
+    to == datagram.sender and any requests.respond(_, _) returned reply { bytes == reply + "\n" }
+  }
+
   // A stranger gets no reply, since a sender's address can be forged to flood someone else.
   (given, request) = datagram.bytes.cut(' ')
   matched = keys.equal(token, given) catch e { return Log.line("can't check a token: {e}") }
