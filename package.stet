@@ -5,3 +5,4 @@ limits src/main.stet
   may listen on $--listen
   may read $BACKUP_SENT, $--plan
   may edit $DATA, data
+  only src/access may use settings.Secret.expose

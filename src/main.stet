@@ -4,11 +4,9 @@
 must only panic explicitly
 
 import cli
-import keys
 import net
 import semaphore
 import serving
-import settings
 import system
 import tasks
 import server/config
@@ -17,6 +15,7 @@ import ./cleanup
 import ./plan { Plan }
 import ./requests { Turns }
 import ./state { State, database }
+import ./access { Token }
 import ./udp
 
 // Nothing goes round the functions whose claims follow a read from its datagram to its reply.
@@ -30,16 +29,7 @@ data Options is cli.Cli {
   plan: cli.File,       // the station's limits, the release groups and the studies, as JSON
 }
 
-fn read_token() -> keys.Key {
-  token = Keys.get("STATION_TOKEN") else fail settings.invalid("STATION_TOKEN", "must be set")
-  if not keys.has_min_size(token, 16) {
-    fail settings.invalid("STATION_TOKEN", "must have at least 16 bytes")
-  }
-
-  token
-}
-
-fn serve_until_stopped(address: net.Address, token: keys.Key, loaded: Plan) {
+fn serve_until_stopped(address: net.Address, token: Token, loaded: Plan) {
   socket = net.listen_udp(address.host, address.port)
   port = LocalPort.of_socket(socket) else panic("the socket is open")
   Console.line("listening on {address.line_with_port(port)}")
@@ -53,7 +43,7 @@ fn serve_until_stopped(address: net.Address, token: keys.Key, loaded: Plan) {
 fn main() {
   system.private_file_modes()  // so that this machine's other users can't read what it saves
   options = cli.read<Options>("salmon-gate")
-  token = read_token()
+  token = Token.from_env()
   loaded = plan.load(options.plan.path())
   Log.line("the plan has {loaded.studies.size} studies and {loaded.group_by_tag.size} tags")
   _serving = serving.begin()

@@ -75,6 +75,37 @@ test "the server won't start without a long enough token" {
   })
 }
 
+test "the server won't start with a token that no request could carry, and doesn't log it" {
+  (unusable, complaint) = each(
+    ("{token} {token}", "can't contain a space"),
+    (" {token}", "can't contain a space"),
+    ("{token} ", "can't contain a space"),
+    (token.pad_end(474, 'x'), "at most 473 bytes"),
+  )
+  scenarios.run(
+    main,
+    autostart: false,
+    settings: ["STATION_TOKEN={unusable}"],
+    files: [("plan.json", example_plan)],
+    () => {
+      since = checkpoint()
+      expect start_command("--listen 127.0.0.1:8090 --plan plan.json").wait_for_exit(5s) == 2
+      expect since.was_logged(complaint) and not since.was_logged(token)
+    },
+  )
+}
+
+test "the longest token leaves room for a study's longest name" {
+  (longest, name) = (token.pad_end(473, 'x'), "g".repeat(32))
+  with_server(example_plan.replace("genetics", name), () => {
+    start(["STATION_TOKEN={longest}"])
+    expect send_datagram("{longest} READ 3DD.00000000B1 12.0625\r\n")
+      == "DIVERT 3DD.00000000B1 {name}"
+    expect send_datagram("{longest} STUDY {name}").contains("today=1/3")
+    expect send("TANK") == ""
+  })
+}
+
 test "the server won't start on a plan with a mistake" {
   scenarios.run(
     main,

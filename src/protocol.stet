@@ -4,6 +4,8 @@ import ./state { Read }
 import ./tag { Tag, parse_tag, spells_tag }
 import ./verdict { Verdict }
 
+pub const max_request_size = 512  // in bytes, including the token
+
 pub type Request = read(Read) | handled(Tag) | tank(after: Tag?) | study(Name)
 
 pub type Mistake = bad_request | bad_tag | bad_temperature | unknown_study

@@ -1,18 +1,18 @@
 // Receives datagrams, and replies to those that begin with the station's token.
-import keys
 import net
 import tasks
 import ./plan { Plan }
+import ./protocol { max_request_size }
 import ./requests
+import ./access { Token }
 
-const max_request_size = 512
 const time_to_finish = 5s
 
 data Datagram { sender: net.Peer, bytes: List<u8> }
 
 // Gives each datagram a task of its own. Returns true if it was canceled, and false if the socket
 // failed.
-pub fn serve(socket: net.Socket, token: keys.Key, plan: Plan) -> Bool {
+pub fn serve(socket: net.Socket, token: Token, plan: Plan) -> Bool {
   tasks.workers<Datagram>(
     limits: tasks.request_limits,
     () => next_datagram(socket),
@@ -30,9 +30,9 @@ fn next_datagram(socket: net.Socket) -> tasks.Next<Datagram> {
   }
 }
 
-fn answer(socket: net.Socket, token: keys.Key, plan: Plan, datagram: Datagram) {
-  claim before requests.respond(_, _) { keys.equal(token, _) returned some(_) }
-  claim before Udp.reply(_, _, _) { keys.equal(token, _) returned some(_) }
+fn answer(socket: net.Socket, token: Token, plan: Plan, datagram: Datagram) {
+  claim before requests.respond(_, _) { datagram.bytes.cut(' ').0 == token.text() }
+  claim before Udp.reply(_, _, _) { datagram.bytes.cut(' ').0 == token.text() }
 
   // What follows the token is carried out once, and its sender gets the reply unchanged.
   claim before requests.respond(judged_by, line) {
@@ -47,8 +47,7 @@ fn answer(socket: net.Socket, token: keys.Key, plan: Plan, datagram: Datagram) {
 
   // A stranger gets no reply, since a sender's address can be forged to flood someone else.
   (given, request) = datagram.bytes.cut(' ')
-  matched = keys.equal(token, given) catch e { return Log.line("can't check a token: {e}") }
-  if matched is none { return }
+  if not token.matches(given) { return }
 
   // A shutdown lets the request finish. If its reply is lost, the client asks again.
   tasks.uncanceled(time_to_finish, () => {
