@@ -67,6 +67,23 @@ test "a datagram without the token gets no reply, and changes nothing" {
   })
 }
 
+test "a datagram of over 512 bytes gets no reply, changes nothing, and doesn't spoil the next" {
+  with_server(() => {
+    for size in [513, 1_024, 65_507] {
+      for request in ["READ 3DD.00000000B1 12", "HANDLED 3DD.00000000B1", "TANK"] {
+        expect send_datagram("{token} {request}".pad_end(size)) == ""
+      }
+    }
+
+    // If this were cut to fit, 25 degrees would become 2.
+    expect send_datagram("{token} READ 3DD.00000000B1".pad_end(511) + "25") == ""
+    expect stored_rows("passages").is_empty() and stored_rows("handled_at").is_empty()
+
+    longest = "{token} READ 3DD.00000000B1".pad_end(510) + "25"
+    expect send_datagram(longest) == "PASS 3DD.00000000B1 too_warm"
+  })
+}
+
 test "the server won't start without a long enough token" {
   scenarios.run(main, autostart: false, settings: each([], ["STATION_TOKEN=short"]), () => {
     since = checkpoint()

@@ -66,6 +66,15 @@ fn check(reply: Str, expected: Str) {
   if reply != expected { panic("expected {expected}, but got {reply}") }
 }
 
+// A real socket can cut a datagram to fit, which would leave a valid request here.
+fn check_is_ignored(port: net.Port, request: Str, size: Size) {
+  :ok(socket) = Udp.connect("127.0.0.1", port) else panic("there's no socket")
+  if Udp.write(socket, "{token} {request}".pad_end(size)) is not :sent { panic("it wasn't sent") }
+  var bytes = List<u8>()
+  received = tasks.limit_waits(500ms, () => Udp.receive(socket, edit bytes, 65_507))
+  if received is not :timed_out { panic("a datagram of {size} bytes wasn't ignored") }
+}
+
 fn expected_verdict(number: Int) -> Text {
   if number >= quota { return "PASS {fish(number)} not_wanted" }
   "DIVERT {fish(number)} {study_names().join(",")}"
@@ -76,6 +85,7 @@ fn main() {
   io.save("plan.json", largest_plan())
 
   first = start_server(port)
+  for size in [513, 9_000] { check_is_ignored(port, "HANDLED {fish(0)}", size) }
   for number in 0..fish_count {
     for reply in tasks.map_index(3, _ => ask(port, "READ {fish(number)} 12.5")) {
       check(reply, expected_verdict(number))
