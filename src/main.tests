@@ -2,7 +2,7 @@
 import tasks
 import server/scenarios {
   checkpoint, move_clock, power_loss, send_sigterm, set_disk_fault, start, start_command,
-  stored_rows, udp_connect_to, wait, write_bytes,
+  stored_rows, udp_connect_to, wait, write_bytes, write_file,
 }
 
 with scenarios
@@ -209,6 +209,97 @@ test "passages, counts, the tank and rests all outlast a power failure" {
     expect send("READ 3DD.00000000A2 12") == "DIVERT 3DD.00000000A2 genetics,telemetry"
     expect send("STUDY genetics").contains("today=2/3 season=2/730")
     expect send("TANK").starts_with("TANK 2/4")
+  })
+}
+
+// Restarts on the same data, with the example plan as these replacements leave it.
+fn restart_with(replacements: [(Str, Str)]) {
+  var plan_text: Text = example_plan
+  for (from, to) in replacements {
+    expect plan_text.contains(from)
+    plan_text = plan_text.replace(from, to)
+  }
+
+  write_file("plan.json", plan_text)
+  start([])
+}
+
+fn divert_two_for_genetics() {
+  for tag in ["3DD.00000000B1", "3DD.00000000B2"] {
+    expect send("READ {tag} 12") == "DIVERT {tag} genetics"
+  }
+}
+
+test "a quota that's cut to what's used, or below, gets nothing more until it's raised" {
+  (from, to, counts) = each(
+    (`"daily_quota": 3`, `"daily_quota": 2`, "today=2/2 season=2/730 shortfall=118"),
+    (`"daily_quota": 3`, `"daily_quota": 1`, "today=2/1 season=2/730 shortfall=118"),
+    (`"season_quota": 730`, `"season_quota": 2`, "today=2/3 season=2/2 shortfall=0"),
+    (`"season_quota": 730`, `"season_quota": 0`, "today=2/3 season=2/0 shortfall=0"),
+  )
+  with_server(() => {
+    divert_two_for_genetics()
+    restart_with([(from, to)])
+    expect send("READ 3DD.00000000A1 12") == "PASS 3DD.00000000A1 not_wanted"
+    expect send("READ 3DD.00000000A2 12") == "DIVERT 3DD.00000000A2 telemetry"
+    expect send("STUDY genetics") == "STUDY genetics 2027-03-01 {counts}"
+
+    restart_with([])
+    expect send("HANDLED 3DD.00000000A2") == "HANDLED 3DD.00000000A2"  // The last place is held.
+    expect send("READ 3DD.00000000B3 12") == "DIVERT 3DD.00000000B3 genetics"
+    expect send("READ 3DD.00000000A3 12") == "PASS 3DD.00000000A3 not_wanted"
+  })
+}
+
+test "a tank that's cut below its fish keeps them, and takes no more until a place is free" {
+  with_server(() => {
+    divert_two_for_genetics()
+    restart_with([(`"tank_places": 4`, `"tank_places": 1`)])
+    expect send("READ 3DD.00000000A1 12") == "PASS 3DD.00000000A1 tank_full"
+    expect send("TANK") == "TANK 2/1\n3DD.00000000B1 genetics\n3DD.00000000B2 genetics"
+
+    expect send("HANDLED 3DD.00000000B1") == "HANDLED 3DD.00000000B1"
+    expect send("READ 3DD.00000000A2 12") == "PASS 3DD.00000000A2 tank_full"
+    expect send("HANDLED 3DD.00000000B2") == "HANDLED 3DD.00000000B2"
+    expect send("READ 3DD.00000000A3 12") == "DIVERT 3DD.00000000A3 genetics,telemetry"
+  })
+}
+
+test "a study's counts go with its name, even through a plan that leaves it out" {
+  with_server(() => {
+    divert_two_for_genetics()
+    restart_with([("genetics", "diet")])
+    expect send("READ 3DD.00000000B1 12") == "DIVERT 3DD.00000000B1 genetics"
+    expect send("READ 3DD.00000000B3 12") == "DIVERT 3DD.00000000B3 diet"
+    expect send("STUDY diet").contains("today=1/3 season=1/730")
+    expect send("STUDY genetics") == "ERROR unknown_study"
+
+    wait(3h)  // A cleanup mustn't take its counts either.
+    restart_with([])
+    expect send("STUDY genetics").contains("today=2/3 season=2/730")
+  })
+}
+
+test "a new interval counts the fish that were skipped under the old one" {
+  with_server(() => {
+    expect send("READ 3DD.00000000A1 12") == "DIVERT 3DD.00000000A1 genetics"
+    restart_with([(`"interval": 2`, `"interval": 3`)])
+    expect send("READ 3DD.00000000A2 12") == "DIVERT 3DD.00000000A2 genetics"
+    expect send("READ 3DD.00000000A3 12") == "DIVERT 3DD.00000000A3 genetics,telemetry"
+  })
+}
+
+test "a new plan can lengthen a rest that was over, but can't change a passage's verdict" {
+  with_server(() => {
+    expect send("HANDLED 3DD.00000000A1") == "HANDLED 3DD.00000000A1"
+    move_clock(73h)
+    divert_two_for_genetics()
+
+    restart_with([(`"rest_hours": 72`, `"rest_hours": 74`), ("21.0", "10.0"), ("00B1", "00C1")])
+    expect send("READ 3DD.00000000A1 9") == "PASS 3DD.00000000A1 recently_handled"
+    divert_two_for_genetics()
+    expect send("READ 3DD.00000000B3 12") == "PASS 3DD.00000000B3 too_warm"
+    expect send("STUDY genetics").contains("today=2/3 season=2/730")
   })
 }
 

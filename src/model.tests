@@ -156,11 +156,24 @@ fn random_plan(edit rng: random.Rng) -> Plan {
   Plan { station, studies, group_by_tag }
 }
 
+// Groups and seasons stay as they are, since the model reads its whole diary by the present ones.
+fn change_limits(edit plan: Plan, edit rng: random.Rng) {
+  plan.station.tank_places = rng.below(6)
+  plan.station.rest_hours = 1 + rng.below(3)
+  plan.station.passage_gap_seconds = [1, 60, 3_600][rng.below(3)]
+  for _, edit study in plan.studies {
+    study.season_quota = rng.below(25)
+    study.daily_quota = rng.below(8)
+    study.interval = 1 + rng.below(3)
+  }
+}
+
 // Plays a few random days on both, and returns the verdicts.
-fn compare(seed: u64) -> List<Verdict> {
+fn compare(seed: u64, changes_limits: Bool = false) -> List<Verdict> {
   var rng = random.new(seed), state = State(), verdicts = List<Verdict>()
   var model = Model { plan: random_plan(edit rng) }, at = 86_400 * opening_day.day_number()
   for _ in 0..250 {
+    if changes_limits and rng.below(20) == 0 { change_limits(edit model.plan, edit rng) }
     at += clock_steps[rng.below(clock_steps.size)]
     (tag, now) = (fish(rng.below(13)), Moment.from_seconds(at))
     if rng.below(5) == 0 {
@@ -188,4 +201,8 @@ test "the station agrees with the model, on runs that reach every kind of verdic
   }
 
   expect verdicts.count(verdict => verdict is :divert(names) and names.size > 1) > 20
+}
+
+test "the station agrees with the model while its limits are raised and cut" (seed: u64) {
+  _ = compare(seed, changes_limits: true)
 }
