@@ -44,10 +44,11 @@ pub State is saved_state.Stored {
         or (after.handled_at.get(tag) is some(then) and then >= now and not after.passages.has(tag))
     })
 
-    tx.guard_rule(
+    kept_leaves_to_rest = tx.keeps_rule(
       "a fish that leaves the tank begins its rest, and its passage ends",
       leaves_to_rest,
     )
+    proved require kept_leaves_to_rest
 
     passages_last = after.passages.all_changes(before.passages, (tag, was, passage) => {
       passage is not none
@@ -55,10 +56,35 @@ pub State is saved_state.Stored {
         or (after.handled_at.get(tag) is some(then) and then >= now)
     })
 
-    tx.guard_rule(
+    kept_passages_last = tx.keeps_rule(
       "a passage is forgotten only once it's over, or its fish is handled",
       passages_last,
     )
+    proved require kept_passages_last
+
+    // The store doesn't know the plan, so this allows for the shortest gap that one could have.
+    verdicts_stand = after.passages.all_changes(before.passages, (_, was, passage) => {
+      (some(earlier), some(later)) = (was, passage) else return true
+      later.last_read == max(earlier.last_read, now)
+        and (later.verdict == earlier.verdict or now - earlier.last_read > 1s)
+    })
+
+    kept_verdicts_stand = tx.keeps_rule(
+      "a passage's time never goes back, and only a later read can change its verdict",
+      verdicts_stand,
+    )
+    proved require kept_verdicts_stand
+
+    rests_last = after.handled_at.all_changes(before.handled_at, (_, was, handled) => {
+      handled == max(was else now, now)
+    })
+
+    kept_rests_last = tx.keeps_rule("a handling is never forgotten or backdated", rests_last)
+    proved require kept_rests_last
+
+    kept_counts_last =
+      tx.keeps_rule("no study's count goes down", after.tallies.keeps_counts_of(before.tallies))
+    proved require kept_counts_last
   }
 }
 

@@ -289,10 +289,12 @@ test "only passages that are over are forgotten, a batch at a time" {
   expect ladder.read(0) == :divert(["a"])
 }
 
-// Returns whether the store's rules allow this edit, just after fish 0 was diverted.
+// Returns whether the store's rules allow this edit, just after fish 0 was diverted and fish 1 was
+// handled.
 fn is_allowed(make_edit: fn(edit State), now: Moment = noon) -> Bool {
   var ladder = Ladder([("a", study())])
   _ = ladder.read(0)
+  ladder.handle(1)
 
   var after = copy ladder.state, tx = saved_state.fake_tx("", now)
   make_edit(edit after)
@@ -310,4 +312,24 @@ test "the store refuses to lose track of a fish" {
 
   expect not is_allowed(state => state.passages.remove(fish(0)), now: noon + 1h)
   expect is_allowed(state => state.passages.remove(fish(0)), now: noon + 1h + 1ms)
+}
+
+fn State.rewrite_passage(edit self, verdict: Verdict, last_read: Moment) {
+  @passages.put(fish(0), Passage { verdict, last_read })
+}
+
+test "the store refuses to change a passage, except as a later read would" {
+  (diverted, passed) = (Verdict.divert(["a"]), Verdict.pass(:recently_handled))
+  expect is_allowed(state => state.rewrite_passage(diverted, noon + 1s), now: noon + 1s)
+  expect is_allowed(state => state.rewrite_passage(passed, noon + 2m), now: noon + 2m)
+  expect not is_allowed(state => state.rewrite_passage(passed, noon + 1s), now: noon + 1s)
+  expect not is_allowed(state => state.rewrite_passage(passed, noon), now: noon + 2m)
+  expect not is_allowed(state => state.rewrite_passage(diverted, noon - 2m), now: noon - 2m)
+}
+
+test "the store refuses to shorten a rest" {
+  expect not is_allowed(state => state.handled_at.remove(fish(1)))
+  expect not is_allowed(state => state.handled_at.put(fish(1), noon - 1h), now: noon - 1h)
+  expect not is_allowed(state => state.mark_handled(fish(2), noon - 1h))
+  expect is_allowed(state => state.mark_handled(fish(1), noon + 1h), now: noon + 1h)
 }

@@ -166,4 +166,12 @@ pub fn Tallies.record(
   }
 }
 
+// Whether every fish that was counted earlier in this change is still counted.
+pub fn Tallies.keeps_counts_of(self, before: Tallies) -> Bool {
+  @season.all_changes(
+    before.season,
+    (_, was, season) => season is some(kept) and kept.taken >= (was?.taken else 0),
+  ) and @daily.all_changes(before.daily, (_, was, taken) => (taken else 0) >= (was else 0))
+}
+
 fn one_more(count: Size) -> Size { Size.of(count + 1) else panic("no run has 2^56 fish") }
