@@ -411,3 +411,16 @@ test "a cleanup that fails is tried again, and the server carries on" {
     expect send("READ 3DD.00000000A1 12") == "DIVERT 3DD.00000000A1 genetics,telemetry"
   })
 }
+
+test "one cleanup goes on past its first batch" {
+  with_server(() => {
+    for number in 0..1_001 {
+      expect send("READ 3DE.{number.zero_pad(10)} 12").ends_with("unknown_tag")
+    }
+
+    move_clock(1h)
+    expect stored_rows("passages").size == 1_001
+    wait(1h)
+    expect stored_rows("passages").is_empty()
+  })
+}
