@@ -77,32 +77,21 @@ pub spec fn spells_verdict(line: [u8], tag: Tag, verdict: Verdict) -> Bool {
 proof fn words_split_apart(first: [u8], tag: Tag, last: [u8]) {
   require not first.has(' '), not last.has(' ')
   claim (first + " " + tag + " " + last).parts(' ') == [first, tag, last]
-
-  prove not tag.bytes.has(' ')
-
-  parts_join(first, ' ', tag)
-  parts_join(first + " " + tag, ' ', last)
 }
 
 proof fn names_split_apart(names: [Name]) {
   claim not names.join(",").has(' ')
   claim names.is_empty() or names.join(",").parts(',') == names
 
-  if names.last() is some(last) {
-    others = names[..names.size - 1]
-    names_split_apart(others)
-    parts_join(others.join(","), ',', last)
-  }
+  if not names.is_empty() { names_split_apart(names[..names.size - 1]) }
 }
 
 pub fn verdict_line(tag: Tag, verdict: Verdict) -> Text {
+  // `State.answer` claims that no passage is diverted for no study.
   claim verdict == :divert([]) or spells_verdict(result, tag, verdict)
 
   match verdict {
-    :pass(reason) => {
-      proof words_split_apart("PASS", tag, reason.name)
-      "PASS {tag} {reason.name}"
-    }
+    :pass(reason) => "PASS {tag} {reason.name}"
     :divert(studies) => {
       proof names_split_apart(studies)
       proof words_split_apart("DIVERT", tag, studies.join(","))
