@@ -69,17 +69,38 @@ A repeated read gets its passage's verdict. A new passage passes for the first o
 - One place is **held** for each open study whose shortfall, as a share of its season's quota, is greater than that of every study that's due this fish. At most half the tank is held.
 
 ## What's proved
-These hold for every plan, state and read.
+**Verdicts,** for every plan, state and read:
+- A new passage gets the verdict that "How a fish is judged" gives. That includes the reason, each shortfall, the held places, and a day that begins at the station's midnight (in the years 0 to 9999).
 - No new passage is diverted if the fish is resting or in the tank, if the temperature is too high or missing, or if the tank has no place for it.
-- A report of handling starts the fish's rest and ends its passage. Nothing shortens a rest but a change of plan or of the clock.
-- A repeated read of a stored passage gets the same verdict, and changes neither the tank nor any study's counts.
-- A new passage is diverted for exactly the studies that are due the fish, and never for none. Each gains one fish, and no other study does.
+- A repeated read of a stored passage gets the same verdict, and changes neither the tank nor any study's counts. No read makes a passage end sooner, even if the clock has gone back.
+- A new passage that's diverted is for exactly the studies that are due the fish, and never for none. Each gains one fish, and no other study does.
 - A study that gains a fish is still within its daily and season quotas, and was behind an even pace.
-- A study that's due a fish gets it, if that's safe and over half the tank is free.
-- A datagram without the token isn't carried out or answered.
+- A study's interval starts again when it gains a fish. Any other new passage counts toward it once, if the study is in season, the fish is of its groups, and the fish isn't resting or in the tank. No other read counts.
+- A study that's due a fish gets it, if that's safe and either over half the tank is free or no study is further behind.
+- A report of handling frees the fish's place, starts its rest and ends its passage.
+- A cleanup removes only passages that have been silent for over an hour, and changes nothing else.
 
-Two rules are checked on every save: a fish that leaves the tank begins its rest, and a passage is forgotten only once it's over or its fish is handled.
+**Requests,** for every datagram that's received:
+- One that doesn't begin with the token isn't carried out or answered. A token with a space, or of the wrong size, is refused at startup.
+- A fish is judged or marked as handled only by a request that names it, and is judged by the temperature in that request.
+- A well-formed `READ` or `HANDLED` is answered, to its sender, once the store has accepted the change. It gets `RETRY` instead only if that failed, or it gave up waiting for its turn.
+- The reply to a `READ` has that fish's tag and verdict, with exactly its reason or its studies.
 
-The rest is only tested. That includes which places are held, counting the fish toward an interval, which reason is given, the station's midnight, reading the plan and the requests, writing the replies, simultaneous reads, and surviving crashes and disk faults. The verdicts are also compared with a separate, plain model on random runs.
+**Saved data,** for every change that the server can make. These are also checked at each save.
+- A fish that leaves the tank begins its rest, and a handling is never forgotten or backdated. So nothing shortens a rest but a change of plan or of the clock.
+- A passage is forgotten only once it's over or its fish is handled.
+- A passage's time never goes back, and its verdict changes only if that time moves on by over a second, the shortest gap that a plan can have.
+- No study's count of fish taken, for a day or the season, goes down.
+
+The proofs take the store and the other libraries at their word, including how a decimal is read. They start from the plan as it was loaded, and stop where a reply is handed to the socket. They don't say that a request finishes, or how soon.
+
+## What's only tested
+- Reading the plan, and restarting on the same data with a changed one.
+- Dropping a datagram of over 512 bytes.
+- The replies to `TANK` and `STUDY`, and which `ERROR` is given.
+- Simultaneous reads, and that a verdict which was sent outlasts crashes and disk faults.
+- That cleanups run, and that a refused token isn't logged.
+
+The verdicts are also compared with a separate, plain model on random runs, in which the clock goes back and the limits change.
 
 With a million tags and 100 studies that all take every fish, a verdict took 0.3 ms on the development machine, and 21 ms at worst. Each needs one sync, so a slower disk will add to that.
