@@ -86,7 +86,7 @@ A repeated read gets its passage's verdict. A new passage passes for the first o
 - A well-formed `READ` or `HANDLED` is answered, to its sender, once the store has accepted the change. It gets `RETRY` instead only if that failed, or it gave up waiting for its turn.
 - The reply to a `READ` has that fish's tag and verdict, with exactly its reason or its studies.
 
-**Saved data,** for every change that the server can make. These are also checked at each save.
+**Saved data,** for every change that the server can make. All but the last are also checked at each save.
 - A fish that leaves the tank begins its rest, and a handling is never forgotten or backdated. So nothing shortens a rest but a change of plan or of the clock.
 - A passage is forgotten only once it's over or its fish is handled.
 - A passage's time never goes back, and its verdict changes only if that time moves on by over a second, the shortest gap that a plan can have.

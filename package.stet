@@ -6,3 +6,4 @@ limits src/main.stet
   may read $BACKUP_SENT, $--plan
   may edit $DATA, data
   only src/access may use settings.Secret.expose
+  nobody may use saved_state.Tx.skip_proof

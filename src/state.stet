@@ -82,9 +82,10 @@ pub State is saved_state.Stored {
     kept_rests_last = tx.keeps_rule("a handling is never forgotten or backdated", rests_last)
     proved require kept_rests_last
 
-    kept_counts_last =
-      tx.keeps_rule("no study's count goes down", after.tallies.keeps_counts_of(before.tallies))
-    proved require kept_counts_last
+    // This one is only proved, since testing it would read two rows a study for each verdict.
+    if not tx.skips_proof {
+      proved require after.tallies.keeps_counts_of(before.tallies)
+    }
   }
 }
 

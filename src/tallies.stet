@@ -166,12 +166,11 @@ pub fn Tallies.record(
   }
 }
 
-// Whether every fish that was counted earlier in this change is still counted.
-pub fn Tallies.keeps_counts_of(self, before: Tallies) -> Bool {
-  @season.all_changes(
-    before.season,
-    (_, was, season) => season is some(kept) and kept.taken >= (was?.taken else 0),
-  ) and @daily.all_changes(before.daily, (_, was, taken) => (taken else 0) >= (was else 0))
+// Whether every fish that was counted before is still counted.
+pub spec fn Tallies.keeps_counts_of(self, before: Tallies) -> Bool {
+  every name: Name, day: time.Date {
+    @taken(name) >= before.taken(name) and @taken_on(name, day) >= before.taken_on(name, day)
+  }
 }
 
 fn one_more(count: Size) -> Size { Size.of(count + 1) else panic("no run has 2^56 fish") }
