@@ -22,12 +22,14 @@ fn with_server(plan_text: Str = example_plan, scenario: fn()) {
 }
 
 // Sends a datagram, and returns the reply, which is empty if there wasn't one.
-fn send_datagram(datagram: [u8], client: Str = "gate") -> Text {
+fn send_datagram(datagram: [u8], client: Str = "gate", patience: Duration = 5s) -> Text {
   udp_connect_to(client, 8090)
-  write_bytes(client, datagram, 5s).bytes().utf8_lossy().trim_end()
+  write_bytes(client, datagram, patience).bytes().utf8_lossy().trim_end()
 }
 
-fn send(request: Str, client: Str = "gate") -> Text { send_datagram("{token} {request}", client) }
+fn send(request: Str, client: Str = "gate", patience: Duration = 5s) -> Text {
+  send_datagram("{token} {request}", client, patience)
+}
 
 test "a report of handling outlasts a power failure" {
   with_server(() => {
@@ -350,6 +352,14 @@ test "a read that runs out of time behind a slow write isn't counted" {
     set_disk_fault(:ok)
     wait(10s)
     expect send("TANK") == "TANK 1/4\n3DD.00000000B1 genetics"
+  })
+}
+
+test "a verdict that takes seven seconds to save is still sent" {
+  with_server(() => {
+    set_disk_fault(:slow(7s))
+    expect send("READ 3DD.00000000B1 12", patience: 1m) == "DIVERT 3DD.00000000B1 genetics"
+    set_disk_fault(:ok)
   })
 }
 
