@@ -363,6 +363,40 @@ test "a verdict that takes seven seconds to save is still sent" {
   })
 }
 
+// A scene's slowest sync takes 30 seconds.
+type StallSeconds = Int where 1 <= it <= 30
+
+// Has the disk take this long over whatever it's asked to sync in the next moment.
+fn stall_disk(seconds: StallSeconds) {
+  set_disk_fault(:slow(1s * seconds))
+  wait(200ms)
+  set_disk_fault(:ok)
+}
+
+test "however long the disk stalls, each read is answered, and counts only if it's told to divert" (
+  stall: StallSeconds,
+  later: [StallSeconds; 2],
+) {
+  with_server(() => {
+    tags = ["3DD.00000000B1", "3DD.00000000B2", "3DD.00000000B3"]
+    delays = [0s, 1s * later[0], 1s * later[1]]
+    (_, replies) = tasks.all(
+      () => stall_disk(stall),
+      () => tasks.map_index(3, i => {
+        wait(delays[i])
+        send("READ {tags[i]} 12", client: "antenna-{i}", patience: 1m)
+      }),
+    )
+
+    tank = send("TANK")
+    for i, tag in tags {
+      is_diverted = replies[i] == "DIVERT {tag} genetics"
+      expect is_diverted or (replies[i] == "RETRY {tag}" and 0s < delays[i] < 1s * stall)
+      expect tank.contains(tag) == is_diverted
+    }
+  })
+}
+
 test "a shutdown lets a verdict that's being saved reach the gate" {
   with_server(() => {
     set_disk_fault(:slow(200ms))
