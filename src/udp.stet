@@ -49,9 +49,8 @@ fn answer(socket: net.Socket, token: Token, plan: Plan, datagram: Datagram) {
   (given, request) = datagram.bytes.cut(' ')
   if not token.matches(given) { return }
 
-  // A shutdown lets the request finish. If its reply is lost, the client asks again.
-  tasks.uncanceled(time_to_finish, () => {
-    reply = requests.respond(plan, request else [])
-    _ = Udp.reply(socket, datagram.sender, "{reply}\n")
-  })
+  // A shutdown lets the request finish. A slow disk can use up all of that time, so the reply has
+  // its own. If it's lost, the client asks again.
+  reply = tasks.uncanceled(time_to_finish, () => requests.respond(plan, request else []))
+  _ = tasks.uncanceled(time_to_finish, () => Udp.reply(socket, datagram.sender, "{reply}\n"))
 }
