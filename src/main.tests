@@ -397,6 +397,20 @@ test "however long the disk stalls, each read is answered, and counts only if it
   })
 }
 
+test "reads that can't be saved still hold their passage together" {
+  with_server(example_plan.replace(`"interval": 1`, `"interval": 2`), () => {
+    expect send("READ 3DD.00000000B1 12") == "PASS 3DD.00000000B1 not_wanted"
+    set_disk_fault(:full)
+    wait(40s)
+    expect send("READ 3DD.00000000B1 12") == "RETRY 3DD.00000000B1"
+
+    set_disk_fault(:ok)
+    wait(40s)
+    expect send("READ 3DD.00000000B1 12") == "PASS 3DD.00000000B1 not_wanted"
+    expect send("READ 3DD.00000000B2 12") == "DIVERT 3DD.00000000B2 genetics"
+  })
+}
+
 test "a shutdown lets a verdict that's being saved reach the gate" {
   with_server(() => {
     set_disk_fault(:slow(200ms))
