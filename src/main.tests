@@ -411,6 +411,54 @@ test "reads that can't be saved still hold their passage together" {
   })
 }
 
+table DiskHealth | fault: scenarios.DiskFault {
+  working        | :ok
+  full           | :full
+  failing        | :error
+  slow           | :slow(3s)
+}
+
+// These are shorter than a gap of two seconds, even if a read is a little late.
+type PauseTenths = Int where 1 <= it <= 19
+
+// Has the disk behave in this way, and reads the fish after this pause.
+data Reread { disk: DiskHealth, pause: PauseTenths }
+
+test "whatever the disk does, a passage lasts as long as its reads keep coming, and no longer" (
+  rereads: [Reread; 6],
+  is_wanted: Bool,
+) {
+  plan_text = example_plan
+    .replace(`"passage_gap_seconds": 60`, `"passage_gap_seconds": 2`)
+    .replace(`"interval": 1`, if is_wanted { `"interval": 1` } else { `"interval": 2` })
+  (read, diverted) = ("READ 3DD.00000000B1 12", "DIVERT 3DD.00000000B1 genetics")
+  (verdict, next_verdict) = if is_wanted {
+    (diverted, "PASS 3DD.00000000B1 recently_handled")
+  } else {
+    ("PASS 3DD.00000000B1 not_wanted", diverted)
+  }
+
+  with_server(plan_text, () => {
+    expect send(read) == verdict
+    replies = tasks.map_index(rereads.size, i => {
+      // The first reply came a tenth of a second ago.
+      wait(100ms * (rereads[..i + 1].sum(reread => reread.pause) - 1))
+      set_disk_fault(rereads[i].disk.fault, optional: true)
+      send(read, client: "antenna-{i}", patience: 1m)
+    })
+
+    expect replies.all(reply => reply == verdict or reply == "RETRY 3DD.00000000B1")
+
+    // A read that's lost after a longer silence doesn't bring the passage back.
+    set_disk_fault(:full, optional: true)
+    wait(2s + 100ms)
+    expect send(read) == "RETRY 3DD.00000000B1"
+    set_disk_fault(:ok)
+    wait(1s)
+    expect send(read) == next_verdict
+  })
+}
+
 test "a shutdown lets a verdict that's being saved reach the gate" {
   with_server(() => {
     set_disk_fault(:slow(200ms))
