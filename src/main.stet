@@ -17,6 +17,7 @@ import ./requests { Turns }
 import ./state { State, database }
 import ./access { Token }
 import ./udp
+import ./visits { LatestVisits, Visits }
 
 // Nothing goes round the functions whose claims follow a read from its datagram to its reply.
 claim never uses Udp.reply except [udp.answer]
@@ -47,7 +48,9 @@ fn main() {
   loaded = plan.load(options.plan.path())
   Log.line("the plan has {loaded.studies.size} studies and {loaded.group_by_tag.size} tags")
   _serving = serving.begin()
-  with saved_state.Store = database.open(), Turns = semaphore.Semaphore.new(1) {
+  with saved_state.Store = database.open(),
+      Turns = semaphore.Semaphore.new(1),
+      Visits = LatestVisits() {
     database.upkeep().run(() => {
       tasks.cancel_when(() => serve_until_stopped(options.listen, token, loaded), cleanup.run)
     })

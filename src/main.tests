@@ -424,6 +424,14 @@ type PauseTenths = Int where 1 <= it <= 19
 // Has the disk behave in this way, and reads the fish after this pause.
 data Reread { disk: DiskHealth, pause: PauseTenths }
 
+// The store recovers from a failed write with syncs that freeze the whole server. No server could
+// tell when a read arrived during that, so those syncs are never slow here (see NOTES.md).
+fn fault_at(rereads: [Reread], index: Int) -> scenarios.DiskFault {
+  disk = rereads[index].disk
+  is_recovering = rereads[..index].any(earlier => earlier.disk is :full | :failing)
+  if disk is :slow and is_recovering { :ok } else { disk.fault }
+}
+
 test "whatever the disk does, a passage lasts as long as its reads keep coming, and no longer" (
   rereads: [Reread; 6],
   is_wanted: Bool,
@@ -443,7 +451,7 @@ test "whatever the disk does, a passage lasts as long as its reads keep coming, 
     replies = tasks.map_index(rereads.size, i => {
       // The first reply came a tenth of a second ago.
       wait(100ms * (rereads[..i + 1].sum(reread => reread.pause) - 1))
-      set_disk_fault(rereads[i].disk.fault, optional: true)
+      set_disk_fault(fault_at(rereads, i), optional: true)
       send(read, client: "antenna-{i}", patience: 1m)
     })
 

@@ -181,7 +181,7 @@ fn compare(seed: u64, changes_limits: Bool = false) -> List<Verdict> {
       model.diary.push(Event { tag, at, kind: :handled })
     } else {
       water = waters[rng.below(waters.size)]
-      verdict = state.answer(model.plan, Read { tag, water }, now)
+      verdict = state.answer(model.plan, Read { tag, water }, now, now)
       expect verdict == model.read(tag, water, at)
       verdicts.push(verdict)
     }

@@ -7,6 +7,7 @@ import ./protocol
 import ./reports
 import ./state { Read, State, database }
 import ./tag { Tag }
+import ./visits
 
 // The store would queue any number of changes behind a stalled disk, and so credit studies with
 // fish that swam by before their verdicts came. So changes take turns, and give up if they wait too
@@ -19,18 +20,27 @@ spec fn was_saved(reply: Text) -> Bool { saved_state.Database<State>.change<Text
 
 pub fn respond(plan: Plan, line: [u8]) -> Text {
   // Only the fish that the line names is judged or marked, and by the temperature that it gives.
-  claim before State.answer(_, judged_by, read, _) {
+  claim before State.answer(_, judged_by, read, _, _) {
     protocol.spells_read(line, read) and identical(judged_by, plan)
   }
 
   claim before State.mark_handled(_, tag, _) { protocol.spells_handled(line, tag) }
+
+  // Every read is noted, even one that can't be saved, and that's how its fish's arrival is known.
+  claim every read: Read {
+    if protocol.spells_read(line, read) { visits.note_read(tag: read.tag) called }
+  }
+
+  claim before State.answer(_, _, read, arrived, _) {
+    visits.note_read(tag: read.tag) returned arrived
+  }
 
   // A reply tells what was done once that's saved. It's RETRY only if the save or its wait failed.
   claim every read: Read {
     if protocol.spells_read(line, read) {
       (semaphore.with_permit failed and result == "RETRY {read.tag}")
         or (was_saved(result)
-          and any State.answer(_, _, _, _) returned verdict {
+          and any State.answer(_, _, _, _, _) returned verdict {
             result == protocol.verdict_line(read.tag, verdict)
           })
     }
@@ -45,8 +55,12 @@ pub fn respond(plan: Plan, line: [u8]) -> Text {
 
   request = protocol.parse(line) catch mistake { return protocol.error_line(mistake) }
   match request {
-    :read(read) =>
-      save(read.tag, (state, now) => protocol.verdict_line(read.tag, state.answer(plan, read, now)))
+    :read(read) => {
+      arrived = visits.note_read(plan, read.tag)
+      save(read.tag, (state, now) => {
+        protocol.verdict_line(read.tag, state.answer(plan, read, arrived, now))
+      })
+    }
     :handled(tag) => save(tag, (state, now) => {
       state.mark_handled(tag, now)
       "HANDLED {tag}"

@@ -92,9 +92,9 @@ pub State is saved_state.Stored {
 // An antenna's read of a tag. `water` is none if the controller has no temperature.
 pub data Read { tag: Tag, water: Celsius? }
 
-spec fn State.is_repeat(self, station: Station, tag: Tag, now: Moment) -> Bool {
+spec fn State.is_repeat(self, station: Station, tag: Tag, arrived: Moment) -> Bool {
   @passages.row(tag) is some(passage)
-    and now - passage.last_read <= 1s * station.passage_gap_seconds
+    and arrived - passage.last_read <= 1s * station.passage_gap_seconds
 }
 
 spec fn State.is_resting(self, station: Station, tag: Tag, now: Moment) -> Bool {
@@ -122,11 +122,12 @@ spec fn State.reason_to_pass(self, plan: Plan, read: Read, now: Moment) -> Reaso
   if @tank.size() + held >= station.tank_places { :room_held } else { none }
 }
 
-// Judges a passage at its first read, and repeats that verdict for the rest.
-pub fn State.answer(edit self, plan: Plan, read: Read, now: Moment) -> Verdict {
+// Judges a passage at its first read, and repeats that verdict for the rest. The fish has been at
+// the antennas since `arrived`, though its reads since then may not have been saved.
+pub fn State.answer(edit self, plan: Plan, read: Read, arrived: Moment, now: Moment) -> Verdict {
   spec before = old self
   spec station = plan.station
-  spec is_repeat = before.is_repeat(station, read.tag, now)
+  spec is_repeat = before.is_repeat(station, read.tag, min(arrived, now))
 
   // **Repeats.** Every read is remembered, and one that follows soon enough gets the same verdict
   // and counts for nothing.
@@ -228,7 +229,7 @@ pub fn State.answer(edit self, plan: Plan, read: Read, now: Moment) -> Verdict {
     }
   }
 
-  verdict = @ongoing_verdict(plan.station, read.tag, now) else @judge(plan, read, now)
+  verdict = @ongoing_verdict(plan.station, read.tag, min(arrived, now)) else @judge(plan, read, now)
 
   // A clock that was set back mustn't end the passage early.
   last_read = max(now, @passages.get(read.tag)?.last_read else now)
@@ -237,9 +238,13 @@ pub fn State.answer(edit self, plan: Plan, read: Read, now: Moment) -> Verdict {
 }
 
 // A passage goes on for as long as its reads keep coming.
-fn State.ongoing_verdict(self, station: Station, tag: Tag, now: Moment) -> Verdict? {
+fn State.ongoing_verdict(self, station: Station, tag: Tag, arrived: Moment) -> Verdict? {
   passage = try @passages.get(tag)
-  if now - passage.last_read <= 1s * station.passage_gap_seconds { passage.verdict } else { none }
+  if arrived - passage.last_read <= 1s * station.passage_gap_seconds {
+    passage.verdict
+  } else {
+    none
+  }
 }
 
 fn State.judge(edit self, plan: Plan, read: Read, now: Moment) -> Verdict {

@@ -39,7 +39,7 @@ fn Ladder.new(studies: [(Name, Study)], tank_places: Places = 100) -> Ladder {
 }
 
 fn Ladder.read(edit self, number: Int, water: Celsius? = 12) -> Verdict {
-  @state.answer(@plan, Read { tag: fish(number), water }, @now)
+  @state.answer(@plan, Read { tag: fish(number), water }, @now, @now)
 }
 
 fn Ladder.handle(edit self, number: Int) { @state.mark_handled(fish(number), @now) }

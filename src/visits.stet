@@ -1,0 +1,57 @@
+// How long each fish has been at the antennas. It's kept in memory, so that it includes the reads
+// that couldn't be saved.
+import ./plan { Plan }
+import ./tag { Tag }
+
+// A run of reads with no silence longer than the plan's gap.
+data Visit { first_read: MonotonicTime, last_read: MonotonicTime }
+
+pub type LatestVisits { by_tag: Map<Tag, Visit> = Map() }
+
+pub fn LatestVisits.new() -> LatestVisits { LatestVisits {} }
+
+pub shared port Visits = LatestVisits { add_read }
+
+// Returns how long ago the visit began.
+pub fn LatestVisits.add_read(edit self, tag: Tag, gap: Duration, now: MonotonicTime) -> Duration {
+  // Only a silence longer than the gap ends a visit, and it always does.
+  claim match (old @by_tag).get(tag) {
+    some(visit) if now - visit.last_read <= gap => result == now - visit.first_read
+    else => result == 0s
+  }
+
+  claim @by_tag.get(tag) is some(visit)
+    and visit.last_read == now
+    and now - visit.first_read == result
+  claim every other: Tag {
+    other == tag or @by_tag.get(other) == (old @by_tag).get(other)
+  }
+
+  first_read = if @by_tag.get(tag) is some(visit) and now - visit.last_read <= gap {
+    visit.first_read
+  } else {
+    now
+  }
+
+  @by_tag[tag] = Visit { first_read, last_read: now }
+  now - first_read
+}
+
+// Notes that the fish was read just now, and returns when it arrived.
+pub fn note_read(plan: Plan, tag: Tag) -> Moment {
+  claim before Visits.add_read(noted, gap, now) {
+    noted == tag and gap == 1s * plan.station.passage_gap_seconds and Clock.monotonic() returned now
+  }
+
+  claim if plan.group_by_tag.has(tag) {
+    any Visits.add_read(_, _, _) returned length {
+      any Clock.now() returned now { result == now - length }
+    }
+  } else {
+    Clock.now() returned result
+  }
+
+  // A fish that's in no group always passes. Leaving it out keeps the map within the plan's size.
+  if not plan.group_by_tag.has(tag) { return Clock.now() }
+  Clock.now() - Visits.add_read(tag, 1s * plan.station.passage_gap_seconds, Clock.monotonic())
+}
