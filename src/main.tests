@@ -214,6 +214,19 @@ test "passages, counts, the tank and rests all outlast a power failure" {
   })
 }
 
+test "a fish that's handled while the clock is behind still rests once the clock is put right" {
+  with_server(() => {
+    expect send("READ 3DD.00000000B1 12") == "DIVERT 3DD.00000000B1 genetics"
+    power_loss()
+    move_clock(-96h)
+    start([])
+    expect send("HANDLED 3DD.00000000B1") == "HANDLED 3DD.00000000B1"
+
+    move_clock(96h)
+    expect send("READ 3DD.00000000B1 12") == "PASS 3DD.00000000B1 recently_handled"
+  })
+}
+
 // Restarts on the same data, with the example plan as these replacements leave it.
 fn restart_with(replacements: [(Str, Str)]) {
   var plan_text: Text = example_plan
