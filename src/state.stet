@@ -287,6 +287,14 @@ pub fn State.mark_handled(edit self, tag: Tag, now: Moment) {
 
   claim @passages.row(tag) is none and @tank.row(tag) is none
 
+  // Whatever the clock says, the fish is left alone for a whole rest after it was last read.
+  claim every station: Station, moment: Moment {
+    if (old @passages).row(tag) is some(passage)
+        and moment - passage.last_read < 1h * station.rest_hours {
+      @is_resting(station, tag, moment)
+    }
+  }
+
   // Nothing else changes.
   claim @handled_at.differs_only_at(old @handled_at, tag)
     and @passages.differs_only_at(old @passages, tag)
