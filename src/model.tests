@@ -62,13 +62,18 @@ fn Model.is_due(self, name: Name, study: Study) -> Bool {
   position >= study.interval
 }
 
+// A handling came after all of the fish's earlier events, whatever the clock said.
+fn Model.is_resting(self, tag: Tag, at: Int) -> Bool {
+  latest =
+    @diary.find_last_where(event => event.tag == tag and event.kind is :handled) else return false
+  @diary[..latest + 1].any(
+    event => event.tag == tag and at < event.at + 3_600 * @plan.station.rest_hours
+  )
+}
+
 fn Model.judge(self, tag: Tag, water: Celsius?, at: Int) -> Verdict {
   station = @plan.station
-  is_resting = @diary.any(event => {
-    event.tag == tag and event.kind is :handled and at < event.at + 3_600 * station.rest_hours
-  })
-
-  if is_resting or @tank().has(tag) { return :pass(:recently_handled) }
+  if @is_resting(tag, at) or @tank().has(tag) { return :pass(:recently_handled) }
   group = @plan.group_by_tag.get(tag) else return :pass(:unknown_tag)
   celsius = water else return :pass(:no_temperature)
   if celsius > station.max_water_celsius { return :pass(:too_warm) }

@@ -75,8 +75,9 @@ pub State is saved_state.Stored {
     )
     proved require kept_verdicts_stand
 
-    rests_last = after.handled_at.all_changes(before.handled_at, (_, was, handled) => {
-      handled == max(was else now, now)
+    rests_last = after.handled_at.all_changes(before.handled_at, (tag, was, handled) => {
+      last_read = before.passages.get(tag)?.last_read else now
+      handled == max(now, max(was else now, last_read))
     })
 
     kept_rests_last = tx.keeps_rule("a handling is never forgotten or backdated", rests_last)
@@ -301,13 +302,18 @@ pub fn State.mark_handled(edit self, tag: Tag, now: Moment) {
     and @tank.differs_only_at(old @tank, tag)
     and identical(@tallies, old @tallies)
 
+  @handled_at.put(tag, @rest_start(tag, now))
   @tank.remove(tag)
 
   // If it's put back beside the antenna, its old verdict mustn't send it to the tank again.
   @passages.remove(tag)
+}
 
-  // A clock that was set back mustn't shorten the fish's rest.
-  @handled_at.put(tag, max(now, @handled_at.get(tag) else now))
+// A clock that was set back mustn't shorten the fish's rest.
+fn State.rest_start(self, tag: Tag, now: Moment) -> Moment {
+  last_handled = @handled_at.get(tag) else now
+  last_read = @passages.get(tag)?.last_read else now
+  max(now, max(last_handled, last_read))
 }
 
 spec fn State.is_over(self, tag: Tag, now: Moment) -> Bool {
