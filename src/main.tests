@@ -1,4 +1,5 @@
 // These tests run the real main on a simulated network, disk and clock.
+import system
 import tasks
 import server/scenarios {
   checkpoint, move_clock, power_loss, send_sigterm, set_disk_fault, start, start_command,
@@ -100,6 +101,7 @@ test "the server won't start with a token that no request could carry, and doesn
     (" {token}", "can't contain a space"),
     ("{token} ", "can't contain a space"),
     (token.pad_end(474, 'x'), "at most 473 bytes"),
+    (system.decode_file_name(concat([token, [0xe9]])), "must be UTF-8"),
   )
   scenarios.run(
     main,
