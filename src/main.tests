@@ -116,6 +116,28 @@ test "the server won't start with a token that no request could carry, and doesn
   )
 }
 
+type VariableByte = u8 where it != 0
+
+test "a token is either refused at startup, or works just as it was set" (
+  ending: [VariableByte; 3],
+) {
+  bytes = concat([token, ending.map(byte => u8(byte))])
+  scenarios.run(
+    main,
+    autostart: false,
+    settings: ["STATION_TOKEN={system.decode_file_name(bytes)}"],
+    files: [("plan.json", example_plan)],
+    () => {
+      exit_code = start_command("--listen 127.0.0.1:8090 --plan plan.json").wait_for_exit(1s)
+      if bytes.utf8() is none or bytes.has(' ') {
+        expect exit_code == 2
+      } else {
+        expect send_datagram(concat([bytes, " TANK"])) == "TANK 0/4"
+      }
+    },
+  )
+}
+
 test "the longest token leaves room for a study's longest name" {
   (longest, name) = (token.pad_end(473, 'x'), "g".repeat(32))
   with_server(example_plan.replace("genetics", name), () => {
