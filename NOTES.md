@@ -24,5 +24,5 @@
 - A study's counts go with its name, and outlast a change of plan. So a new season needs a new name or a new data folder. If a quota or the tank is cut below what's already used, nothing more is added to it. A new gap, rest or interval also applies to those that have begun.
 - Time is the server's clock, and the station's offset doesn't follow daylight saving. Setting the clock back renews no quota, and shortens no rest or passage. A rest begins no earlier than the fish's last handling, or its last read that's still stored. A passage's gap runs from the latest time of any of its reads, and a read that seems earlier than that is part of it. But once the clock has shown an hour's silence, the passage may be forgotten for good.
 - Requests are saved one at a time. One that has waited half a second for its turn gets `RETRY`, and isn't counted. So a stalled disk credits at most the one fish that was being written, whose verdict comes late. A read that gets `RETRY` still keeps its passage going, if the fish is in a release group, but a restart forgets that read and a cleanup doesn't see it.
-- The token comes from the variable STATION_TOKEN. The server won't start unless it has 16 to 473 bytes and no space. Whoever has it may send any request.
+- The token comes from the variable STATION_TOKEN. The server won't start unless it has 16 to 473 bytes of UTF-8 and no space. Whoever has it may send any request.
 - Names have up to 32 lower-case letters, digits and hyphens. Quotas, intervals and the tank go up to a million, and a rest is from an hour to 366 days.

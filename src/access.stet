@@ -1,6 +1,7 @@
 // The secret that every request begins with.
 import settings
 import sha256
+import system
 import ./plan { max_name_size }
 import ./protocol { max_request_size }
 
@@ -19,6 +20,10 @@ pub fn Token.from_env() -> Token {
 
   secret = settings.secret("STATION_TOKEN") else fail invalid("must be set")
   text: Str = secret.expose()
+
+  // A variable's stray bytes arrive as longer escapes, which wouldn't match what a controller
+  // sends.
+  if system.raw_name_bytes(text).size != text.size { fail invalid("must be UTF-8") }
   if text.size < min_size { fail invalid("must have at least {min_size} bytes") }
   if text.size > max_size { fail invalid("must have at most {max_size} bytes") }
   if text.has(' ') { fail invalid("can't contain a space") }
