@@ -39,6 +39,7 @@ fn answer(socket: net.Socket, token: Token, plan: Plan, datagram: Datagram) {
     line == (datagram.bytes.cut(' ').1 else []) and identical(judged_by, plan)
   }
 
+  claim if datagram.bytes.cut(' ').0 == token.text() { requests.respond called }
   claim requests.respond.calls.size <= 1
   claim after requests.respond(_, _) returned _ { Udp.reply called }
   claim before Udp.reply(_, to, bytes) {
