@@ -317,7 +317,7 @@ fn State.rest_start(self, tag: Tag, now: Moment) -> Moment {
 }
 
 spec fn State.is_over(self, tag: Tag, now: Moment) -> Bool {
-  @passages.row(tag) is some(passage) and now - passage.last_read > 1s * max_gap_seconds
+  @passages.row(tag) is some(passage) and now - passage.last_read > 1h
 }
 
 // Removes up to `limit` passages that are over under any plan, and returns how many.
@@ -328,6 +328,11 @@ pub fn State.forget_old_passages(edit self, now: Moment, limit: Size) -> Size {
   claim every tag: Tag {
     @passages.row(tag) == (old @passages).row(tag)
       or ((old self).is_over(tag, now) and @passages.row(tag) is none)
+  }
+
+  // No plan would have taken a later read as a repeat of a passage that's gone.
+  claim every station: Station, tag: Tag {
+    if (old self).is_repeat(station, tag, now) { @is_repeat(station, tag, now) }
   }
 
   // Each batch makes headway, and a short one means that there's no more to do.
