@@ -38,7 +38,7 @@ Those replies are for the first half of 2027, when both of the example's studies
 | `interval` | With 5, it takes at most every fifth fish of its groups |
 
 ## The protocol
-A request is one datagram of up to 512 bytes: the token (which has no spaces), a space, and then one of these. Anything longer, or without the token, gets no reply. The token isn't encrypted, so keep the server on the station's own network.
+A request is one datagram of up to 512 bytes: the token (UTF-8, with no spaces), a space, and then one of these. Anything longer, or without the token, gets no reply. The token isn't encrypted, so keep the server on the station's own network.
 
 | Request | Reply |
 |-|-|
@@ -73,11 +73,12 @@ A repeated read gets its passage's verdict. A new passage passes for the first o
 - A new passage gets the verdict that "How a fish is judged" gives. That includes the reason, each shortfall, the held places, and a day that begins at the station's midnight (in the years 0 to 9999).
 - No new passage is diverted if the fish is resting or in the tank, if the temperature is too high or missing, or if the tank has no place for it.
 - A repeated read of a stored passage gets the same verdict, and changes neither the tank nor any study's counts. No read makes a passage end sooner, even if the clock has gone back.
+- A read is a repeat if its fish arrived within the gap of the passage's last saved read. For a fish in a release group, it arrived with the first of an unbroken run of reads that this process received, saved or not.
 - A new passage that's diverted is for exactly the studies that are due the fish, and never for none. Each gains one fish, and no other study does.
 - A study that gains a fish is still within its daily and season quotas, and was behind an even pace.
 - A study's interval starts again when it gains a fish. Any other new passage counts toward it once, if the study is in season, the fish is of its groups, and the fish isn't resting or in the tank. No other read counts.
 - A study that's due a fish gets it, if that's safe and either over half the tank is free or no study is further behind.
-- A report of handling frees the fish's place, starts its rest and ends its passage.
+- A report of handling frees the fish's place, starts its rest and ends its passage. The rest begins no earlier than that passage's last read, whatever the clock says.
 - A cleanup removes only passages that have been silent for over an hour, and changes nothing else.
 
 **Requests,** for every datagram that's received:
@@ -92,14 +93,16 @@ A repeated read gets its passage's verdict. A new passage passes for the first o
 - A passage's time never goes back, and its verdict changes only if that time moves on by over a second, the shortest gap that a plan can have.
 - No study's count of fish taken, for a day or the season, goes down.
 
-The proofs take the store and the other libraries at their word, including how a decimal is read. They start from the plan as it was loaded, and stop where a reply is handed to the socket. They don't say that a request finishes, or how soon.
+The proofs take the store and the other libraries at their word, including how a decimal is read. They start from the plan as it was loaded, and stop where a reply is handed to the socket. They don't say that a request finishes, or how soon, and they assume that no time limit runs out.
 
 ## What's only tested
 - Reading the plan, and restarting on the same data with a changed one.
 - Dropping a datagram of over 512 bytes.
 - The replies to `TANK` and `STUDY`, and which `ERROR` is given.
-- Simultaneous reads, and that a verdict which was sent outlasts crashes and disk faults.
-- That cleanups run, and that a refused token isn't logged.
+- That a verdict names no study twice.
+- That the change which is saved holds the verdict or the handling, and that a verdict which was sent outlasts crashes and disk faults.
+- Simultaneous reads, and that a reply is sent however long the disk took.
+- That cleanups run, that a token which isn't UTF-8 is refused, that a good one is accepted, and that a refused one isn't logged.
 
 The verdicts are also compared with a separate, plain model on random runs, in which the clock goes back and the limits change.
 
