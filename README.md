@@ -68,6 +68,14 @@ A repeated read gets its passage's verdict. A new passage passes for the first o
 - A study is **open** if it's in season, has a shortfall and has some of today's quota left. It's **due** a fish of its groups if it's open and its interval has gone by.
 - One place is **held** for each open study whose shortfall, as a share of its season's quota, is greater than that of every study that's due this fish. At most half the tank is held.
 
+## Limits for the operator
+- **Fit a study's dates to its run.** It can't get ahead of an even pace, so one whose dates outlast the run ends short.
+- **Have the crew check `TANK` against the real tank.** The server can't see the gate, so a fish that the gate missed stays credited, and holds its place until they report it as `HANDLED`. Otherwise missed fish fill the list, and sampling stops.
+- **Set the clock before starting the server,** which trusts it whichever way it moves. A jump forward can end a rest or split a passage. After a jump back, a passage lasts until the clock catches up or its fish is handled.
+- **Daily counts go with their date.** A new `utc_offset_minutes` that changes today's date brings that date's quota.
+- **An outage longer than `passage_gap_seconds` ends every passage,** since a read happens when the server receives it. Reads that queue up while it's frozen are judged late, and can take quota and places for fish that have gone. It freezes if it's suspended, or if the disk is slow while it recovers from a failed write.
+- **Have a controller ask about one tag at most twice a second.** Every read is saved, one at a time, so reads that come faster than the disk syncs get other fish a `RETRY`.
+
 ## What's proved
 **Verdicts,** for every plan, state and read:
 - A new passage gets the verdict that "How a fish is judged" gives. That includes the reason, each shortfall, the held places, and a day that begins at the station's midnight (in the years 0 to 9999).
