@@ -251,6 +251,60 @@ test "a fish that's handled while the clock is behind still rests once the clock
   })
 }
 
+test "a fish that lingers passes once the water is too warm, and keeps its place and its credit" {
+  with_server(() => {
+    move_clock(-24h * 53)  // to 2027-01-07
+    for water in ["14.5", "21", "-2"] {
+      expect send("READ 3DD.00000000A1 {water}") == "DIVERT 3DD.00000000A1 genetics"
+    }
+
+    for water in ["21.0001", "14.5", "-"] {
+      expect send("READ 3DD.00000000A1 {water}") == "PASS 3DD.00000000A1 too_warm"
+    }
+
+    expect send("TANK") == "TANK 1/4\n3DD.00000000A1 genetics"
+    expect send("STUDY genetics") == "STUDY genetics 2027-01-07 today=1/3 season=1/730 shortfall=13"
+
+    wait(61s)
+    expect send("READ 3DD.00000000A1 14.5") == "PASS 3DD.00000000A1 recently_handled"
+  })
+}
+
+test "a fish that lingers passes once the probe fails, and a restart doesn't undo that" {
+  broken = each("-", "-2.0001")
+  with_server(() => {
+    expect send("READ 3DD.00000000A1 14.5") == "DIVERT 3DD.00000000A1 genetics"
+    expect send("READ 3DD.00000000A1 {broken}") == "PASS 3DD.00000000A1 no_temperature"
+
+    power_loss()
+    start([])
+    for water in ["14.5", "25"] {
+      expect send("READ 3DD.00000000A1 {water}") == "PASS 3DD.00000000A1 no_temperature"
+    }
+  })
+}
+
+test "a PASS keeps its reason, whichever way the water goes" {
+  with_server(() => {
+    for water in ["25", "14.5"] {
+      expect send("READ 3DD.00000000A1 {water}") == "PASS 3DD.00000000A1 too_warm"
+    }
+
+    for water in ["14.5", "25"] {
+      expect send("READ 3DD.00000000C1 {water}") == "PASS 3DD.00000000C1 unknown_tag"
+    }
+  })
+}
+
+test "neither another fish's warm read nor a full tank withdraws a DIVERT" {
+  with_server(example_plan.replace(`"tank_places": 4`, `"tank_places": 1`), () => {
+    expect send("READ 3DD.00000000A1 14.5") == "DIVERT 3DD.00000000A1 genetics"
+    expect send("READ 3DD.00000000B1 25") == "PASS 3DD.00000000B1 too_warm"
+    expect send("READ 3DD.00000000B2 14.5") == "PASS 3DD.00000000B2 tank_full"
+    expect send("READ 3DD.00000000A1 14.5") == "DIVERT 3DD.00000000A1 genetics"
+  })
+}
+
 // Restarts on the same data, with the example plan as these replacements leave it.
 fn restart_with(replacements: [(Str, Str)]) {
   var plan_text: Text = example_plan
