@@ -71,12 +71,19 @@ fn Model.is_resting(self, tag: Tag, at: Int) -> Bool {
   )
 }
 
+fn Model.objection_to(self, water: Celsius?) -> Reason? {
+  match water {
+    some(celsius) if -2 <= celsius <= @plan.station.max_water_celsius => none
+    some(celsius) if celsius >= -2 => :too_warm
+    else => :no_temperature
+  }
+}
+
 fn Model.judge(self, tag: Tag, water: Celsius?, at: Int) -> Verdict {
   station = @plan.station
   if @is_resting(tag, at) or @tank().has(tag) { return :pass(:recently_handled) }
   group = @plan.group_by_tag.get(tag) else return :pass(:unknown_tag)
-  celsius = water else return :pass(:no_temperature)
-  if celsius > station.max_water_celsius { return :pass(:too_warm) }
+  if @objection_to(water) is some(reason) { return :pass(reason) }
   if @tank().size >= station.tank_places { return :pass(:tank_full) }
 
   var takers = List<Name>(), greatest_need = 0.0, needs = List<F64>()
@@ -111,7 +118,8 @@ fn Model.read(edit self, tag: Tag, water: Celsius?, at: Int) -> Verdict {
   if @diary.last_where(event => event.tag == tag) is some(latest)
       and latest.kind is :first_read(earlier) | :repeat(earlier)
       and @continues_passage(tag, at) {
-    verdict = copy earlier
+    var verdict = copy earlier
+    if verdict is :divert(_) and @objection_to(water) is some(reason) { verdict = :pass(reason) }
     @diary.push(Event { tag, at, kind: :repeat(verdict) })
     return verdict
   }
@@ -123,7 +131,7 @@ fn Model.read(edit self, tag: Tag, water: Celsius?, at: Int) -> Verdict {
 
 const opening_day = time.Date { year: 2027, month: 5, day: 1 }
 const groups: List<Name> = ["x", "y", "z"]
-const waters: List<Celsius?> = [none, 20.0001, 20, 12, 12, 12, 12, 12]
+const waters: List<Celsius?> = [none, -2.0001, -2, 20.0001, 20, 12, 12, 12, 12, 12, 12, 12]
 
 // Mostly forward, and often just at the end of a passage or a rest.
 const clock_steps = [0, 0, 0, 1, 1, 59, 60, 61, 600, 3_599, 3_600, 30_000, -100, -20_000]

@@ -149,11 +149,14 @@ pub fn State.answer(edit self, plan: Plan, read: Read, arrived: Moment, now: Mom
     if before.is_repeat(station, tag, moment) { @is_repeat(station, tag, moment) }
   }
 
-  // **Welfare.** No passage is diverted if that could harm the fish.
+  // **Welfare.** Whatever came before, no read sends a fish to the tank unless its water is safe.
+  claim if result is :divert(_) {
+    read.water is some(celsius) and -2 <= celsius <= station.max_water_celsius
+  }
+
+  // No passage is diverted if its fish is resting, or would have no place.
   claim if not is_repeat and result is :divert(_) {
     not before.is_resting(station, read.tag, now)
-      and read.water is some(celsius)
-      and celsius <= station.max_water_celsius
       and @tank.size() == before.tank.size() + 1
       and @tank.size() <= station.tank_places
   }
