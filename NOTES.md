@@ -1,14 +1,14 @@
 # Notes
 
 ## Open questions
-- **What if the water gets too warm in the middle of a passage?** The spec says both that every fish then passes and that repeated reads get the same verdict. Here a passage is judged once, at its first read, so the gate never swings on a fish that's going through it. The fish that takes the tank's last place needs the same reading. But a passage has no longest time, so a fish that stays at the antenna is still told `DIVERT` hours later, in warm water. The alternative is for warm water to override a repeat.
+- **Should a warm read that can't be saved still withdraw a `DIVERT`?** Here it gets `RETRY`, as any read does, since a `PASS` that isn't on disk couldn't stand across a restart. So the fish's next read in safe water can still get `DIVERT`, and README.md tells a controller to let the fish pass in between. The alternative is to remember the withdrawal in memory until it can be saved.
 - **Should a plan that looks mistaken be refused?** Here `max_water_celsius` can be 70, as if it were Fahrenheit, and a study can have no groups. That study never gets a fish, but a place is still held for it.
 
 ## Rules that must always hold
 1. A fish that was handled recently, or is still listed in the tank, is never diverted again.
-2. No passage is diverted if it begins when the water is too warm, or its temperature is unknown.
+2. No read is ever answered `DIVERT` unless its own temperature is known, and is from -2 °C up to the limit.
 3. No fish is sent to a full tank.
-4. Repeated reads of one passage get the same verdict and count once, even if some couldn't be saved, or across a crash that's shorter than the gap. Only the crew's handling of the fish ends a passage early.
+4. A passage counts once, and the only change that its verdict can make is from `DIVERT` to `PASS`, for the water. That holds even if some of its reads couldn't be saved, or across a crash that's shorter than the gap. Only the crew's handling of the fish ends a passage early.
 5. No study gets more than its quota, for a day or for the season.
 6. No study uses up its sample early in the run.
 7. A fish is diverted only for studies that asked for its release group, and the reply names exactly the studies that were credited.

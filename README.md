@@ -49,10 +49,10 @@ A request is one datagram of up to 512 bytes: the token (UTF-8, with no spaces),
 
 A tag is written as `3DD.003BC95F21`, in either case, and a temperature has up to four decimals. A malformed request gets `ERROR` and one of `bad_request`, `bad_tag`, `bad_temperature` or `unknown_study`.
 
-A verdict is on disk before it's sent. `RETRY tag` means that the request may not have been saved. After that or a lost reply, it's safe to send it again. A controller should let a fish pass unless it has a `DIVERT` for that tag, and should stop asking once the fish has gone by.
+A verdict is on disk before it's sent. `RETRY tag` means that the request may not have been saved. After that or a lost reply, it's safe to send it again. A `DIVERT` can be withdrawn, so a controller should let a fish pass unless the latest reply for that tag is `DIVERT`. It should stop asking once the fish has gone by.
 
 ## How a fish is judged
-A repeated read gets its passage's verdict. A new passage passes for the first of these reasons that applies, and otherwise is diverted and credited to every study that's due it.
+A new passage passes for the first of these reasons that applies, and otherwise is diverted and credited to every study that's due it.
 
 | Reason | When |
 |-|-|
@@ -68,6 +68,8 @@ A repeated read gets its passage's verdict. A new passage passes for the first o
 - A study is **open** if it's in season, has a shortfall and has some of today's quota left. It's **due** a fish of its groups if it's open and its interval has gone by.
 - One place is **held** for each open study whose shortfall, as a share of its season's quota, is greater than that of every study that's due this fish. At most half the tank is held.
 
+A repeated read gets its passage's verdict, with one exception. If that's `DIVERT`, and `no_temperature` or `too_warm` applies to this read, the `DIVERT` is **withdrawn**: the fish passes for that reason for the rest of the passage, even if the water cools or the server restarts. It may already be through the gate, so it keeps its place until the crew reports it, and every study's counts and interval stay as they were. Neither a full tank nor another fish's read withdraws a `DIVERT`, and a `PASS` never changes within a passage.
+
 ## Limits for the operator
 - **Fit a study's dates to its run.** It can't get ahead of an even pace, so one whose dates outlast the run ends short.
 - **Have the crew check `TANK` against the real tank.** The server can't see the gate, so a fish that the gate missed stays credited, and holds its place until they report it as `HANDLED`. Otherwise missed fish fill the list, and sampling stops.
@@ -79,8 +81,9 @@ A repeated read gets its passage's verdict. A new passage passes for the first o
 ## What's proved
 **Verdicts,** for every plan, state and read:
 - A new passage gets the verdict that "How a fish is judged" gives. That includes the reason, each shortfall, the held places, and a day that begins at the station's midnight (in the years 0 to 9999).
-- No new passage is diverted if the fish is resting or in the tank, if the temperature is too high or missing, or if the tank has no place for it.
-- A repeated read of a stored passage gets the same verdict, and changes neither the tank nor any study's counts. No read makes a passage end sooner, even if the clock has gone back.
+- No read, first or repeated, gets `DIVERT` unless its own temperature is known, and is from -2 °C up to the limit.
+- No new passage is diverted if the fish is resting or in the tank, or if the tank has no place for it.
+- A repeated read of a stored passage gets the stored verdict, unless its water withdraws a `DIVERT`, and then that `PASS` is stored in its place. It changes neither the tank, nor any study's counts, nor another fish's passage. No read makes a passage end sooner, even if the clock has gone back.
 - A read is a repeat if its fish arrived within the gap of the passage's last saved read. For a fish in a release group, it arrived with the first of an unbroken run of reads that this process received, saved or not.
 - A new passage that's diverted is for exactly the studies that are due the fish, and never for none. Each gains one fish, and no other study does.
 - A study that gains a fish is still within its daily and season quotas, and was behind an even pace.
@@ -98,7 +101,7 @@ A repeated read gets its passage's verdict. A new passage passes for the first o
 **Saved data,** for every change that the server can make. All but the last are also checked at each save.
 - A fish that leaves the tank begins its rest, and a handling is never forgotten or backdated. So nothing shortens a rest but a change of plan or of the clock.
 - A passage is forgotten only once it's over or its fish is handled.
-- A passage's time never goes back, and its verdict changes only if that time moves on by over a second, the shortest gap that a plan can have.
+- A passage's time never goes back. Its verdict can go from `DIVERT` to `too_warm` or `no_temperature`, and otherwise changes only if that time moves on by over a second, the shortest gap that a plan can have.
 - No study's count of fish taken, for a day or the season, goes down.
 
 The proofs take the store and the other libraries at their word, including how a decimal is read. They start from the plan as it was loaded, and stop where a reply is handed to the socket. They don't say that a request finishes, or how soon, and they assume that no time limit runs out.

@@ -188,6 +188,20 @@ test "antennas that read one fish at once get one verdict, and it counts once" {
   })
 }
 
+test "if one of several antennas reads warm water at once, the DIVERT is withdrawn for good" {
+  (diverted, passed) = ("DIVERT 3DD.00000000B1 genetics", "PASS 3DD.00000000B1 too_warm")
+  with_server(() => {
+    expect send("READ 3DD.00000000B1 12") == diverted
+    replies = simulate(only: [], () => {
+      tasks.map_index(3, i => send("READ 3DD.00000000B1 {[12, 25, 12][i]}", client: "antenna-{i}"))
+    })
+
+    expect replies[1] == passed and replies.all(reply => reply == diverted or reply == passed)
+    expect send("READ 3DD.00000000B1 12") == passed
+    expect send("STUDY genetics").contains("today=1/3 season=1/730")
+  })
+}
+
 test "of several fish that arrive at once, only one gets the last place or the last of a quota" {
   (from, to) =
     each((`"tank_places": 4`, `"tank_places": 1`), (`"daily_quota": 3`, `"daily_quota": 1`))
@@ -382,7 +396,7 @@ test "a new interval counts the fish that were skipped under the old one" {
   })
 }
 
-test "a new plan can lengthen a rest that was over, but can't change a passage's verdict" {
+test "a new plan can lengthen a rest that was over, but only its water limit changes a verdict" {
   with_server(() => {
     expect send("HANDLED 3DD.00000000A1") == "HANDLED 3DD.00000000A1"
     move_clock(73h)
@@ -390,7 +404,11 @@ test "a new plan can lengthen a rest that was over, but can't change a passage's
 
     restart_with([(`"rest_hours": 72`, `"rest_hours": 74`), ("21.0", "10.0"), ("00B1", "00C1")])
     expect send("READ 3DD.00000000A1 9") == "PASS 3DD.00000000A1 recently_handled"
-    divert_two_for_genetics()
+    for tag in ["3DD.00000000B1", "3DD.00000000B2"] {
+      expect send("READ {tag} 10") == "DIVERT {tag} genetics"
+      expect send("READ {tag} 12") == "PASS {tag} too_warm"
+    }
+
     expect send("READ 3DD.00000000B3 12") == "PASS 3DD.00000000B3 too_warm"
     expect send("STUDY genetics").contains("today=2/3 season=2/730")
   })
@@ -414,6 +432,36 @@ test "whatever fails, a verdict that was sent stands, and the fish counts once" 
       expect send("TANK") == "TANK 1/4\n3DD.00000000B1 genetics"
     },
   )
+}
+
+test "whatever fails, a warm read isn't diverted, and a withdrawal that was sent stands" {
+  (diverted, passed) = ("DIVERT 3DD.00000000B1 genetics", "PASS 3DD.00000000B1 too_warm")
+  with_server(
+    example_plan.replace(`"passage_gap_seconds": 60`, `"passage_gap_seconds": 3600`),
+    () => {
+      expect send("READ 3DD.00000000B1 12") == diverted
+      warm = simulate(() => send("READ 3DD.00000000B1 25", client: "warm"))
+      expect warm == passed or warm == "RETRY 3DD.00000000B1" or warm == ""
+
+      power_loss()
+      start([])
+      if warm == passed { expect send("READ 3DD.00000000B1 12") == passed }
+      expect send("STUDY genetics").contains("today=1/3 season=1/730")
+      expect send("TANK") == "TANK 1/4\n3DD.00000000B1 genetics"
+    },
+  )
+}
+
+test "a withdrawal isn't sent, and doesn't stand, until it's saved" {
+  with_server(() => {
+    expect send("READ 3DD.00000000B1 12") == "DIVERT 3DD.00000000B1 genetics"
+    set_disk_fault(:full)
+    expect send("READ 3DD.00000000B1 25") == "RETRY 3DD.00000000B1"
+
+    set_disk_fault(:ok)
+    expect send("READ 3DD.00000000B1 12") == "DIVERT 3DD.00000000B1 genetics"
+    expect send("READ 3DD.00000000B1 25") == "PASS 3DD.00000000B1 too_warm"
+  })
 }
 
 test "no fish is diverted or counted while the disk is full" {
@@ -596,7 +644,7 @@ test "a passage keeps its verdict through a cleanup" {
 
     wait(40s)
     expect stored_rows("passages").size == 2
-    expect send("READ 3DD.00000000B1 25") == "DIVERT 3DD.00000000B1 genetics"
+    expect send("READ 3DD.00000000B1 12") == "DIVERT 3DD.00000000B1 genetics"
     expect send("READ 3DD.00000000B2 12") == "PASS 3DD.00000000B2 too_warm"
   })
 }

@@ -65,12 +65,14 @@ pub State is saved_state.Stored {
     // The store doesn't know the plan, so this allows for the shortest gap that one could have.
     verdicts_stand = after.passages.all_changes(before.passages, (_, was, passage) => {
       (some(earlier), some(later)) = (was, passage) else return true
+      is_withdrawn =
+        earlier.verdict is :divert(_) and later.verdict is :pass(:too_warm | :no_temperature)
       later.last_read == max(earlier.last_read, now)
-        and (later.verdict == earlier.verdict or now - earlier.last_read > 1s)
+        and (later.verdict == earlier.verdict or is_withdrawn or now - earlier.last_read > 1s)
     })
 
     kept_verdicts_stand = tx.keeps_rule(
-      "a passage's time never goes back, and only a later read can change its verdict",
+      "a passage's time never goes back, and its verdict changes only to pass for the water",
       verdicts_stand,
     )
     proved require kept_verdicts_stand
@@ -107,14 +109,19 @@ spec fn State.is_due(self, plan: Plan, name: Name, tag: Tag, day: time.Date) -> 
   plan.group_by_tag.get(tag) is some(group) and @tallies.is_due(plan.studies, name, group, day)
 }
 
+// README.md's reasons that come from a read's temperature.
+spec fn Read.reason_to_pass(self, station: Station) -> Reason? {
+  celsius = @water else return :no_temperature
+  if celsius < -2 { return :no_temperature }
+  if celsius > station.max_water_celsius { :too_warm } else { none }
+}
+
 // README.md's table of the reasons for a new passage to pass. It's none if the fish is diverted.
 spec fn State.reason_to_pass(self, plan: Plan, read: Read, now: Moment) -> Reason? {
   station = plan.station
   if @is_resting(station, read.tag, now) { return :recently_handled }
   group = plan.group_by_tag.get(read.tag) else return :unknown_tag
-  celsius = read.water else return :no_temperature
-  if celsius < -2 { return :no_temperature }
-  if celsius > station.max_water_celsius { return :too_warm }
+  if read.reason_to_pass(station) is some(reason) { return reason }
   if @tank.size() >= station.tank_places { return :tank_full }
 
   today = station.day_of(now)
@@ -123,15 +130,14 @@ spec fn State.reason_to_pass(self, plan: Plan, read: Read, now: Moment) -> Reaso
   if @tank.size() + held >= station.tank_places { :room_held } else { none }
 }
 
-// Judges a passage at its first read, and repeats that verdict for the rest. The fish has been at
-// the antennas since `arrived`, though its reads since then may not have been saved.
+// Judges a passage at its first read, and repeats that verdict unless the water withdraws it. The
+// fish has been at the antennas since `arrived`, though its reads since may not have been saved.
 pub fn State.answer(edit self, plan: Plan, read: Read, arrived: Moment, now: Moment) -> Verdict {
   spec before = old self
   spec station = plan.station
   spec is_repeat = before.is_repeat(station, read.tag, min(arrived, now))
 
-  // **Repeats.** Every read is remembered, and one that follows soon enough gets the same verdict
-  // and counts for nothing.
+  // **Repeats.** Every read is remembered, and one that follows soon enough counts for nothing.
   claim @passages.row(read.tag) == Passage {
     verdict: result,
     last_read: max(now, before.passages.row(read.tag)?.last_read else now),
@@ -139,9 +145,15 @@ pub fn State.answer(edit self, plan: Plan, read: Read, arrived: Moment, now: Mom
 
   claim @passages.differs_only_at(before.passages, read.tag)
   claim if is_repeat {
-    before.passages.row(read.tag)?.verdict == result
-      and identical(@tallies, before.tallies)
-      and identical(@tank, before.tank)
+    identical(@tallies, before.tallies) and identical(@tank, before.tank)
+  }
+
+  // The only change that a passage's verdict can make is from DIVERT to PASS, for the water.
+  claim if is_repeat and before.passages.row(read.tag) is some(passage) {
+    match (passage.verdict, read.reason_to_pass(station)) {
+      (:divert(_), some(reason)) => result == :pass(reason)
+      else => result == passage.verdict
+    }
   }
 
   // Whatever the clock says, no read brings the end of a passage forward.
@@ -233,7 +245,7 @@ pub fn State.answer(edit self, plan: Plan, read: Read, arrived: Moment, now: Mom
     }
   }
 
-  verdict = @ongoing_verdict(plan.station, read.tag, min(arrived, now)) else @judge(plan, read, now)
+  verdict = @ongoing_verdict(plan.station, read, min(arrived, now)) else @judge(plan, read, now)
 
   // A clock that was set back mustn't end the passage early.
   last_read = max(now, @passages.get(read.tag)?.last_read else now)
@@ -242,13 +254,16 @@ pub fn State.answer(edit self, plan: Plan, read: Read, arrived: Moment, now: Mom
 }
 
 // A passage goes on for as long as its reads keep coming.
-fn State.ongoing_verdict(self, station: Station, tag: Tag, arrived: Moment) -> Verdict? {
-  passage = try @passages.get(tag)
-  if arrived - passage.last_read <= 1s * station.passage_gap_seconds {
-    passage.verdict
-  } else {
-    none
+fn State.ongoing_verdict(self, station: Station, read: Read, arrived: Moment) -> Verdict? {
+  passage = try @passages.get(read.tag)
+  if arrived - passage.last_read > 1s * station.passage_gap_seconds { return none }
+
+  // The fish may already be through the gate, so it keeps its place and its studies their credit.
+  if passage.verdict is :divert(_) and water_hazard(station, read.water) is some(reason) {
+    return :pass(reason)
   }
+
+  passage.verdict
 }
 
 fn State.judge(edit self, plan: Plan, read: Read, now: Moment) -> Verdict {
@@ -272,10 +287,14 @@ fn State.was_recently_handled(self, station: Station, tag: Tag, now: Moment) -> 
 
 // Returns why no fish can be diverted just now, if that's so.
 fn State.hazard(self, station: Station, water: Celsius?) -> Reason? {
+  if water_hazard(station, water) is some(reason) { return reason }
+  if @room(station) == 0 { :tank_full } else { none }
+}
+
+fn water_hazard(station: Station, water: Celsius?) -> Reason? {
   celsius = water else return :no_temperature
   if celsius < coldest_water { return :no_temperature }
-  if celsius > station.max_water_celsius { return :too_warm }
-  if @room(station) == 0 { :tank_full } else { none }
+  if celsius > station.max_water_celsius { :too_warm } else { none }
 }
 
 // A new plan can leave the tank with more fish than places.

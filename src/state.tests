@@ -143,7 +143,7 @@ test "repeated reads get the same verdict and count once, even if the fish fille
   expect ladder.run(1, 3) == [1]
 }
 
-test "a passage keeps its verdict when the water, the tank or the day changes" {
+test "a passage keeps its verdict when the water cools, or the tank or the day changes" {
   var ladder = Ladder([("a", study(days: 2))], tank_places: 1)
   ladder.now = noon + 12h - 1s
   expect ladder.read(0, water: 22) == :pass(:too_warm)
@@ -151,10 +151,17 @@ test "a passage keeps its verdict when the water, the tank or the day changes" {
   expect ladder.read(2) == :pass(:tank_full)
 
   ladder.now += 2s
-  expect ladder.read(1, water: 22) == :divert(["a"])
+  expect ladder.read(1) == :divert(["a"])
   ladder.handle(1)
   expect ladder.read(0) == :pass(:too_warm)
   expect ladder.read(2) == :pass(:tank_full)
+}
+
+test "a withdrawn DIVERT neither gives the study its turn back nor counts toward the next" {
+  var ladder = Ladder([("a", study(interval: 3))])
+  expect ladder.run(0, 2) == [2]
+  expect ladder.read(2, water: 22) == :pass(:too_warm)
+  expect ladder.run(2, 8) == [5, 8]
 }
 
 test "a longer silence begins a new passage" {
@@ -325,6 +332,19 @@ test "the store refuses to change a passage, except as a later read would" {
   expect not is_allowed(state => state.rewrite_passage(passed, noon + 1s), now: noon + 1s)
   expect not is_allowed(state => state.rewrite_passage(passed, noon), now: noon + 2m)
   expect not is_allowed(state => state.rewrite_passage(diverted, noon - 2m), now: noon - 2m)
+}
+
+test "within a passage, the store lets only a DIVERT change, and only to pass for the water" {
+  verdicts = Reason.all.map(reason => Verdict.pass(reason)) + [:divert(["a"]), :divert(["b"])]
+  (earlier, later) = (each(verdicts), each(verdicts))
+  var before = State()
+  before.rewrite_passage(earlier, noon)
+  var after = copy before, tx = saved_state.fake_tx("", noon)
+  after.rewrite_passage(later, noon)
+  saved_state.run_rules(before, after, edit tx)
+
+  is_for_water = later == :pass(:too_warm) or later == :pass(:no_temperature)
+  expect (tx.broken_rule is none) == (later == earlier or (earlier is :divert(_) and is_for_water))
 }
 
 test "the store refuses to shorten a rest" {
