@@ -149,18 +149,27 @@ test "the longest token leaves room for a study's longest name" {
   })
 }
 
+fn expect_plan_is_refused(plan_text: Str, complaint: Str) {
+  scenarios.run(main, autostart: false, files: [("plan.json", plan_text)], () => {
+    since = checkpoint()
+    arguments = "STATION_TOKEN={token} --listen 127.0.0.1:8090 --plan plan.json"
+    expect start_command(arguments).wait_for_exit(5s) == 2
+    expect since.was_logged(complaint)
+  })
+}
+
 test "the server won't start on a plan with a mistake" {
-  scenarios.run(
-    main,
-    autostart: false,
-    files: [("plan.json", example_plan.replace("00B1", "00A1"))],
-    () => {
-      since = checkpoint()
-      arguments = "STATION_TOKEN={token} --listen 127.0.0.1:8090 --plan plan.json"
-      expect start_command(arguments).wait_for_exit(5s) == 2
-      expect since.was_logged("is in both")
-    },
-  )
+  expect_plan_is_refused(example_plan.replace("00B1", "00A1"), "is in both")
+}
+
+test "the server won't start with a water limit above 30" {
+  expect_plan_is_refused(example_plan.replace("21.0", each("70", "30.0001")), "max_water_celsius")
+}
+
+test "the water limit can be 30" {
+  with_server(example_plan.replace("21.0", "30"), () => {
+    expect send("READ 3DD.00000000A1 30") == "DIVERT 3DD.00000000A1 genetics"
+  })
 }
 
 test "a reply gives the gate's position, with the studies or the reason" {
