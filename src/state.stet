@@ -166,6 +166,9 @@ pub fn State.answer(edit self, plan: Plan, read: Read, arrived: Moment, now: Mom
     read.water is some(celsius) and -2 <= celsius <= station.max_water_celsius
   }
 
+  // No plan can make it safe above 30 °C.
+  claim if result is :divert(_) { read.water is some(celsius) and celsius <= 30 }
+
   // No passage is diverted if its fish is resting, or would have no place.
   claim if not is_repeat and result is :divert(_) {
     not before.is_resting(station, read.tag, now)
