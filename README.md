@@ -21,12 +21,12 @@ Once it says that it's listening, ask about a fish, in bash:
 Those replies are for the first half of 2027, when both of the example's studies are in season. The server saves its data in the folder that `DATA` names, or in ./data.
 
 ## The plan
-[plan.example.json](plan.example.json) shows every field, and all are required. To change the plan, restart the server.
+[plan.example.json](plan.example.json) shows every field, and all are required. If the plan breaks a rule below, the server says what's wrong and exits with 2. To change the plan, restart the server.
 
 | Field | Meaning |
 |-|-|
 | `tank_places` | How many fish the tank holds |
-| `max_water_celsius` | Anything above this is too warm |
+| `max_water_celsius` | Anything above this is too warm. It can be up to 30 |
 | `rest_hours` | How long a fish is left alone after it's handled |
 | `passage_gap_seconds` | Reads of a tag at most this far apart are one passage. It can be up to an hour |
 | `utc_offset_minutes` | The station's time zone, whose midnight renews the daily quotas |
@@ -81,7 +81,7 @@ A repeated read gets its passage's verdict, with one exception. If that's `DIVER
 ## What's proved
 **Verdicts,** for every plan, state and read:
 - A new passage gets the verdict that "How a fish is judged" gives. That includes the reason, each shortfall, the held places, and a day that begins at the station's midnight (in the years 0 to 9999).
-- No read, first or repeated, gets `DIVERT` unless its own temperature is known, and is from -2 °C up to the limit.
+- No read, first or repeated, gets `DIVERT` unless its own temperature is known, and is from -2 °C up to the limit. Under no plan is that above 30 °C.
 - No new passage is diverted if the fish is resting or in the tank, or if the tank has no place for it.
 - A repeated read of a stored passage gets the stored verdict, unless its water withdraws a `DIVERT`, and then that `PASS` is stored in its place. It changes neither the tank, nor any study's counts, nor another fish's passage. No read makes a passage end sooner, even if the clock has gone back.
 - A read is a repeat if its fish arrived within the gap of the passage's last saved read. For a fish in a release group, it arrived with the first of an unbroken run of reads that this process received, saved or not.

@@ -16,6 +16,9 @@ pub type Interval = Int where 1 <= it <= 1_000_000
 pub type Places = Int where 0 <= it <= 1_000_000
 pub type Celsius = Decimal(4)
 
+// A higher limit was probably meant as Fahrenheit.
+type WaterLimit = Celsius where it <= 30, "must be at most 30 degrees Celsius"
+
 type RestHours = Int where 1 <= it <= 24 * 366
 type GapSeconds = Int where 1 <= it <= max_gap_seconds
 type OffsetMinutes = Int where -12 * 60 <= it <= 14 * 60
@@ -26,7 +29,7 @@ fn is_name(text: Str) -> Bool {
 
 pub data Station {
   tank_places: Places,
-  max_water_celsius: Celsius,       // Anything above this is too warm.
+  max_water_celsius: WaterLimit,    // Anything above this is too warm.
   rest_hours: RestHours,            // how long a fish is left alone after it's handled
   passage_gap_seconds: GapSeconds,  // the longest silence between two reads of one passage
   utc_offset_minutes: OffsetMinutes,
