@@ -172,6 +172,28 @@ test "the water limit can be 30" {
   })
 }
 
+// The example plan with an empty group, late, and a study, scales, that samples these groups.
+fn plan_with_scales(groups: Str) -> Text {
+  scales = """
+    "scales": \{"groups": {groups}, "first_day": "2027-01-01", "last_day": "2027-01-31",
+      "season_quota": 10, "daily_quota": 2, "interval": 1}
+    """
+  example_plan
+    .replace(`"snake-wild":`, `"late": [], "snake-wild":`)
+    .replace(`"telemetry":`, "{scales}, \"telemetry\":")
+}
+
+test "the server won't start with a study that can never get a fish" {
+  expect_plan_is_refused(plan_with_scales(each("[]", `["late"]`)), "scales")
+}
+
+test "a study can have an empty group beside one with tags" {
+  with_server(plan_with_scales(`["late", "yakima-hatchery"]`), () => {
+    move_clock(-24h * 53)  // to 2027-01-07
+    expect send("READ 3DD.00000000B1 14.5") == "DIVERT 3DD.00000000B1 genetics,scales"
+  })
+}
+
 test "a reply gives the gate's position, with the studies or the reason" {
   with_server(() => {
     expect send("READ 3dd.00000000b1 14.5\r\n") == "DIVERT 3DD.00000000B1 genetics"
