@@ -49,7 +49,16 @@ pub data Plan { station: Station, studies: Map<Name, Study>, group_by_tag: Map<T
 
 data PlanFile is Json { station: Station, groups: Map<Name, List<Text>>, studies: Map<Name, Study> }
 
-pub fn load(path: Path) -> Plan { from_file(settings.json_file<PlanFile>(path)) }
+pub fn load(path: Path) -> Plan {
+  // Every study has a fish that it could get, so no place in the tank is held for nobody.
+  claim if succeeds {
+    every _, study in result.studies {
+      any _, group in result.group_by_tag { study.groups.has(group) }
+    }
+  }
+
+  from_file(settings.json_file<PlanFile>(path))
+}
 
 fn from_file(file: PlanFile) -> Plan {
   if file.studies.size > max_studies { fail invalid("there are over {max_studies} studies") }

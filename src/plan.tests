@@ -27,6 +27,25 @@ test "a plan with a mistake is refused, and the message says where" {
   expect complaint("genetics", "telemetry").contains("appears twice")
 }
 
+const group_choices: List<List<Name>> = [[], ["x"], ["y"], ["x", "x"], ["x", "y"], ["y", "x"]]
+
+test "a plan is accepted just when each study could get a fish, or else names one that couldn't" {
+  var file = json.decode<PlanFile>(example), fishless = List<Name>()
+  file.groups["x"] = if each(true, false) { ["3DD.00000000C1"] } else { [] }
+  file.groups["y"] = if each(true, false) { ["3DD.00000000C2"] } else { [] }
+  for name, edit study in file.studies {
+    study.groups = each(group_choices)
+    if study.groups.sum(group => file.groups.get(group)?.size else 0) == 0 { fishless.push(name) }
+  }
+
+  _ = from_file(file) catch e {
+    expect fishless.any(name => "{e}".contains(name))
+    return
+  }
+
+  expect fishless.is_empty()
+}
+
 test "a plan has at most 100 studies" {
   var file = json.decode<PlanFile>(example)
   study = file.studies.values()[0]
