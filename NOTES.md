@@ -2,7 +2,6 @@
 
 ## Open questions
 - **Should a warm read that can't be saved still withdraw a `DIVERT`?** Here it gets `RETRY`, as any read does, since a `PASS` that isn't on disk couldn't stand across a restart. So the fish's next read in safe water can still get `DIVERT`, and README.md tells a controller to let the fish pass in between. The alternative is to remember the withdrawal in memory until it can be saved.
-- **Should a plan that looks mistaken be refused?** Here a study can have no groups. That study never gets a fish, but a place is still held for it.
 
 ## Rules that must always hold
 1. A fish that was handled recently, or is still listed in the tank, is never diverted again.

@@ -30,9 +30,9 @@ Those replies are for the first half of 2027, when both of the example's studies
 | `rest_hours` | How long a fish is left alone after it's handled |
 | `passage_gap_seconds` | Reads of a tag at most this far apart are one passage. It can be up to an hour |
 | `utc_offset_minutes` | The station's time zone, whose midnight renews the daily quotas |
-| `groups` | Each release group's tags. A tag can be in only one |
+| `groups` | Each release group's tags. A tag can be in only one, and a group can be empty |
 | `studies` | Up to 100, each with the fields below |
-| a study's `groups` | The release groups that it samples |
+| a study's `groups` | The release groups that it samples. They need at least one tag between them |
 | `first_day`, `last_day` | Its season, including both |
 | `season_quota`, `daily_quota` | The most fish that it may have in all, and on one day |
 | `interval` | With 5, it takes at most every fifth fish of its groups |
@@ -79,6 +79,8 @@ A repeated read gets its passage's verdict, with one exception. If that's `DIVER
 - **Have a controller ask about one tag at most twice a second.** Every read is saved, one at a time, so reads that come faster than the disk syncs get other fish a `RETRY`.
 
 ## What's proved
+**The plan:** in any that's accepted, every study samples the group of at least one tag.
+
 **Verdicts,** for every plan, state and read:
 - A new passage gets the verdict that "How a fish is judged" gives. That includes the reason, each shortfall, the held places, and a day that begins at the station's midnight (in the years 0 to 9999).
 - No read, first or repeated, gets `DIVERT` unless its own temperature is known, and is from -2 °C up to the limit. Under no plan is that above 30 °C.
@@ -104,10 +106,10 @@ A repeated read gets its passage's verdict, with one exception. If that's `DIVER
 - A passage's time never goes back. Its verdict can go from `DIVERT` to `too_warm` or `no_temperature`, and otherwise changes only if that time moves on by over a second, the shortest gap that a plan can have.
 - No study's count of fish taken, for a day or the season, goes down.
 
-The proofs take the store and the other libraries at their word, including how a decimal is read. They start from the plan as it was loaded, and stop where a reply is handed to the socket. They don't say that a request finishes, or how soon, and they assume that no time limit runs out.
+The proofs take the store and the other libraries at their word, including how a decimal is read. Those about verdicts start from the plan as it was loaded, and stop where a reply is handed to the socket. They don't say that a request finishes, or how soon, and they assume that no time limit runs out.
 
 ## What's only tested
-- Reading the plan, and restarting on the same data with a changed one.
+- Reading the plan, that a good one is accepted, the exit code and message for a bad one, and restarting on the same data with a changed one.
 - Dropping a datagram of over 512 bytes.
 - The replies to `TANK` and `STUDY`, and which `ERROR` is given.
 - That a verdict names no study twice.

@@ -66,12 +66,23 @@ fn from_file(file: PlanFile) -> Plan {
     if study.groups.first_where(group => not file.groups.has(group)) is some(unknown) {
       fail invalid("the study {name} asks for {unknown}, which isn't a group")
     }
+
+    if not study.groups.any(group => file.groups.get(group) is some(tags) and not tags.is_empty()) {
+      fail invalid("the study {name} needs a group with at least one tag")
+    }
   }
 
   Plan { station: file.station, studies: file.studies, group_by_tag: index_tags(file.groups) }
 }
 
 fn index_tags(groups: Map<Name, List<Text>>) -> Map<Tag, Name> {
+  // Each tag that a group lists is found in that group.
+  claim if succeeds {
+    every group, words in groups {
+      every word in words { parse_tag(word) is some(tag) and result.get(tag) == group }
+    }
+  }
+
   var group_by_tag = Map<Tag, Name>()
   for group, words in groups {
     for word in words {
