@@ -18,7 +18,7 @@
 - A fish counts toward the interval of each study that's in season and samples its group, even if it passes for warm water or a full tank. A recently handled fish doesn't count. A study that misses its turn takes the next fish that it can, and its interval starts again from there.
 - A fish that has rested can be sampled again, even by the same study.
 - A fish stays listed in the tank until the crew reports it, however long that takes, and even if the gate missed it. Its studies keep their credit. The crew can also report a fish that was handled somewhere else. A repeated report starts the rest again.
-- A study's counts go with its name, and outlast a change of plan. So a new season needs a new name or a new data folder. If a quota or the tank is cut below what's already used, nothing more is added to it. A new gap, rest or interval also applies to those that have begun. Daily counts go with their date, whatever the offset.
+- A study's counts go with its name, and outlast a change of plan. So a new season needs a new name or a new data folder. If a quota or the tank is cut below what's already used, nothing more is added to it. A new gap, rest or interval also applies to those that have begun, and a new water limit to the next read of a passage. Daily counts go with their date, whatever the offset.
 - The server trusts its clock, whichever way it moves, and the station's offset doesn't follow daylight saving. A jump forward is time gone by. Setting the clock back renews no quota, and shortens no rest or passage. A rest begins no earlier than the fish's last handling, or its last read that's still stored. A passage's gap runs from the latest time of any of its reads, and a read that seems earlier than that is part of it. But once the clock has shown an hour's silence, the passage may be forgotten for good.
 - A read happens when the server receives it, so an outage longer than the gap ends every passage. A fish that's still there is judged again: it can't be credited twice, but it can get another verdict and count twice toward an interval.
 - Every read is saved, even a repeat, and requests are saved one at a time. One that has waited half a second for its turn gets `RETRY`, and isn't counted. So a stalled disk credits at most the one fish that was being written, whose verdict comes late. A read that gets `RETRY` still keeps its passage going, if the fish is in a release group, but a restart forgets that read and a cleanup doesn't see it.
