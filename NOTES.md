@@ -1,7 +1,7 @@
 # Notes
 
 ## Open questions
-- **Should a warm read that can't be saved still withdraw a `DIVERT`?** Here it gets `RETRY`, as any read does, since a `PASS` that isn't on disk couldn't stand across a restart. So the fish's next read in safe water can still get `DIVERT`, and README.md tells a controller to let the fish pass in between. The alternative is to remember the withdrawal in memory until it can be saved.
+None.
 
 ## Rules that must always hold
 1. A fish that was handled recently, or is still listed in the tank, is never diverted again.
@@ -9,12 +9,15 @@
 3. No fish is sent to a full tank.
 4. A passage counts once, and the only change that its verdict can make is from `DIVERT` to `PASS`, for the water. That holds even if some of its reads couldn't be saved, or across a crash that's shorter than the gap. Only the crew's handling of the fish ends a passage early.
 5. No study gets more than its quota, for a day or for the season.
-6. No study uses up its sample early in the run.
+6. No study uses up its sample early in the run: it never gains a fish that puts it over tonight's target. Its `timing` says when the run is, and without one the run is even through its season.
 7. A fish is diverted only for studies that asked for its release group, and the reply names exactly the studies that were credited.
+8. A study with `hours` never gains a fish outside them, or beyond what has been released by that minute.
 
 ## Other rules
 - An interval is a number of fish and not a time, so the sample follows the size of the run.
-- A shortfall is measured against an even pace from a study's first day to its last, and a study may not get ahead of that pace.
+- A new `timing` or `hours` applies at once to the counts that a study has. If it's then ahead, it keeps its fish and waits.
+- The other days that a day's share allows for include later ones, if the clock was set back. Setting it back within a study's hours takes back what was released since.
+- A new passage is judged by the day and the minute at which its turn to be saved comes. So a fish whose reads got `RETRY` until a study's hours ended isn't taken for that study.
 - A fish counts toward the interval of each study that's in season and samples its group, even if it passes for warm water or a full tank. A recently handled fish doesn't count. A study that misses its turn takes the next fish that it can, and its interval starts again from there.
 - A fish that has rested can be sampled again, even by the same study.
 - A fish stays listed in the tank until the crew reports it, however long that takes, and even if the gate missed it. Its studies keep their credit. The crew can also report a fish that was handled somewhere else. A repeated report starts the rest again.
@@ -22,5 +25,7 @@
 - The server trusts its clock, whichever way it moves, and the station's offset doesn't follow daylight saving. A jump forward is time gone by. Setting the clock back renews no quota, and shortens no rest or passage. A rest begins no earlier than the fish's last handling, or its last read that's still stored. A passage's gap runs from the latest time of any of its reads, and a read that seems earlier than that is part of it. But once the clock has shown an hour's silence, the passage may be forgotten for good.
 - A read happens when the server receives it, so an outage longer than the gap ends every passage. A fish that's still there is judged again: it can't be credited twice, but it can get another verdict and count twice toward an interval.
 - Every read is saved, even a repeat, and requests are saved one at a time. One that has waited half a second for its turn gets `RETRY`, and isn't counted. So a stalled disk credits at most the one fish that was being written, whose verdict comes late. A read that gets `RETRY` still keeps its passage going, if the fish is in a release group, but a restart forgets that read and a cleanup doesn't see it.
+- A warm read that can't be saved gets `RETRY` and withdraws nothing, so the fish's next read in safe water can still get `DIVERT`.
+- A water limit below -2 is accepted, and then no fish is diverted.
 - The token comes from the variable STATION_TOKEN. The server won't start unless it has 16 to 473 bytes of UTF-8 and no space. Whoever has it may send any request.
 - Names have up to 32 lower-case letters, digits and hyphens. Quotas, intervals and the tank go up to a million, and a rest is from an hour to 366 days.
