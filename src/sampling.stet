@@ -8,41 +8,25 @@ pub data Standing {
   name: Name,
   study: Study,
   day: time.Date,
+  target: Quota,  // how many fish it should have by tonight
   taken_today: Size,
   taken_in_season: Size,
   skipped: Size,  // the fish of its groups that have gone by since it last took one
 }
 
-// How many fish the study should have by the end of the day, at an even pace. It's rounded up, so
-// that a small study can start on its first day.
-fn target(study: Study, day: time.Date) -> Quota {
-  days_so_far = day.day_number() - study.first_day.day_number() + 1
-  season_days = study.last_day.day_number() - study.first_day.day_number() + 1
-  if days_so_far <= 0 { return 0 }
-  if days_so_far >= season_days { return study.season_quota }
-  (study.season_quota * days_so_far).ceil_div(season_days)
-}
-
-// Whether this many fish are fewer than an even pace would give the study by the end of the day.
-pub spec fn Standing.is_behind_with(self, fish: Int) -> Bool {
-  days_so_far = @day.day_number() - @study.first_day.day_number() + 1
-  season_days = @study.last_day.day_number() - @study.first_day.day_number() + 1
-  fish * season_days < @study.season_quota * min(days_so_far, season_days)
-}
-
 pub fn Standing.shortfall(self) -> Quota {
   // It's the fewest fish that would catch the study up.
-  claim not @is_behind_with(@taken_in_season + result)
-  claim result == 0 or @is_behind_with(@taken_in_season + result - 1)
+  claim @taken_in_season + result >= @target
+  claim result == 0 or @taken_in_season + result - 1 < @target
 
-  max(target(@study, @day) - @taken_in_season, 0)
+  max(@target - @taken_in_season, 0)
 }
 
-// Whether the study is in season, has some of the day's quota left, and is behind an even pace.
+// Whether the study is in season, has some of the day's quota left, and is short of its target.
 pub spec fn Standing.may_take_more(self) -> Bool {
   @study.first_day.day_number() <= @day.day_number() <= @study.last_day.day_number()
     and @taken_today < @study.daily_quota
-    and @is_behind_with(@taken_in_season)
+    and @taken_in_season < @target
 }
 
 // Whether the study may have another fish today.

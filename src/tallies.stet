@@ -1,6 +1,7 @@
 // How many fish each study has had. Other modules can add to these only through `record`.
 import time
 import server/store
+import ./pace
 import ./plan { Name, Places, Study }
 import ./sampling { Standing }
 import ./verdict { Verdict }
@@ -41,13 +42,14 @@ pub spec fn is_followed(
 pub fn Tallies.standing(self, name: Name, study: Study, day: time.Date) -> Standing {
   claim result.name == name and result.study == study and result.day == day
   claim result.taken_today == @taken_on(name, day) and result.taken_in_season == @taken(name)
-  claim result.skipped == @skipped(name)
+  claim result.skipped == @skipped(name) and result.target == pace.target(study, day)
 
   season = @season.get(name) else Season {}
   Standing {
     name,
     study,
     day,
+    target: pace.target(study, day),
     taken_today: @daily.get((name, day)) else 0,
     taken_in_season: season.taken,
     skipped: season.skipped,
