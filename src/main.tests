@@ -1,6 +1,7 @@
 // These tests run the real main on a simulated network, disk and clock.
 import system
 import tasks
+import time
 import server/scenarios {
   checkpoint, move_clock, power_loss, send_sigterm, set_disk_fault, start, start_command,
   stored_rows, udp_connect_to, wait, write_bytes, write_file,
@@ -442,6 +443,110 @@ test "a new plan can lengthen a rest that was over, but only its water limit cha
 
     expect send("READ 3DD.00000000B3 12") == "PASS 3DD.00000000B3 too_warm"
     expect send("STUDY genetics").contains("today=2/3 season=2/730")
+  })
+}
+
+const run_timing = """
+  "timing": [\{"day": "2027-01-04", "percent": 0}, \{"day": "2027-01-07", "percent": 10},
+    \{"day": "2027-01-10", "percent": 80}, \{"day": "2027-01-12", "percent": 80}]
+  """
+
+// The example's station and groups, and one study, run, which also has these fields.
+fn plan_with_run(fields: [Str]) -> Text {
+  run = """
+    "groups": ["snake-wild"], "first_day": "2027-01-01", "last_day": "2027-01-20",
+    "season_quota": 50, "daily_quota": 3, "interval": 1
+    """
+  (station_and_groups, _) = example_plan.cut_text(`"studies"`)
+  "{station_and_groups} \"studies\": \{\"run\": \{{run}{fields.map(field => ", {field}").join("")}}}}"
+}
+
+fn timing_field(points: [(Text, Text)]) -> Text {
+  items = points.map(((day, percent)) => "\{\"day\": \"{day}\", \"percent\": {percent}}")
+  "\"timing\": [{items.join(", ")}]"
+}
+
+// Sets the clock to a day of January 2027, and a time at the station.
+fn set_clock(day: Int, clock: Str = "12:00:00") {
+  moment = time.parse("2027-01-{day.zero_pad(2)}T{clock}-08:00") else panic("that's a time")
+  move_clock(moment - Moment.from_ms(checkpoint().at))
+}
+
+// Expects this verdict for the fish, such as A1, in cool water.
+fn expect_read(fish: Str, position: Str, detail: Str) {
+  expect send("READ 3DD.00000000{fish} 14.5") == "{position} 3DD.00000000{fish} {detail}"
+}
+
+test "a study's shortfall follows its timing" {
+  with_server(plan_with_run([run_timing]), () => {
+    set_clock(4)
+    expect_read("A1", "PASS", "not_wanted")
+    for (day, shortfall) in [
+      (4, 0),
+      (5, 2),
+      (6, 4),
+      (7, 5),
+      (8, 17),
+      (10, 40),
+      (12, 40),
+      (13, 42),
+      (20, 50),
+      (21, 50),
+    ] {
+      set_clock(day)
+      expect send("STUDY run")
+        == "STUDY run 2027-01-{day.zero_pad(2)} today=0/3 season=0/50 shortfall={shortfall}"
+    }
+  })
+}
+
+test "an empty timing is the even pace" {
+  with_server(plan_with_run(each([], [`"timing": []`])), () => {
+    set_clock(7)
+    expect send("STUDY run") == "STUDY run 2027-01-07 today=0/3 season=0/50 shortfall=18"
+  })
+}
+
+test "a study that a new timing puts ahead keeps its fish, and waits" {
+  with_server(plan_with_run([run_timing]), () => {
+    set_clock(5)
+    for fish in ["A1", "A2"] { expect_read(fish, "DIVERT", "run") }
+    expect_read("A3", "PASS", "not_wanted")
+
+    write_file("plan.json", plan_with_run([timing_field([("2027-01-06", "2")])]))
+    start([])
+    set_clock(6)
+    expect send("STUDY run") == "STUDY run 2027-01-06 today=0/3 season=2/50 shortfall=0"
+    expect_read("A3", "PASS", "not_wanted")
+
+    set_clock(7)
+    expect send("STUDY run").ends_with("shortfall=3")
+    expect_read("A3", "DIVERT", "run")
+  })
+}
+
+const bad_timings: List<(List<(Text, Text)>, Text)> = [
+  ([("2026-12-31", "0")], "timing's days must be in the season"),
+  ([("2027-01-21", "100")], "timing's days must be in the season"),
+  ([("2027-01-07", "10"), ("2027-01-07", "10")], "each day in timing must be later"),
+  ([("2027-01-10", "10"), ("2027-01-07", "10")], "each day in timing must be later"),
+  ([("2027-01-07", "50"), ("2027-01-10", "49")], "a percent in timing can't go down"),
+  ([("2027-01-07", "-1")], "percent must be 0 to 100"),
+  ([("2027-01-07", "101")], "percent must be 0 to 100"),
+  ([("2027-01-07", "2.5")], "percent must be a whole number"),
+  ([("2027-01-20", "99")], "timing must be 100 on last_day"),
+]
+
+test "the server won't start with a timing that breaks a rule, and names the field" {
+  (points, complaint) = each(bad_timings)
+  expect_plan_is_refused(plan_with_run([timing_field(points)]), complaint)
+}
+
+test "a run can be over on its first day or its last" {
+  (day, shortfall) = each(("2027-01-01", 50), ("2027-01-20", 3))
+  with_server(plan_with_run([timing_field([(day, "100")])]), () => {
+    set_clock(1)
+    expect send("STUDY run").ends_with("shortfall={shortfall}")
   })
 }
 

@@ -2,7 +2,7 @@
 // The model is written from README.md, and shares no logic with the station.
 import random
 import time
-import ./plan { Celsius, Name, Plan, Station, Study }
+import ./plan { Celsius, Name, Plan, Point, Station, Study }
 import ./state { Read, State }
 import ./tag { Tag }
 import ./verdict { Reason, Verdict }
@@ -33,13 +33,30 @@ fn Model.is_in_season(self, study: Study, at: Int) -> Bool {
   study.first_day.day_number() <= @day(at) <= study.last_day.day_number()
 }
 
+// The part of the run that has passed by the end of the day, as a numerator and a denominator.
+fn part_passed(study: Study, today: Int) -> (Int, Int) {
+  var passed = 0, days_begun = 0, days = 0
+  for day in study.first_day.through(study.last_day) {
+    days += 1
+    if day.day_number() <= today { days_begun += 1 }
+    stated = study.timing.first_where(point => point.day == day)?.percent
+    percent = if day == study.last_day { 100 } else { stated else continue }
+    if today <= day.day_number() {
+      return (passed * days + (percent - passed) * days_begun, 100 * days)
+    }
+
+    (passed, days_begun, days) = (percent, 0, 0)
+  }
+
+  (1, 1)
+}
+
 // Counts up to the first whole number of fish that keeps pace.
 fn Model.shortfall(self, name: Name, study: Study, at: Int) -> Int {
-  days = study.first_day.through(study.last_day)
-  days_begun = days.count(day => day.day_number() <= @day(at))
+  (part, whole) = part_passed(study, @day(at))
   taken = @diary.count(event => is_sample(event, name))
   var missing = 0
-  while (taken + missing) * days.size < study.season_quota * days_begun { missing += 1 }
+  while (taken + missing) * whole < study.season_quota * part { missing += 1 }
   missing
 }
 
@@ -142,6 +159,23 @@ fn days_after(day: time.Date, days: Int) -> time.Date {
   day.plus_days(days) else panic("it's in range")
 }
 
+// Half the time it's empty.
+fn random_timing(study: Study, edit rng: random.Rng) -> List<Point> {
+  var timing = List<Point>(), percent = 0
+  if rng.below(2) == 0 { return timing }
+  for day in study.first_day.through(study.last_day) {
+    percent = if day == study.last_day {
+      100
+    } else {
+      min(percent + [0, 7, 33, 60][rng.below(4)], 100)
+    }
+
+    if rng.below(2) == 0 { timing.push(Point { day, percent }) }
+  }
+
+  timing
+}
+
 // Fish 12 is in no group.
 fn random_plan(edit rng: random.Rng) -> Plan {
   var studies = Map<Name, Study>(), group_by_tag = Map<Tag, Name>()
@@ -157,6 +191,8 @@ fn random_plan(edit rng: random.Rng) -> Plan {
       interval: 1 + rng.below(3),
     }
   }
+
+  for _, edit study in studies { study.timing = random_timing(study, edit rng) }
 
   station = Station {
     tank_places: rng.below(6),
@@ -178,6 +214,7 @@ fn change_limits(edit plan: Plan, edit rng: random.Rng) {
     study.season_quota = rng.below(25)
     study.daily_quota = rng.below(8)
     study.interval = 1 + rng.below(3)
+    study.timing = random_timing(study, edit rng)
   }
 }
 

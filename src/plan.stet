@@ -14,6 +14,7 @@ pub type Name = Text where is_name(it), "must be 1 to 32 lower-case letters, dig
 pub type Quota = Int where 0 <= it <= 1_000_000
 pub type Interval = Int where 1 <= it <= 1_000_000
 pub type Places = Int where 0 <= it <= 1_000_000
+pub type Percent = Int where 0 <= it <= 100
 pub type Celsius = Decimal(4)
 
 // A higher limit was probably meant as Fahrenheit.
@@ -35,6 +36,16 @@ pub data Station {
   utc_offset_minutes: OffsetMinutes,
 }
 
+// How much of the run should have passed by the end of a day.
+pub data Point { day: time.Date, percent: Percent }
+
+pub type Timing = List<Point>
+  where it.size <= 366, "timing can have at most 366 points",
+    every i in 1..it.size { it[i - 1].day < it[i].day },
+    "each day in timing must be later than the one before",
+    every i in 1..it.size { it[i - 1].percent <= it[i].percent },
+    "a percent in timing can't go down"
+
 // Both days are part of the study's season.
 pub data Study {
   groups: List<Name>,
@@ -42,8 +53,14 @@ pub data Study {
   last_day: time.Date,
   season_quota: Quota,
   daily_quota: Quota,
-  interval: Interval,  // With 5, it takes at most every fifth fish of its groups.
-} where first_day <= last_day, "first_day can't be after last_day"
+  interval: Interval,   // With 5, it takes at most every fifth fish of its groups.
+  timing: Timing = [],  // With no points, the pace is even.
+}
+  where first_day <= last_day, "first_day can't be after last_day",
+    every point in timing { first_day <= point.day <= last_day },
+    "timing's days must be in the season",
+    every point in timing { point.day != last_day or point.percent == 100 },
+    "timing must be 100 on last_day"
 
 pub data Plan { station: Station, studies: Map<Name, Study>, group_by_tag: Map<Tag, Name> }
 

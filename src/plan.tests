@@ -56,6 +56,20 @@ test "a plan has at most 100 studies" {
   expect from_file(file) fails _
 }
 
+test "a timing has at most 366 points" {
+  size = each(366, 367)
+  days =
+    time.Date { year: 2026, month: 1, day: 1 }.through(time.Date { year: 2027, month: 6, day: 1 })
+  points = days[..size].map(day => "\{\"day\": \"{day}\", \"percent\": 50}").join(",")
+  found =
+    complaint(`"first_day": "2027-01-01"`, "\"first_day\": \"2026-01-01\", \"timing\": [{points}]")
+  expect if size == 366 {
+    found == "nothing"
+  } else {
+    found.contains("timing") and found.contains("366")
+  }
+}
+
 test "a day begins at the station's midnight" {
   station = parse(example).station
   midnight = time.parse("2027-03-02T00:00:00-08:00") else panic("that's a time")

@@ -1,5 +1,5 @@
 import time
-import ./plan { Interval, Places, Quota, Study }
+import ./plan { Interval, Places, Point, Quota, Study }
 
 const first_day = time.Date { year: 2027, month: 5, day: 1 }
 const noon = first_day.start_of_day() + 12h
@@ -235,6 +235,13 @@ test "a shortfall is made up as fast as the daily quota allows" {
   expect daily_catch(sampled, [0, 1, 9, 9, 9, 9]) == [0, 1, 4, 3, 2, 2]
 }
 
+test "a sample follows its timing, and takes nothing while the run is level" {
+  timing =
+    [(1, 0), (3, 70), (4, 70)].map(((number, percent)) => Point { day: day(number), percent })
+  sampled = Study { ..study(days: 6, season_quota: 10), timing }
+  expect daily_catch(sampled, [9; 7]) == [0, 4, 3, 0, 2, 1, 0]
+}
+
 test "the longest season and the largest quota keep their pace" {
   longest = Study {
     ..study(season_quota: 1_000_000),
@@ -243,6 +250,8 @@ test "the longest season and the largest quota keep their pace" {
   }
 
   expect Tallies().standing("a", longest, first_day).shortfall() == 202_734
+  timed = Study { ..longest, timing: [Point { day: first_day, percent: 99 }] }
+  expect Tallies().standing("a", timed, day(2)).shortfall() == 990_001
 }
 
 test "the tank's last place is held for a small study that's further behind than a large one" {
@@ -272,6 +281,14 @@ test "no place is held for a study that's level, ahead, or finished for the day"
 
   var finished = Ladder([("a", study()), ("b", Study { ..other, daily_quota: 0 })], tank_places: 2)
   expect finished.run(0, 2) == [0, 1]
+}
+
+test "a place is held by a study's timing, and not by an even pace" {
+  (percent, usable) = each((0, 2), (10, 2), (90, 1))
+  timing = [Point { day: first_day, percent }]
+  timed = Study { ..study(groups: ["hatchery"], days: 2), timing }
+  var ladder = Ladder([("a", study(days: 2)), ("timed", timed)], tank_places: 2)
+  expect ladder.run(0, 4).size == usable
 }
 
 test "studies whose fish never come hold at most half the tank" {
