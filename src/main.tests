@@ -550,6 +550,23 @@ test "a run can be over on its first day or its last" {
   })
 }
 
+fn hours_field(from: Str, until: Str) -> Text {
+  "\"hours\": \{\"from\": \"{from}\", \"until\": \"{until}\"}"
+}
+
+test "the server won't start with hours that break a rule, and names the field" {
+  (field, complaint) = each(
+    (hours_field("08:00", "08:00"), "in hours, from must be earlier than until"),
+    (hours_field("20:00", "06:00"), "in hours, from must be earlier than until"),
+    (hours_field("24:00", "24:00"), "in hours, from must be earlier than until"),
+    (hours_field("8:00", "14:00"), "from must be HH:MM"),
+    (hours_field("08:60", "14:00"), "from must be HH:MM"),
+    (hours_field("08:00", "24:01"), "until must be HH:MM"),
+    (Text(`"hours": {"from": "08:00"}`), "until is needed"),
+  )
+  expect_plan_is_refused(plan_with_run([field]), complaint)
+}
+
 // This runs many times, with a crash, a power loss or a bad disk at each write and sync in turn.
 test "whatever fails, a verdict that was sent stands, and the fish counts once" {
   // `simulate` can take a minute to end a fault, and the passage has to last through that.

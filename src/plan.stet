@@ -2,6 +2,7 @@
 import json { Json }
 import settings
 import time
+import ./hours { Hours, Minute }
 import ./tag { Tag, parse_tag }
 
 // These keep every reply within one datagram.
@@ -53,8 +54,9 @@ pub data Study {
   last_day: time.Date,
   season_quota: Quota,
   daily_quota: Quota,
-  interval: Interval,   // With 5, it takes at most every fifth fish of its groups.
-  timing: Timing = [],  // With no points, the pace is even.
+  interval: Interval,    // With 5, it takes at most every fifth fish of its groups.
+  timing: Timing = [],   // With no points, the pace is even.
+  hours: Hours? = none,  // With none, it takes each day's fish as soon as they come.
 }
   where first_day <= last_day, "first_day can't be after last_day",
     every point in timing { first_day <= point.day <= last_day },
@@ -124,6 +126,13 @@ pub fn Station.day_of(self, moment: Moment) -> time.Date {
   claim if -719_528 <= days <= 2_932_896 { result.day_number() == days }
 
   time.date(moment + 1m * @utc_offset_minutes)
+}
+
+pub fn Station.minute_of(self, moment: Moment) -> Minute {
+  spec minutes = moment.ms().floor_div(60_000) + @utc_offset_minutes
+  claim if -719_528 <= minutes.floor_div(1_440) <= 2_932_896 { result == minutes.floor_mod(1_440) }
+
+  time.time_of_day(moment + 1m * @utc_offset_minutes).ms_since_midnight() / 60_000
 }
 
 pub fn Study.is_in_season(self, day: time.Date) -> Bool {

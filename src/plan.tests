@@ -70,9 +70,18 @@ test "a timing has at most 366 points" {
   }
 }
 
+test "a study's hours are read as minutes since midnight" {
+  hours = `"hours": {"from": "08:30", "until": "24:00"}`
+  plan = parse(example.replace(`"interval": 2`, "\"interval\": 2, {hours}"))
+  expect plan.studies.get("telemetry")?.hours is some(read)
+    and (read.from.minutes, read.until.minutes) == (510, 1_440)
+  expect plan.studies.get("genetics")?.hours is none
+}
+
 test "a day begins at the station's midnight" {
   station = parse(example).station
   midnight = time.parse("2027-03-02T00:00:00-08:00") else panic("that's a time")
   expect "{station.day_of(midnight - 1ms)}" == "2027-03-01"
   expect "{station.day_of(midnight)}" == "2027-03-02"
+  expect station.minute_of(midnight - 1ms) == 1_439 and station.minute_of(midnight) == 0
 }
