@@ -1,4 +1,5 @@
 // The part of each day in which a study takes fish, in the station's time.
+import ./plan { Quota }
 
 // The minutes since midnight that have gone by in full.
 pub type Minute = Int where 0 <= it < 24 * 60
@@ -26,3 +27,23 @@ pub ClockTime is FromText {
 // They include `from`, and not `until`.
 pub data Hours { from: ClockTime, until: ClockTime }
   where from.minutes < until.minutes, "in hours, from must be earlier than until"
+
+// How much of a day's share a study may have had by this minute. It's 0 outside the hours.
+pub fn Hours.released(self, share: Quota, minute: Minute) -> Quota {
+  spec is_within = @from.minutes <= minute < @until.minutes
+  spec width = @until.minutes - @from.minutes
+  claim if is_within {
+    (result - 1) * width < share * (minute - @from.minutes + 1) <= result * width
+  } else {
+    result == 0
+  }
+
+  // No more than the share is ever released, no study waits for its first fish, and the rounding
+  // leaves none behind at the end.
+  claim result <= share
+  claim if is_within and share > 0 { result > 0 }
+  claim if minute == @until.minutes - 1 { result == share }
+
+  if minute < @from.minutes or minute >= @until.minutes { return 0 }
+  (share * (minute - @from.minutes + 1)).ceil_div(@until.minutes - @from.minutes)
+}

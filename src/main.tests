@@ -567,6 +567,72 @@ test "the server won't start with hours that break a rule, and names the field" 
   expect_plan_is_refused(plan_with_run([field]), complaint)
 }
 
+fn office_hours() -> Text { hours_field("08:00", "14:00") }
+
+test "a fish counts toward the interval at any hour, and the end of the hours withdraws nothing" {
+  with_server(plan_with_run([office_hours()]).replace(`"interval": 1`, `"interval": 2`), () => {
+    set_clock(7, "07:00:00")
+    expect_read("A1", "PASS", "not_wanted")
+    for clock in ["13:59:50", "14:00:10"] {
+      set_clock(7, clock)
+      expect_read("A2", "DIVERT", "run")
+    }
+
+    set_clock(7, "14:00:20")
+    expect send("READ 3DD.00000000A2 25") == "PASS 3DD.00000000A2 too_warm"
+  })
+}
+
+// Two places in the tank, the example's genetics, and then run with its hours.
+fn plan_with_genetics_and_run() -> Text {
+  (up_to_genetics, _) = example_plan.cut_text(`"telemetry"`)
+  (_, from_run) = plan_with_run([office_hours()]).cut_text(`"studies": {`)
+  up_to_genetics.replace(`"tank_places": 4`, `"tank_places": 2`)
+    + (from_run else panic("it has studies"))
+}
+
+test "a place is held for a study only within its hours" {
+  (clock, position, detail) =
+    each(("07:00:00", "DIVERT", "genetics"), ("08:00:00", "PASS", "room_held"))
+  with_server(plan_with_genetics_and_run(), () => {
+    set_clock(7, clock)
+    expect_read("B1", "DIVERT", "genetics")
+    expect_read("B2", position, detail)
+  })
+}
+
+test "a study shares another's fish only within its hours" {
+  (clock, studies) = each(("07:00:00", "genetics"), ("08:00:00", "genetics,run"))
+  with_server(plan_with_genetics_and_run(), () => {
+    set_clock(7, clock)
+    expect_read("A1", "DIVERT", studies)
+  })
+}
+
+test "of several fish that arrive at once, only one gets the turn that's been released" {
+  with_server(plan_with_run([office_hours()]), () => {
+    set_clock(7, "08:00:00")
+    replies = simulate(only: [], () => {
+      tasks.map_index(3, i => send("READ 3DD.00000000A{i + 1} 12", client: "antenna-{i}"))
+    })
+
+    expect replies.count(reply => reply.starts_with("DIVERT")) == 1
+    expect replies.count(reply => reply.ends_with("not_wanted")) == 2
+  })
+}
+
+test "a fish that can't be saved until a study's hours have ended isn't taken" {
+  with_server(plan_with_run([office_hours()]), () => {
+    set_clock(7, "13:59:50")
+    set_disk_fault(:full)
+    expect send("READ 3DD.00000000A1 14.5") == "RETRY 3DD.00000000A1"
+
+    set_disk_fault(:ok)
+    wait(20s)
+    expect_read("A1", "PASS", "not_wanted")
+  })
+}
+
 // This runs many times, with a crash, a power loss or a bad disk at each write and sync in turn.
 test "whatever fails, a verdict that was sent stands, and the fish counts once" {
   // `simulate` can take a minute to end a fault, and the passage has to last through that.

@@ -2,6 +2,7 @@
 // The model is written from README.md, and shares no logic with the station.
 import random
 import time
+import ./hours { ClockTime, Hours }
 import ./plan { Celsius, Name, Plan, Point, Station, Study }
 import ./state { Read, State }
 import ./tag { Tag }
@@ -51,17 +52,38 @@ fn part_passed(study: Study, today: Int) -> (Int, Int) {
   (1, 1)
 }
 
-// Counts up to the first whole number of fish that keeps pace.
-fn Model.shortfall(self, name: Name, study: Study, at: Int) -> Int {
+// Counts up to the first whole number of fish that's at least this part of them.
+fn part_of(fish: Int, part: Int, whole: Int) -> Int {
+  var count = 0
+  while count * whole < fish * part { count += 1 }
+  count
+}
+
+fn Model.target(self, study: Study, at: Int) -> Int {
   (part, whole) = part_passed(study, @day(at))
-  taken = @diary.count(event => is_sample(event, name))
-  var missing = 0
-  while (taken + missing) * whole < study.season_quota * part { missing += 1 }
-  missing
+  part_of(study.season_quota, part, whole)
+}
+
+fn Model.shortfall(self, name: Name, study: Study, at: Int) -> Int {
+  max(@target(study, at) - @diary.count(event => is_sample(event, name)), 0)
+}
+
+// The most fish that a study with these hours may have had today.
+fn Model.released(self, name: Name, study: Study, hours: Hours, at: Int) -> Int {
+  midnight = 86_400 * @day(at) - 60 * @plan.station.utc_offset_minutes
+  (start, end) = (midnight + 60 * hours.from.minutes, midnight + 60 * hours.until.minutes)
+  if at < start or at >= end { return 0 }
+  on_other_days = @diary.count(event => is_sample(event, name) and @day(event.at) != @day(at))
+  share = (@target(study, at) - on_other_days).clamp(0, study.daily_quota)
+  part_of(share, 1 + (at - start) / 60, (end - start) / 60)
 }
 
 fn Model.is_open(self, name: Name, study: Study, at: Int) -> Bool {
   today = @diary.count(event => is_sample(event, name) and @day(event.at) == @day(at))
+  if study.hours is some(hours) {
+    return @is_in_season(study, at) and today < @released(name, study, hours, at)
+  }
+
   @is_in_season(study, at) and today < study.daily_quota and @shortfall(name, study, at) > 0
 }
 
@@ -176,6 +198,14 @@ fn random_timing(study: Study, edit rng: random.Rng) -> List<Point> {
   timing
 }
 
+// Half the time there are none.
+fn random_hours(edit rng: random.Rng) -> Hours? {
+  if rng.below(2) == 0 { return none }
+  from = [0, 1, 480, rng.below(1_440)][rng.below(4)]
+  until = [1_440, from + 1 + rng.below(1_440 - from)][rng.below(2)]
+  Hours { from: ClockTime { minutes: from }, until: ClockTime { minutes: until } }
+}
+
 // Fish 12 is in no group.
 fn random_plan(edit rng: random.Rng) -> Plan {
   var studies = Map<Name, Study>(), group_by_tag = Map<Tag, Name>()
@@ -192,7 +222,10 @@ fn random_plan(edit rng: random.Rng) -> Plan {
     }
   }
 
-  for _, edit study in studies { study.timing = random_timing(study, edit rng) }
+  for _, edit study in studies {
+    study.timing = random_timing(study, edit rng)
+    study.hours = random_hours(edit rng)
+  }
 
   station = Station {
     tank_places: rng.below(6),
@@ -215,6 +248,7 @@ fn change_limits(edit plan: Plan, edit rng: random.Rng) {
     study.daily_quota = rng.below(8)
     study.interval = 1 + rng.below(3)
     study.timing = random_timing(study, edit rng)
+    study.hours = random_hours(edit rng)
   }
 }
 

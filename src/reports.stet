@@ -20,7 +20,8 @@ pub fn tank(state: State, plan: Plan, after: Tag?) -> Text {
 
 pub fn study(state: State, plan: Plan, name: Name, now: Moment) -> Text? {
   wanted = try plan.studies.get(name)
-  standing = state.tallies.standing(name, wanted, plan.station.day_of(now))
+  standing =
+    state.tallies.standing(name, wanted, plan.station.day_of(now), plan.station.minute_of(now))
   today = "{standing.taken_today}/{wanted.daily_quota}"
   season = "{standing.taken_in_season}/{wanted.season_quota}"
   "STUDY {name} {standing.day} today={today} season={season} shortfall={standing.shortfall()}"

@@ -1,13 +1,15 @@
 // Decides which studies get a fish that could safely be diverted.
 import time
+import ./hours { Hours, Minute }
 import ./plan { Name, Places, Quota, Study }
 import ./verdict { Verdict }
 
-// Where a study stands on one day.
+// Where a study stands at one minute of one day.
 pub data Standing {
   name: Name,
   study: Study,
   day: time.Date,
+  minute: Minute,
   target: Quota,  // how many fish it should have by tonight
   taken_today: Size,
   taken_in_season: Size,
@@ -22,17 +24,45 @@ pub fn Standing.shortfall(self) -> Quota {
   max(@target - @taken_in_season, 0)
 }
 
-// Whether the study is in season, has some of the day's quota left, and is short of its target.
+// Whether it's within these hours, and they've released at least this many of today's fish.
+pub spec fn Standing.has_released(self, hours: Hours, fish: Int) -> Bool {
+  on_other_days = @taken_in_season - @taken_today
+  share = min(max(@target - on_other_days, 0), @study.daily_quota)
+  (from, until) = (hours.from.minutes, hours.until.minutes)
+  from <= @minute < until and (fish - 1) * (until - from) < share * (@minute - from + 1)
+}
+
+// How many more fish the study may have at this minute, by these hours.
+pub fn Standing.ready(self, hours: Hours) -> Quota {
+  claim result == 0 or @has_released(hours, @taken_today + result)
+  claim if @study.is_in_season(@day) {
+    not @has_released(hours, @taken_today + result + 1)
+  } else {
+    result == 0
+  }
+
+  // Hours only ever hold a study back.
+  claim result <= @shortfall() and (result == 0 or @taken_today + result <= @study.daily_quota)
+
+  if not @study.is_in_season(@day) { return 0 }
+  share = (@target - (@taken_in_season - @taken_today)).clamp(0, @study.daily_quota)
+  max(hours.released(share, @minute) - @taken_today, 0)
+}
+
+// Whether the study is in season, has some of the day's quota left, and is short of its target. If
+// it has hours, they must also have released its next fish.
 pub spec fn Standing.may_take_more(self) -> Bool {
   @study.first_day.day_number() <= @day.day_number() <= @study.last_day.day_number()
     and @taken_today < @study.daily_quota
     and @taken_in_season < @target
+    and if @study.hours is some(hours) { @has_released(hours, @taken_today + 1) } else { true }
 }
 
-// Whether the study may have another fish today.
+// Whether the study may have another fish just now.
 fn Standing.is_open(self) -> Bool {
   claim result == @may_take_more()
 
+  if @study.hours is some(hours) { return @ready(hours) > 0 }
   @study.is_in_season(@day) and @taken_today < @study.daily_quota and @shortfall() > 0
 }
 

@@ -2,6 +2,7 @@
 import time
 import server/saved_state
 import server/store
+import ./pace
 import ./plan { Celsius, Name, Places, Plan, Station, max_gap_seconds }
 import ./tag { Tag }
 import ./tallies { Tallies, is_followed }
@@ -105,8 +106,10 @@ spec fn State.is_resting(self, station: Station, tag: Tag, now: Moment) -> Bool 
     or (@handled_at.row(tag) is some(then) and now - then < 1h * station.rest_hours)
 }
 
-spec fn State.is_due(self, plan: Plan, name: Name, tag: Tag, day: time.Date) -> Bool {
-  plan.group_by_tag.get(tag) is some(group) and @tallies.is_due(plan.studies, name, group, day)
+spec fn State.is_due(self, plan: Plan, name: Name, tag: Tag, now: Moment) -> Bool {
+  (day, minute) = (plan.station.day_of(now), plan.station.minute_of(now))
+  plan.group_by_tag.get(tag) is some(group)
+    and @tallies.is_due(plan.studies, name, group, day, minute)
 }
 
 // README.md's reasons that come from a read's temperature.
@@ -124,9 +127,9 @@ spec fn State.reason_to_pass(self, plan: Plan, read: Read, now: Moment) -> Reaso
   if read.reason_to_pass(station) is some(reason) { return reason }
   if @tank.size() >= station.tank_places { return :tank_full }
 
-  today = station.day_of(now)
-  if every name: Name { not @is_due(plan, name, read.tag, today) } { return :not_wanted }
-  held = @tallies.held_places(plan.studies, group, today, station.tank_places)
+  if every name: Name { not @is_due(plan, name, read.tag, now) } { return :not_wanted }
+  (today, minute) = (station.day_of(now), station.minute_of(now))
+  held = @tallies.held_places(plan.studies, group, today, minute, station.tank_places)
   if @tank.size() + held >= station.tank_places { :room_held } else { none }
 }
 
@@ -204,6 +207,21 @@ pub fn State.answer(edit self, plan: Plan, read: Read, arrived: Moment, now: Mom
     }
   }
 
+  // **Pace.** It's also still within tonight's target.
+  claim every name, study in plan.studies {
+    if not is_repeat and result.credits(name) { @tallies.taken(name) <= pace.target(study, today) }
+  }
+
+  // If it has hours, this minute is one of them, and it's within what they've released.
+  spec minute = station.minute_of(now)
+  claim every name, study in plan.studies {
+    if not is_repeat and result.credits(name) and study.hours is some(hours) {
+      hours.from.minutes <= minute < hours.until.minutes
+        and @tallies.standing(name, study, today, minute)
+          .has_released(hours, @tallies.taken_on(name, today))
+    }
+  }
+
   // **Intervals.** A study's interval starts again with each fish that it takes. Any other fish
   // that it follows counts once, whatever the verdict, unless it's resting.
   spec is_counted = not is_repeat and not before.is_resting(station, read.tag, now)
@@ -222,15 +240,14 @@ pub fn State.answer(edit self, plan: Plan, read: Read, arrived: Moment, now: Mom
 
   // **Sampling.** A fish is diverted for just the studies that are due it, and never for none.
   claim if not is_repeat and result is :divert(names) {
-    not names.is_empty() and every name: Name {
-      names.has(name) == before.is_due(plan, name, read.tag, today)
-    }
+    not names.is_empty()
+      and every name: Name { names.has(name) == before.is_due(plan, name, read.tag, now) }
   }
 
   // A fish that a study is due is diverted if that's safe, and over half of the tank is free.
   claim every name: Name {
     if not is_repeat
-        and before.is_due(plan, name, read.tag, today)
+        and before.is_due(plan, name, read.tag, now)
         and not before.is_resting(station, read.tag, now)
         and read.water is some(celsius)
         and -2 <= celsius <= station.max_water_celsius
@@ -272,10 +289,17 @@ fn State.ongoing_verdict(self, station: Station, read: Read, arrived: Moment) ->
 fn State.judge(edit self, plan: Plan, read: Read, now: Moment) -> Verdict {
   if @was_recently_handled(plan.station, read.tag, now) { return :pass(:recently_handled) }
   group = plan.group_by_tag.get(read.tag) else return :pass(:unknown_tag)
-  day = plan.station.day_of(now)
+  (day, minute) = (plan.station.day_of(now), plan.station.minute_of(now))
   verdict: Verdict = match @hazard(plan.station, read.water) {
     some(reason) => :pass(reason)
-    none => @tallies.choose(plan.studies, group, day, @room(plan.station), plan.station.tank_places)
+    none => @tallies.choose(
+      plan.studies,
+      group,
+      day,
+      minute,
+      @room(plan.station),
+      plan.station.tank_places,
+    )
   }
 
   @tallies.record(plan.studies, group, day, verdict)

@@ -1,4 +1,5 @@
 import time
+import ./hours { ClockTime, Hours }
 import ./plan { Interval, Places, Point, Quota, Study }
 
 const first_day = time.Date { year: 2027, month: 5, day: 1 }
@@ -249,9 +250,9 @@ test "the longest season and the largest quota keep their pace" {
     last_day: time.Date { year: 9999, month: 12, day: 31 },
   }
 
-  expect Tallies().standing("a", longest, first_day).shortfall() == 202_734
+  expect Tallies().standing("a", longest, first_day, 0).shortfall() == 202_734
   timed = Study { ..longest, timing: [Point { day: first_day, percent: 99 }] }
-  expect Tallies().standing("a", timed, day(2)).shortfall() == 990_001
+  expect Tallies().standing("a", timed, day(2), 0).shortfall() == 990_001
 }
 
 test "the tank's last place is held for a small study that's further behind than a large one" {
@@ -296,6 +297,55 @@ test "studies whose fish never come hold at most half the tank" {
   (tank_places, usable) = each((1, 1), (2, 1), (5, 3), (10, 7))
   var ladder = Ladder([("a", study()), ("b", absent), ("c", absent), ("d", absent)], tank_places)
   expect ladder.run(0, 20).size == usable
+}
+
+// These begin at noon.
+fn afternoon(minutes: Int) -> Hours {
+  Hours { from: ClockTime { minutes: 720 }, until: ClockTime { minutes: 720 + minutes } }
+}
+
+test "a day's share is released through the hours, and a missed turn waits until they end" {
+  var ladder = Ladder([("a", Study { ..study(season_quota: 10), hours: afternoon(4) })])
+  for (after, first, taken) in [
+    (-1ms, 0, 0),
+    (0s, 10, 3),
+    (1m - 1ms, 20, 0),
+    (2m, 30, 5),
+    (4m, 40, 0),
+  ] {
+    ladder.now = noon + after
+    expect ladder.run(first, first + 9).size == taken
+  }
+}
+
+test "hours of one minute release the whole share at once" {
+  var ladder = Ladder([("a", Study { ..study(daily_quota: 5), hours: afternoon(1) })])
+  expect ladder.run(0, 9).size == 5
+}
+
+test "setting the clock back releases no fish twice, and a later day's fish come off the share" {
+  var ladder = Ladder([("a", Study { ..study(days: 2, season_quota: 8), hours: afternoon(4) })])
+  ladder.now = noon + 24h
+  expect ladder.run(0, 9).size == 2
+  for (after, first, taken) in [(1m, 10, 1), (0m, 20, 0), (1m, 30, 0), (3m, 40, 1)] {
+    ladder.now = noon + after
+    expect ladder.run(first, first + 9).size == taken
+  }
+}
+
+test "no place is held for a study that's outside its hours, or waiting for its next release" {
+  small = Study { ..study(groups: ["hatchery"], season_quota: 4), hours: afternoon(4) }
+  (after, usable) = each((-1m, 2), (0m, 2), (1m, 1), (4m, 2))
+  var ladder = Ladder([("a", study()), ("small", small)], tank_places: 2)
+  expect ladder.read(100) == :divert(["small"])
+  ladder.handle(100)
+  for number in 0..50 {
+    expect ladder.read(number) == :divert(["a"])
+    ladder.handle(number)
+  }
+
+  ladder.now += after
+  expect ladder.run(50, 59).size == usable
 }
 
 test "only passages that are over are forgotten, a batch at a time" {

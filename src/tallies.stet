@@ -1,6 +1,7 @@
 // How many fish each study has had. Other modules can add to these only through `record`.
 import time
 import server/store
+import ./hours { Minute }
 import ./pace
 import ./plan { Name, Places, Study }
 import ./sampling { Standing }
@@ -39,8 +40,17 @@ pub spec fn is_followed(
     and study.first_day.day_number() <= day.day_number() <= study.last_day.day_number()
 }
 
-pub fn Tallies.standing(self, name: Name, study: Study, day: time.Date) -> Standing {
-  claim result.name == name and result.study == study and result.day == day
+pub fn Tallies.standing(
+  self,
+  name: Name,
+  study: Study,
+  day: time.Date,
+  minute: Minute,
+) -> Standing {
+  claim result.name == name
+    and result.study == study
+    and result.day == day
+    and result.minute == minute
   claim result.taken_today == @taken_on(name, day) and result.taken_in_season == @taken(name)
   claim result.skipped == @skipped(name) and result.target == pace.target(study, day)
 
@@ -49,6 +59,7 @@ pub fn Tallies.standing(self, name: Name, study: Study, day: time.Date) -> Stand
     name,
     study,
     day,
+    minute,
     target: pace.target(study, day),
     taken_today: @daily.get((name, day)) else 0,
     taken_in_season: season.taken,
@@ -62,8 +73,9 @@ pub spec fn Tallies.is_due(
   name: Name,
   group: Name,
   day: time.Date,
+  minute: Minute,
 ) -> Bool {
-  studies.get(name) is some(study) and @standing(name, study, day).is_due(group)
+  studies.get(name) is some(study) and @standing(name, study, day, minute).is_due(group)
 }
 
 pub spec fn Tallies.held_places(
@@ -71,10 +83,11 @@ pub spec fn Tallies.held_places(
   studies: Map<Name, Study>,
   group: Name,
   day: time.Date,
+  minute: Minute,
   tank_places: Places,
 ) -> Int {
   sampling.held_places(
-    studies.map((name, study) => @standing(name, study, day)),
+    studies.map((name, study) => @standing(name, study, day, minute)),
     group,
     tank_places,
   )
@@ -86,16 +99,20 @@ pub fn Tallies.choose(
   studies: Map<Name, Study>,
   group: Name,
   day: time.Date,
+  minute: Minute,
   room: Places,
   tank_places: Places,
 ) -> Verdict {
   claim if result is :divert(names) {
-    not names.is_empty()
-      and every name: Name { names.has(name) == @is_due(studies, name, group, day) }
+    not names.is_empty() and every name: Name {
+      names.has(name) == @is_due(studies, name, group, day, minute)
+    }
   }
 
   claim every name: Name {
-    if @is_due(studies, name, group, day) and 2 * room > tank_places { result.credits(name) }
+    if @is_due(studies, name, group, day, minute) and 2 * room > tank_places {
+      result.credits(name)
+    }
   }
 
   claim every name, study in studies {
@@ -104,15 +121,16 @@ pub fn Tallies.choose(
     }
   }
 
-  spec is_wanted = any name: Name { @is_due(studies, name, group, day) }
+  spec is_wanted = any name: Name { @is_due(studies, name, group, day, minute) }
   claim match result {
     :pass(:not_wanted) => not is_wanted
-    :pass(:room_held) => is_wanted and room <= @held_places(studies, group, day, tank_places)
+    :pass(:room_held) =>
+      is_wanted and room <= @held_places(studies, group, day, minute, tank_places)
     :pass(_) => false
-    :divert(_) => room > @held_places(studies, group, day, tank_places)
+    :divert(_) => room > @held_places(studies, group, day, minute, tank_places)
   }
 
-  standings = studies.map((name, study) => @standing(name, study, day))
+  standings = studies.map((name, study) => @standing(name, study, day, minute))
   sampling.choose(standings, group, room, tank_places)
 }
 
