@@ -633,6 +633,80 @@ test "a fish that can't be saved until a study's hours have ended isn't taken" {
   })
 }
 
+fn expect_study_ends(day: Int, clock: Str, ending: Str) {
+  set_clock(day, clock)
+  expect send("STUDY run").ends_with(" {ending}")
+}
+
+test "a study with hours is told how many fish are ready, and gets just those" {
+  with_server(plan_with_run([office_hours()]), () => {
+    set_clock(7, "07:59:59")
+    expect send("STUDY run") == "STUDY run 2027-01-07 today=0/3 season=0/50 shortfall=18 ready=0"
+    expect_read("A1", "PASS", "not_wanted")
+
+    expect_study_ends(7, "08:00:00", "ready=1")
+    expect_read("A1", "PASS", "not_wanted")  // It's the same passage.
+    expect_read("A2", "DIVERT", "run")
+
+    set_clock(7, "09:59:59")
+    expect_read("A3", "PASS", "not_wanted")
+    set_clock(7, "10:00:00")
+    expect_read("A4", "DIVERT", "run")
+
+    expect_study_ends(7, "13:59:59", "today=2/3 season=2/50 shortfall=16 ready=1")
+    expect_study_ends(7, "14:00:00", "ready=0")
+    expect_read("A1", "PASS", "not_wanted")
+  })
+}
+
+test "a day's share is what's left of tonight's target, and not the daily quota" {
+  plan_text = plan_with_run([office_hours()])
+    .replace(`"season_quota": 50, "daily_quota": 3`, `"season_quota": 40, "daily_quota": 10`)
+  with_server(plan_text, () => {
+    set_clock(1, "08:00:00")
+    expect_read("A1", "DIVERT", "run")
+    set_clock(1, "10:59:00")
+    expect_read("A2", "PASS", "not_wanted")
+    expect_study_ends(1, "11:00:00", "shortfall=1 ready=1")
+
+    for (clock, ready) in [("08:00:00", 1), ("10:00:00", 2), ("12:00:00", 3)] {
+      expect_study_ends(2, clock, "shortfall=3 ready={ready}")
+    }
+  })
+}
+
+test "timing sets the share that hours release, and they can last all day" {
+  with_server(plan_with_run([run_timing, hours_field("00:00", "24:00")]), () => {
+    for (clock, ready) in [("11:59:00", 1), ("12:00:00", 2), ("23:59:59", 2)] {
+      expect_study_ends(5, clock, "shortfall=2 ready={ready}")
+    }
+  })
+}
+
+test "what's ready ignores the interval and the tank, but is nothing after the season" {
+  plan_text = plan_with_run([office_hours()])
+    .replace(`"interval": 1`, `"interval": 9`)
+    .replace(`"tank_places": 4`, `"tank_places": 0`)
+  with_server(plan_text, () => {
+    expect_study_ends(20, "12:00:00", "shortfall=50 ready=3")
+    expect_study_ends(21, "12:00:00", "shortfall=50 ready=0")
+  })
+}
+
+test "a study that new hours put ahead keeps its fish, and waits" {
+  with_server(plan_with_run([]), () => {
+    set_clock(7, "07:00:00")
+    for fish in ["A1", "A2"] { expect_read(fish, "DIVERT", "run") }
+
+    write_file("plan.json", plan_with_run([office_hours()]))
+    start([])
+    expect_study_ends(7, "08:00:00", "today=2/3 season=2/50 shortfall=16 ready=0")
+    expect_read("A3", "PASS", "not_wanted")
+    expect_study_ends(7, "12:00:00", "ready=1")
+    expect_read("A3", "DIVERT", "run")
+  })
+}
+
 // This runs many times, with a crash, a power loss or a bad disk at each write and sync in turn.
 test "whatever fails, a verdict that was sent stands, and the fish counts once" {
   // `simulate` can take a minute to end a fault, and the passage has to last through that.

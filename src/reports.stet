@@ -24,5 +24,6 @@ pub fn study(state: State, plan: Plan, name: Name, now: Moment) -> Text? {
     state.tallies.standing(name, wanted, plan.station.day_of(now), plan.station.minute_of(now))
   today = "{standing.taken_today}/{wanted.daily_quota}"
   season = "{standing.taken_in_season}/{wanted.season_quota}"
-  "STUDY {name} {standing.day} today={today} season={season} shortfall={standing.shortfall()}"
+  ready = if wanted.hours is some(hours) { " ready={standing.ready(hours)}" } else { "" }
+  "STUDY {name} {standing.day} today={today} season={season} shortfall={standing.shortfall()}{ready}"
 }
