@@ -1,5 +1,6 @@
 // Runs the built server on real sockets, with the largest replies and a million tags. Several
-// antennas read the same fish at once, and then the server is killed and started again.
+// antennas read the same fish at once, and then the server is killed and started again. Last,
+// every study is given hours and the longest timing.
 //
 // It runs in an empty folder, with the program's path in PROGRAM and a free port in PORT.
 import exec
@@ -20,12 +21,29 @@ fn study_names() -> List<Text> { List.filled_by(100, number => number.zero_pad(3
 
 // The season's quota is reached before the day's, and by today its pace has caught up with it. So
 // the counts are the same even if midnight comes during the run.
-fn largest_plan() -> Text {
-  tags = List.filled_by(tag_count, number => "\"{fish(number)}\"").join(",")
-  study = """
+fn even_study() -> Text {
+  """
     \{"groups": ["all"], "first_day": "0001-01-01", "last_day": "{time.date(Clock.now() + 48h)}",
      "season_quota": {quota}, "daily_quota": 1000000, "interval": 1}
     """
+}
+
+// Its target is 500,000 today and tomorrow, so even the first minute of a day releases enough.
+fn paced_study() -> Text {
+  points = List.filled_by(366, number => {
+    day = time.date(Clock.now() + 24h * (number - 364))
+    "\{\"day\": \"{day}\", \"percent\": {min(number, 50)}}"
+  })
+
+  """
+    \{"groups": ["all"], "first_day": "0001-01-01", "last_day": "9999-12-31",
+     "season_quota": 1000000, "daily_quota": 1000000, "interval": 1,
+     "timing": [{points.join(",")}], "hours": \{"from": "00:00", "until": "24:00"}}
+    """
+}
+
+fn largest_plan(study: Str) -> Text {
+  tags = List.filled_by(tag_count, number => "\"{fish(number)}\"").join(",")
   studies = study_names().map(name => "\"{name}\": {study}").join(",")
   """
     \{"station": \{"tank_places": 1000000, "max_water_celsius": 21, "rest_hours": 72,
@@ -82,7 +100,7 @@ fn expected_verdict(number: Int) -> Text {
 
 fn main() {
   port = settings.port("PORT") else panic("PORT isn't set")
-  io.save("plan.json", largest_plan())
+  io.save("plan.json", largest_plan(even_study()))
 
   first = start_server(port)
   for size in [513, 9_000] { check_is_ignored(port, "HANDLED {fish(0)}", size) }
@@ -101,4 +119,17 @@ fn main() {
   page = List.filled_by(16, number => "{fish(number)} {study_names().join(",")}").join("\n")
   check(ask(port, "TANK".pad_end(512 - token.size - 1)), "TANK {quota}/1000000\n{page}")
   if exec.stop(second, :term, 10s) is not :exited(0) { panic("the server didn't stop cleanly") }
+
+  io.save("plan.json", largest_plan(paced_study()))
+  third = start_server(port)
+  for number in fish_count..fish_count + 50 {
+    check(ask(port, "READ {fish(number)} 12.5"), "DIVERT {fish(number)} {study_names().join(",")}")
+  }
+
+  standing = ask(port, "STUDY {study_names()[99]}")
+  if not standing.contains(" season=200/1000000 shortfall=499800 ready=") {
+    panic("got {standing}")
+  }
+
+  if exec.stop(third, :term, 10s) is not :exited(0) { panic("the server didn't stop cleanly") }
 }
