@@ -26,6 +26,7 @@ pub fn Standing.shortfall(self) -> Quota {
 
 // Whether it's within these hours, and they've released at least this many of today's fish.
 pub spec fn Standing.has_released(self, hours: Hours, fish: Int) -> Bool {
+  opaque
   on_other_days = @taken_in_season - @taken_today
   share = min(max(@target - on_other_days, 0), @study.daily_quota)
   (from, until) = (hours.from.minutes, hours.until.minutes)
