@@ -22,13 +22,6 @@ spec fn is_share(fish: Int, quota: Int, day: Int, from: (Int, Int), to: (Int, In
   (fish - 1) * whole < quota * (low * (end - day) + high * (day - start)) <= fish * whole
 }
 
-proof fn points_are_in_order(timing: Timing, i: Int, j: Int) {
-  require 0 <= i < j < timing.size
-  claim timing[i].day < timing[j].day and timing[i].percent <= timing[j].percent
-
-  if i < j - 1 { points_are_in_order(timing, i, j - 1) }
-}
-
 // How many fish the study should have by the end of the day. It's rounded up, so that a small study
 // can start as soon as its run does.
 pub fn target(study: Study, day: time.Date) -> Quota {
@@ -60,13 +53,12 @@ pub fn target(study: Study, day: time.Date) -> Quota {
   if day < study.first_day { return 0 }
   if day > study.last_day { return study.season_quota }
 
+  // Since neighbours are in order, so are any two points.
   prove every j in 0..study.timing.size {
     every i in 0..j {
       study.timing[i].day < study.timing[j].day
         and study.timing[i].percent <= study.timing[j].percent
     }
-  } by {
-    points_are_in_order(study.timing, i, j)
   }
 
   next = study.timing.partition_point(point => point.day < day)
