@@ -59,6 +59,18 @@ pub spec fn Standing.may_take_more(self) -> Bool {
     and if @study.hours is some(hours) { @has_released(hours, @taken_today + 1) } else { true }
 }
 
+// Taking a fish doesn't change the day's share, so that fish is still within what's been released.
+pub proof fn stays_within_release(before: Standing, after: Standing) {
+  require before.may_take_more(), after.study.daily_quota == before.study.daily_quota
+  require after.target == before.target, after.minute == before.minute
+  require after.taken_today == before.taken_today + 1
+  require after.taken_in_season == before.taken_in_season + 1
+  claim if before.study.hours is some(hours) {
+    hours.from.minutes <= after.minute < hours.until.minutes
+      and after.has_released(hours, after.taken_today)
+  }
+}
+
 // Whether the study may have another fish just now.
 fn Standing.is_open(self) -> Bool {
   claim result == @may_take_more()

@@ -4,6 +4,7 @@ import server/saved_state
 import server/store
 import ./pace
 import ./plan { Celsius, Name, Places, Plan, Station, max_gap_seconds }
+import ./sampling
 import ./tag { Tag }
 import ./tallies { Tallies, is_followed }
 import ./verdict { Reason, Verdict }
@@ -220,6 +221,11 @@ pub fn State.answer(edit self, plan: Plan, read: Read, arrived: Moment, now: Mom
         and @tallies.standing(name, study, today, minute)
           .has_released(hours, @tallies.taken_on(name, today))
     }
+  } by {
+    sampling.stays_within_release(
+      before.tallies.standing(name, study, today, minute),
+      @tallies.standing(name, study, today, minute),
+    )
   }
 
   // **Intervals.** A study's interval starts again with each fish that it takes. Any other fish
