@@ -21,7 +21,7 @@ Once it says that it's listening, ask about a fish, in bash:
 Those replies are for the first half of 2027, when both of the example's studies are in season. The server saves its data in the folder that `DATA` names, or in ./data.
 
 ## The plan
-[plan.example.json](plan.example.json) shows every field, and all are required. If the plan breaks a rule below, the server says what's wrong and exits with 2. To change the plan, restart the server.
+[plan.example.json](plan.example.json) shows every field that's required. Only `timing` and `hours` are optional. If the plan breaks a rule below, the server says what's wrong and exits with 2. To change the plan, restart the server.
 
 | Field | Meaning |
 |-|-|
@@ -36,6 +36,25 @@ Those replies are for the first half of 2027, when both of the example's studies
 | `first_day`, `last_day` | Its season, including both |
 | `season_quota`, `daily_quota` | The most fish that it may have in all, and on one day |
 | `interval` | With 5, it takes at most every fifth fish of its groups |
+| `timing` | How much of the run should have passed by the end of certain days. Without it, the pace is even |
+| `hours` | When it takes fish, in the station's time. Without them, it takes each day's fish as soon as they come |
+
+### Pacing a study
+A study can have either of these fields, or both:
+
+    "timing": [{"day": "2027-01-07", "percent": 10}, {"day": "2027-01-10", "percent": 80}],
+    "hours": {"from": "08:00", "until": "14:00"}
+
+**`timing`** has up to 366 points. Their days must be in the season, each later than the one before. Percents are whole numbers from 0 to 100 that never go down, and a point on `last_day` must be 100. The run is at 0% at the end of the day before `first_day`, and 100% at the end of `last_day`. Between neighbouring points, those two included, it rises by the same amount each day.
+
+To take `timing` from past years' counts:
+1. For each year, add up the daily counts of the study's groups from the start of its season, and divide each day's running total by the season's total. Use all the fish that were counted, and not just those that were sampled.
+2. For each date, average those shares over the years, so that one large run doesn't outweigh the rest. Round to a whole percent.
+3. Write them with this season's dates. A point a week will do where the run is slow or steady, but give more where it picks up and tails off.
+
+Then check that `daily_quota` covers the steepest day's share of `season_quota`, or the study will fall behind at the peak and make it up with later fish. If the run comes early or late, edit the fields and restart.
+
+**`hours`** are both `HH:MM`, and `from` must be earlier than `until`, which may be `24:00`. They include `from` and not `until`. A day's fish are released evenly through them, but the first is released in their first minute. So **a study with only a fish or two a day still leans toward the start of its hours.** From 08:00 until 14:00, a single fish is released at 08:00, and a second at 11:00.
 
 ## The protocol
 A request is one datagram of up to 512 bytes: the token (UTF-8, with no spaces), a space, and then one of these. Anything longer, or without the token, gets no reply. The token isn't encrypted, so keep the server on the station's own network.
@@ -45,7 +64,7 @@ A request is one datagram of up to 512 bytes: the token (UTF-8, with no spaces),
 | `READ tag celsius`, from the gate controller. It sends `-` if it has no water temperature | `DIVERT tag study,study` or `PASS tag reason` |
 | `HANDLED tag`, from the crew, as they put a fish back in the river. It frees the fish's place, if it had one, and starts its rest | `HANDLED tag` |
 | `TANK`, or `TANK tag` to go on after that tag | `TANK 2/4`, and then a line `tag study,study` for each of up to 16 fish |
-| `STUDY name` | `STUDY name 2027-03-01 today=2/3 season=2/730 shortfall=118` |
+| `STUDY name` | `STUDY name 2027-03-01 today=2/3 season=2/730 shortfall=118`. For a study with `hours`, it ends with ` ready=N`: how many more fish it may have at this minute, whatever its interval or the tank. That's 0 if it isn't open |
 
 A tag is written as `3DD.003BC95F21`, in either case, and a temperature has up to four decimals. A malformed request gets `ERROR` and one of `bad_request`, `bad_tag`, `bad_temperature` or `unknown_study`.
 
@@ -64,14 +83,15 @@ A new passage passes for the first of these reasons that applies, and otherwise 
 | `not_wanted` | No study is due it |
 | `room_held` | The free places are all held for other studies |
 
-- A study's **shortfall** is what it should have by tonight at an even pace through its season, rounded up, less what it has.
-- A study is **open** if it's in season, has a shortfall and has some of today's quota left. It's **due** a fish of its groups if it's open and its interval has gone by.
+- A study's **target** is the share of its run that should have passed by tonight, times its season's quota, rounded up. Its **shortfall** is that less what it has, and never below 0.
+- With `hours`, the **day's share** is the target less the fish that it took on other days, but at least 0 and at most its daily quota. In minute m of hours that last W minutes, counting from 1, share × m / W fish have been **released**, rounded up. So a turn that it misses stays available until its hours end.
+- A study is **open** if it's in season, has a shortfall and has some of today's quota left. With `hours`, it must also be within them, and have fewer fish today than have been released. It's **due** a fish of its groups if it's open and its interval has gone by.
 - One place is **held** for each open study whose shortfall, as a share of its season's quota, is greater than that of every study that's due this fish. At most half the tank is held.
 
-A repeated read gets its passage's verdict, with one exception. If that's `DIVERT`, and `no_temperature` or `too_warm` applies to this read, the `DIVERT` is **withdrawn**: the fish passes for that reason for the rest of the passage, even if the water cools or the server restarts. It may already be through the gate, so it keeps its place until the crew reports it, and every study's counts and interval stay as they were. Neither a full tank nor another fish's read withdraws a `DIVERT`, and a `PASS` never changes within a passage.
+A repeated read gets its passage's verdict, with one exception. If that's `DIVERT`, and `no_temperature` or `too_warm` applies to this read, the `DIVERT` is **withdrawn**: the fish passes for that reason for the rest of the passage, even if the water cools or the server restarts. It may already be through the gate, so it keeps its place until the crew reports it, and every study's counts and interval stay as they were. A full tank, another fish's read and the end of a study's hours withdraw no `DIVERT`, and a `PASS` never changes within a passage.
 
 ## Limits for the operator
-- **Fit a study's dates to its run.** It can't get ahead of an even pace, so one whose dates outlast the run ends short.
+- **Fit a study's dates and `timing` to its run.** It can't get ahead of its target, so one that expects fish after the run is over ends short.
 - **Have the crew check `TANK` against the real tank.** The server can't see the gate, so a fish that the gate missed stays credited, and holds its place until they report it as `HANDLED`. Otherwise missed fish fill the list, and sampling stops.
 - **Set the clock before starting the server,** which trusts it whichever way it moves. A jump forward can end a rest or split a passage. After a jump back, a passage lasts until the clock catches up or its fish is handled.
 - **Daily counts go with their date.** A new `utc_offset_minutes` that changes today's date brings that date's quota.
@@ -82,13 +102,14 @@ A repeated read gets its passage's verdict, with one exception. If that's `DIVER
 **The plan:** in any that's accepted, every study samples the group of at least one tag.
 
 **Verdicts,** for every plan, state and read:
-- A new passage gets the verdict that "How a fish is judged" gives. That includes the reason, each shortfall, the held places, and a day that begins at the station's midnight (in the years 0 to 9999).
+- A new passage gets the verdict that "How a fish is judged" gives. That includes the reason, each target and shortfall, what a study's hours have released, the held places, and the station's day and minute (in the years 0 to 9999).
 - No read, first or repeated, gets `DIVERT` unless its own temperature is known, and is from -2 °C up to the limit. Under no plan is that above 30 °C.
 - No new passage is diverted if the fish is resting or in the tank, or if the tank has no place for it.
 - A repeated read of a stored passage gets the stored verdict, unless its water withdraws a `DIVERT`, and then that `PASS` is stored in its place. It changes neither the tank, nor any study's counts, nor another fish's passage. No read makes a passage end sooner, even if the clock has gone back.
 - A read is a repeat if its fish arrived within the gap of the passage's last saved read. For a fish in a release group, it arrived with the first of an unbroken run of reads that this process received, saved or not.
 - A new passage that's diverted is for exactly the studies that are due the fish, and never for none. Each gains one fish, and no other study does.
-- A study that gains a fish is still within its daily and season quotas, and was behind an even pace.
+- A study that gains a fish is still within its daily and season quotas, and tonight's target. If it has hours, that minute is one of them, and today's fish are within what they've released.
+- With no `timing`, or an empty one, the target is the even pace. Hours release a fish in their first minute if the day's share has any, and all of it by their last.
 - A study's interval starts again when it gains a fish. Any other new passage counts toward it once, if the study is in season, the fish is of its groups, and the fish isn't resting or in the tank. No other read counts.
 - A study that's due a fish gets it, if that's safe and either over half the tank is free or no study is further behind.
 - A report of handling frees the fish's place, starts its rest and ends its passage. The rest begins no earlier than that passage's last read, whatever the clock says.
@@ -109,14 +130,14 @@ A repeated read gets its passage's verdict, with one exception. If that's `DIVER
 The proofs take the store and the other libraries at their word, including how a decimal is read. Those about verdicts start from the plan as it was loaded, and stop where a reply is handed to the socket. They don't say that a request finishes, or how soon, and they assume that no time limit runs out.
 
 ## What's only tested
-- Reading the plan, that a good one is accepted, the exit code and message for a bad one, and restarting on the same data with a changed one.
+- Reading the plan, including its `timing` and `hours`, that a good one is accepted, the exit code and message for a bad one, and restarting on the same data with a changed one.
 - Dropping a datagram of over 512 bytes.
-- The replies to `TANK` and `STUDY`, and which `ERROR` is given.
+- The replies to `TANK` and `STUDY`, and which `ERROR` is given. The sums behind `shortfall` and `ready` are proved, but not that the reply shows them.
 - That a verdict names no study twice.
-- That the change which is saved holds the verdict or the handling, and that a verdict which was sent outlasts crashes and disk faults.
+- That a read is judged at the clock's present time, that the change which is saved holds the verdict or the handling, and that a verdict which was sent outlasts crashes and disk faults.
 - Simultaneous reads, and that a reply is sent however long the disk took.
 - That cleanups run, that a token which isn't UTF-8 is refused, that a good one is accepted, and that a refused one isn't logged.
 
-The verdicts are also compared with a separate, plain model on random runs, in which the clock goes back and the limits change.
+The verdicts are also compared with a separate, plain model on random runs, in which the clock goes back and the limits, timings and hours change.
 
-With a million tags and 100 studies that all take every fish, a verdict took 0.3 ms on the development machine, and 21 ms at worst. Each needs one sync, so a slower disk will add to that.
+With a million tags and 100 studies that all take every fish, a verdict took 0.3 ms on the development machine, and 21 ms at worst. Giving every study hours and 366 points added under half a millisecond. Each verdict needs one sync, so a slower disk will add to that.
