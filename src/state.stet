@@ -27,6 +27,9 @@ pub type State {
 
   // The fish that were diverted and haven't been handled yet, with the studies that they're for.
   pub readonly tank: store.Table<Tag, List<Name>> = store.Table(),
+
+  // The day on which each of those was credited. It lacks any that were listed before it was added.
+  credited_on: store.Table<Tag, time.Date> = store.Table(),
   handled_at: store.Table<Tag, Moment> = store.Table(),
   pub readonly tallies: Tallies = Tallies(),
 }
@@ -200,6 +203,14 @@ pub fn State.answer(edit self, plan: Plan, read: Read, arrived: Moment, now: Mom
         + if not is_repeat and result.credits(name) and day == today { 1 } else { 0 }
   }
 
+  // The day of that credit is kept with the fish, and no later read moves it.
+  claim if not is_repeat and result is :divert(_) {
+    @credited_on.row(read.tag) == today
+      and @credited_on.differs_only_at(before.credited_on, read.tag)
+  } else {
+    identical(@credited_on, before.credited_on)
+  }
+
   // **Quotas.** A study that gains a fish is still within both of its quotas.
   claim every name, study in plan.studies {
     if not is_repeat and result.credits(name) {
@@ -309,7 +320,11 @@ fn State.judge(edit self, plan: Plan, read: Read, now: Moment) -> Verdict {
   }
 
   @tallies.record(plan.studies, group, day, verdict)
-  if verdict is :divert(studies) { @tank.insert(read.tag, studies) }
+  if verdict is :divert(studies) {
+    @tank.insert(read.tag, studies)
+    @credited_on.put(read.tag, day)
+  }
+
   verdict
 }
 
@@ -341,7 +356,7 @@ pub fn State.mark_handled(edit self, tag: Tag, now: Moment) {
     @handled_at.row(tag) is some(then) and then >= earlier
   }
 
-  claim @passages.row(tag) is none and @tank.row(tag) is none
+  claim @passages.row(tag) is none and @tank.row(tag) is none and @credited_on.row(tag) is none
 
   // Whatever the clock says, the fish is left alone for a whole rest after it was last read.
   claim every station: Station, moment: Moment {
@@ -355,10 +370,12 @@ pub fn State.mark_handled(edit self, tag: Tag, now: Moment) {
   claim @handled_at.differs_only_at(old @handled_at, tag)
     and @passages.differs_only_at(old @passages, tag)
     and @tank.differs_only_at(old @tank, tag)
+    and @credited_on.differs_only_at(old @credited_on, tag)
     and identical(@tallies, old @tallies)
 
   @handled_at.put(tag, @rest_start(tag, now))
   @tank.remove(tag)
+  @credited_on.remove(tag)
 
   // If it's put back beside the antenna, its old verdict mustn't send it to the tank again.
   @passages.remove(tag)

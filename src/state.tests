@@ -348,6 +348,19 @@ test "no place is held for a study that's outside its hours, or waiting for its 
   expect ladder.run(50, 59).size == usable
 }
 
+test "a fish's day of credit is the station's day at its first read, and is kept while it's listed" {
+  var ladder = Ladder([("a", study(days: 2))])
+  ladder.plan.station.utc_offset_minutes = -60
+  for now in [noon + 13h - 1s, noon + 13h] {
+    ladder.now = now
+    expect ladder.read(0) == :divert(["a"])
+    expect ladder.state.credited_on.get(fish(0)) == first_day
+  }
+
+  ladder.handle(0)
+  expect not ladder.state.credited_on.has(fish(0))
+}
+
 test "only passages that are over are forgotten, a batch at a time" {
   var ladder = Ladder([("a", study())])
   ladder.plan.station.passage_gap_seconds = 3_600
