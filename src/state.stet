@@ -15,6 +15,11 @@ const coldest_water: Celsius = -2
 // One fish's way past the antennas, which may read it many times.
 data Passage { verdict: Verdict, last_read: Moment }
 
+// A passage goes on for as long as its reads keep coming.
+fn Passage.includes(self, station: Station, arrived: Moment) -> Bool {
+  arrived - @last_read <= 1s * station.passage_gap_seconds
+}
+
 data PassageIndexes { last_read: store.Index<Moment> }
 
 PassageIndexes is store.Indexes<Tag, Passage> {
@@ -47,18 +52,22 @@ pub State is saved_state.Stored {
     leaves_to_rest = after.tank.all_changes(before.tank, (tag, _, studies) => {
       studies is not none
         or (after.handled_at.get(tag) is some(then) and then >= now and not after.passages.has(tag))
+        or after.has_taken_back(before, tag)
     })
 
     kept_leaves_to_rest = tx.keeps_rule(
-      "a fish that leaves the tank begins its rest, and its passage ends",
+      "a fish that leaves the tank begins its rest and ends its passage, or its credit is taken back",
       leaves_to_rest,
     )
     proved require kept_leaves_to_rest
 
+    // The store doesn't know the plan, so the next two allow for the shortest gap that it could
+    // have.
     passages_last = after.passages.all_changes(before.passages, (tag, was, passage) => {
       passage is not none
         or (was is some(ended) and now - ended.last_read > 1s * max_gap_seconds)
         or (after.handled_at.get(tag) is some(then) and then >= now)
+        or (was is some(ended) and now - ended.last_read > 1s and after.has_taken_back(before, tag))
     })
 
     kept_passages_last = tx.keeps_rule(
@@ -67,7 +76,6 @@ pub State is saved_state.Stored {
     )
     proved require kept_passages_last
 
-    // The store doesn't know the plan, so this allows for the shortest gap that one could have.
     verdicts_stand = after.passages.all_changes(before.passages, (_, was, passage) => {
       (some(earlier), some(later)) = (was, passage) else return true
       is_withdrawn =
@@ -93,8 +101,27 @@ pub State is saved_state.Stored {
     // This one is only proved, since testing it would read two rows a study for each verdict.
     if not tx.skips_proof {
       proved require after.tallies.keeps_counts_of(before.tallies)
+        or any tag: Tag { after.has_taken_back_only(before, tag) }
     }
   }
+}
+
+// Whether the fish has left the list, each of its studies has lost it, and no DIVERT is left for
+// it.
+fn State.has_taken_back(self, before: State, tag: Tag) -> Bool {
+  studies = before.tank.get(tag) else return false
+  day = before.credited_on.get(tag) else return false
+  not @tank.has(tag)
+    and studies.all(name => @tallies.has_lost_a_fish(before.tallies, name, day))
+    and @passages.get(tag)?.verdict is not some(:divert(_))
+}
+
+// Whether the fish has left the list, and the counts have lost exactly the credit that it gave.
+spec fn State.has_taken_back_only(self, before: State, tag: Tag) -> Bool {
+  before.tank.row(tag) is some(studies)
+    and before.credited_on.row(tag) is some(day)
+    and @tank.row(tag) is none
+    and @tallies.lacks_one_fish_of(before.tallies, studies, day)
 }
 
 // An antenna's read of a tag. `water` is none if the controller has no temperature.
@@ -290,10 +317,9 @@ pub fn State.answer(edit self, plan: Plan, read: Read, arrived: Moment, now: Mom
   verdict
 }
 
-// A passage goes on for as long as its reads keep coming.
 fn State.ongoing_verdict(self, station: Station, read: Read, arrived: Moment) -> Verdict? {
   passage = try @passages.get(read.tag)
-  if arrived - passage.last_read > 1s * station.passage_gap_seconds { return none }
+  if not passage.includes(station, arrived) { return none }
 
   // The fish may already be through the gate, so it keeps its place and its studies their credit.
   if passage.verdict is :divert(_) and water_hazard(station, read.water) is some(reason) {
@@ -386,6 +412,66 @@ fn State.rest_start(self, tag: Tag, now: Moment) -> Moment {
   last_handled = @handled_at.get(tag) else now
   last_read = @passages.get(tag)?.last_read else now
   max(now, max(last_handled, last_read))
+}
+
+// Whether a read of a fish that arrived at this time would repeat a DIVERT, in safe water.
+spec fn State.is_being_diverted(self, station: Station, tag: Tag, arrived: Moment) -> Bool {
+  @is_repeat(station, tag, arrived) and @passages.row(tag)?.verdict is some(:divert(_))
+}
+
+// Records that a listed fish never reached the tank, or returns false to refuse the report.
+// `arrived` is what `answer` would be given for a read that came with the report.
+pub fn State.mark_missed(
+  edit self,
+  station: Station,
+  tag: Tag,
+  arrived: Moment,
+  now: Moment,
+) -> Bool {
+  spec before = old self
+  claim result
+    == (before.tank.row(tag) is not none
+      and before.credited_on.row(tag) is not none
+      and not before.is_being_diverted(station, tag, min(arrived, now)))
+
+  claim if not result { identical(self, before) }
+
+  // The fish is no longer listed, so the same report would now be refused.
+  claim if result {
+    @has_taken_back_only(before, tag) and @credited_on.row(tag) is none
+  }
+
+  // Under no plan or clock can the old verdict send the fish to a tank that has no place for it.
+  claim every any_station: Station, moment: Moment {
+    if result { not @is_being_diverted(any_station, tag, moment) }
+  }
+
+  // A passage that's still going is left as it was, so it can't count twice.
+  claim if before.is_repeat(station, tag, min(arrived, now)) {
+    identical(@passages, before.passages)
+  }
+
+  // No rest, interval or other fish is touched.
+  claim every name: Name { @tallies.skipped(name) == before.tallies.skipped(name) }
+  claim identical(@handled_at, before.handled_at)
+    and @passages.differs_only_at(before.passages, tag)
+    and @tank.differs_only_at(before.tank, tag)
+    and @credited_on.differs_only_at(before.credited_on, tag)
+
+  studies = @tank.get(tag) else return false
+  day = @credited_on.get(tag) else return false
+  if @passages.get(tag) is some(passage) and passage.verdict is :divert(_) {
+    // The gate may yet take the fish, so it still needs its place and its studies.
+    if passage.includes(station, min(arrived, now)) { return false }
+
+    // A longer gap, or a clock that's set back, mustn't revive the DIVERT.
+    @passages.remove(tag)
+  }
+
+  @tallies.take_back(studies, day)
+  @tank.remove(tag)
+  @credited_on.remove(tag)
+  true
 }
 
 spec fn State.is_over(self, tag: Tag, now: Moment) -> Bool {

@@ -1,4 +1,4 @@
-// How many fish each study has had. Other modules can add to these only through `record`.
+// How many fish each study has had. Only `record` and `take_back` can change these.
 import time
 import server/store
 import ./hours { Minute }
@@ -186,6 +186,41 @@ pub fn Tallies.record(
   }
 }
 
+// Takes back one fish that these studies were credited with on this day.
+pub fn Tallies.take_back(edit self, names: [Name], day: time.Date) {
+  claim @lacks_one_fish_of(old self, names, day)
+  claim every name: Name { @skipped(name) == (old self).skipped(name) }
+
+  // As in `record`, a study counts once however often it's named.
+  for name in Set.of(names) {
+    season = @season.get(name) else Season {}
+    @season.put(name, Season { ..season, taken: one_fewer(season.taken) })
+    @daily.put((name, day), one_fewer(@daily.get((name, day)) else 0))
+  }
+}
+
+// Whether just these studies have lost a fish, one each, from the season and from just this day.
+pub spec fn Tallies.lacks_one_fish_of(
+  self,
+  before: Tallies,
+  names: [Name],
+  day: time.Date,
+) -> Bool {
+  (every name: Name {
+    @taken(name) == before.taken(name) - if names.has(name) { 1 } else { 0 }
+  })
+    and every name: Name, other: time.Date {
+      @taken_on(name, other)
+        == before.taken_on(name, other) - if other == day and names.has(name) { 1 } else { 0 }
+    }
+}
+
+// Whether this study has one fish fewer than before, for the season and for this day.
+pub fn Tallies.has_lost_a_fish(self, before: Tallies, name: Name, day: time.Date) -> Bool {
+  (@season.get(name)?.taken else 0) + 1 == before.season.get(name)?.taken
+    and (@daily.get((name, day)) else 0) + 1 == before.daily.get((name, day))
+}
+
 // Whether every fish that was counted before is still counted.
 pub spec fn Tallies.keeps_counts_of(self, before: Tallies) -> Bool {
   every name: Name, day: time.Date {
@@ -194,3 +229,5 @@ pub spec fn Tallies.keeps_counts_of(self, before: Tallies) -> Bool {
 }
 
 fn one_more(count: Size) -> Size { Size.of(count + 1) else panic("no run has 2^56 fish") }
+
+fn one_fewer(count: Size) -> Size { Size.of(count - 1) else panic("a credited fish was counted") }
