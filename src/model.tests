@@ -9,7 +9,14 @@ import ./tag { Tag }
 import ./verdict { Reason, Verdict }
 
 // Times are in seconds, and days are counted from 1970.
-type Event { tag: Tag, at: Int, kind: Kind }
+type Event {
+  tag: Tag,
+  at: Int,
+  kind: Kind,
+  was_missed: Bool = false,    // It diverted a fish that never reached the tank.
+  is_forgotten: Bool = false,  // It's a read whose time and verdict went with a missed DIVERT.
+}
+
 type Kind = first_read(Verdict) | repeat(Verdict) | handled
 
 type Model { plan: Plan, diary: List<Event> = [] }
@@ -20,10 +27,12 @@ fn is_sample(event: Event, name: Name) -> Bool {
   event.kind is :first_read(:divert(names)) and names.has(name)
 }
 
+fn is_credit(event: Event, name: Name) -> Bool { is_sample(event, name) and not event.was_missed }
+
 fn Model.tank(self) -> Set<Tag> {
   var tank = Set<Tag>()
   for event in @diary {
-    if event.kind is :first_read(:divert(_)) { tank.add(event.tag) }
+    if event.kind is :first_read(:divert(_)) and not event.was_missed { tank.add(event.tag) }
     if event.kind is :handled { tank.swap_remove(event.tag) }
   }
 
@@ -65,7 +74,7 @@ fn Model.target(self, study: Study, at: Int) -> Int {
 }
 
 fn Model.shortfall(self, name: Name, study: Study, at: Int) -> Int {
-  max(@target(study, at) - @diary.count(event => is_sample(event, name)), 0)
+  max(@target(study, at) - @diary.count(event => is_credit(event, name)), 0)
 }
 
 // The most fish that a study with these hours may have had today.
@@ -73,13 +82,13 @@ fn Model.released(self, name: Name, study: Study, hours: Hours, at: Int) -> Int 
   midnight = 86_400 * @day(at) - 60 * @plan.station.utc_offset_minutes
   (start, end) = (midnight + 60 * hours.from.minutes, midnight + 60 * hours.until.minutes)
   if at < start or at >= end { return 0 }
-  on_other_days = @diary.count(event => is_sample(event, name) and @day(event.at) != @day(at))
+  on_other_days = @diary.count(event => is_credit(event, name) and @day(event.at) != @day(at))
   share = (@target(study, at) - on_other_days).clamp(0, study.daily_quota)
   part_of(share, 1 + (at - start) / 60, (end - start) / 60)
 }
 
 fn Model.is_open(self, name: Name, study: Study, at: Int) -> Bool {
-  today = @diary.count(event => is_sample(event, name) and @day(event.at) == @day(at))
+  today = @diary.count(event => is_credit(event, name) and @day(event.at) == @day(at))
   if study.hours is some(hours) {
     return @is_in_season(study, at) and today < @released(name, study, hours, at)
   }
@@ -106,7 +115,9 @@ fn Model.is_resting(self, tag: Tag, at: Int) -> Bool {
   latest =
     @diary.find_last_where(event => event.tag == tag and event.kind is :handled) else return false
   @diary[..latest + 1].any(
-    event => event.tag == tag and at < event.at + 3_600 * @plan.station.rest_hours
+    event => event.tag == tag
+      and not event.is_forgotten
+      and at < event.at + 3_600 * @plan.station.rest_hours
   )
 }
 
@@ -155,6 +166,7 @@ fn Model.continues_passage(self, tag: Tag, at: Int) -> Bool {
 
 fn Model.read(edit self, tag: Tag, water: Celsius?, at: Int) -> Verdict {
   if @diary.last_where(event => event.tag == tag) is some(latest)
+      and not latest.is_forgotten
       and latest.kind is :first_read(earlier) | :repeat(earlier)
       and @continues_passage(tag, at) {
     var verdict = copy earlier
@@ -166,6 +178,24 @@ fn Model.read(edit self, tag: Tag, water: Celsius?, at: Int) -> Verdict {
   verdict = @judge(tag, water, at)
   @diary.push(Event { tag, at, kind: :first_read(verdict) })
   verdict
+}
+
+// Returns whether the report is accepted.
+fn Model.miss(edit self, tag: Tag, at: Int) -> Bool {
+  if not @tank().has(tag) { return false }
+  latest = @diary.last_where(event => event.tag == tag) else panic("it was read")
+  was_left_diverted = latest.kind is :first_read(:divert(_)) | :repeat(:divert(_))
+  if was_left_diverted and @continues_passage(tag, at) { return false }
+
+  for i in reverse 0..@diary.size {
+    edit event = @diary[i]
+    if event.tag != tag { continue }
+    if event.kind is :handled { break }
+    if event.kind is :first_read(:divert(_)) { event.was_missed = true }
+    if was_left_diverted { event.is_forgotten = true }
+  }
+
+  true
 }
 
 const opening_day = time.Date { year: 2027, month: 5, day: 1 }
@@ -252,8 +282,19 @@ fn change_limits(edit plan: Plan, edit rng: random.Rng) {
   }
 }
 
+fn expect_same_counts(state: State, model: Model) {
+  for name, study in model.plan.studies {
+    credits = model.diary.filter(event => is_credit(event, name))
+    for day in study.first_day.through(study.last_day) {
+      standing = state.tallies.standing(name, study, day, 0)
+      expect standing.taken_in_season == credits.size
+      expect standing.taken_today == credits.count(event => model.day(event.at) == day.day_number())
+    }
+  }
+}
+
 // Plays a few random days on both, and returns the verdicts.
-fn compare(seed: u64, changes_limits: Bool = false) -> List<Verdict> {
+fn compare(seed: u64, changes_limits: Bool = false, reports_misses: Bool = false) -> List<Verdict> {
   var rng = random.new(seed), state = State(), verdicts = List<Verdict>()
   var model = Model { plan: random_plan(edit rng) }, at = 86_400 * opening_day.day_number()
   for _ in 0..250 {
@@ -263,6 +304,9 @@ fn compare(seed: u64, changes_limits: Bool = false) -> List<Verdict> {
     if rng.below(5) == 0 {
       state.mark_handled(tag, now)
       model.diary.push(Event { tag, at, kind: :handled })
+    } else if reports_misses and rng.below(4) == 0 {
+      expect state.mark_missed(model.plan.station, tag, now, now) == model.miss(tag, at)
+      expect_same_counts(state, model)
     } else {
       water = waters[rng.below(waters.size)]
       verdict = state.answer(model.plan, Read { tag, water }, now, now)
@@ -289,4 +333,8 @@ test "the station agrees with the model, on runs that reach every kind of verdic
 
 test "the station agrees with the model while its limits are raised and cut" (seed: u64) {
   _ = compare(seed, changes_limits: true)
+}
+
+test "the station agrees with the model while the crew reports missed fish" (seed: u64) {
+  _ = compare(seed, changes_limits: true, reports_misses: true)
 }
