@@ -24,6 +24,7 @@ claim never uses Udp.reply except [udp.answer]
 claim never uses requests.respond except [udp.answer]
 claim never uses State.answer except [requests.respond]
 claim never uses State.mark_handled except [requests.respond]
+claim never uses State.mark_missed except [requests.respond]
 claim never uses Visits except [requests.respond]
 
 data Options is cli.Cli {

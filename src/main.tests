@@ -970,3 +970,110 @@ test "one cleanup goes on past its first batch" {
     expect stored_rows("passages").is_empty()
   })
 }
+
+// Reports the fish, such as A1, as missed, and expects a reply that begins with this word.
+fn expect_report(fish: Str, word: Str) {
+  expect send("MISSED 3DD.00000000{fish}") == "{word} 3DD.00000000{fish}"
+}
+
+fn expect_only_a1_counts() {
+  expect send("TANK") == "TANK 1/4\n3DD.00000000A1 genetics"
+  expect send("STUDY genetics").ends_with(" today=1/3 season=1/730 shortfall=13")
+  expect send("STUDY telemetry").ends_with(" today=0/2 season=0/200 shortfall=8")
+}
+
+test "a missed fish gives back its place and its credit for good, and can be sampled again" {
+  with_server(() => {
+    set_clock(7, "08:00:00")
+    expect_read("A1", "DIVERT", "genetics")
+    expect_read("A2", "DIVERT", "genetics,telemetry")
+    set_clock(7, "08:30:00")
+    expect_report("A2", "MISSED")
+    expect_only_a1_counts()
+
+    power_loss()
+    start([])
+    expect_report("A2", "REFUSED")
+    expect_only_a1_counts()
+    set_clock(7, "09:00:00")
+    expect_read("A2", "DIVERT", "genetics")
+    expect_read("A3", "DIVERT", "genetics,telemetry")
+  })
+}
+
+test "a fish that was missed yesterday doesn't come off today's count" {
+  with_server(() => {
+    set_clock(7, "23:50:00")
+    expect_read("B1", "DIVERT", "genetics")
+    set_clock(8, "06:00:00")
+    expect_read("B2", "DIVERT", "genetics")
+    set_clock(8, "07:00:00")
+    expect_report("B1", "MISSED")
+    expect send("STUDY genetics") == "STUDY genetics 2027-01-08 today=1/3 season=1/730 shortfall=15"
+  })
+}
+
+test "a fish whose DIVERT was withdrawn can be reported missed, which frees a full tank" {
+  with_server(example_plan.replace(`"tank_places": 4`, `"tank_places": 1`), () => {
+    set_clock(7, "08:00:00")
+    expect_read("B1", "DIVERT", "genetics")
+    set_clock(7, "08:00:10")
+    expect send("READ 3DD.00000000B1 25") == "PASS 3DD.00000000B1 too_warm"
+    set_clock(7, "09:00:00")
+    expect_read("B2", "PASS", "tank_full")
+
+    set_clock(7, "10:00:00")
+    expect_report("B1", "MISSED")
+    expect_read("B3", "DIVERT", "genetics")
+    expect send("STUDY genetics").ends_with(" today=1/3 season=1/730 shortfall=13")
+  })
+}
+
+test "a study with hours can replace a missed fish at once" {
+  with_server(example_plan.replace(`"interval": 1`, "\"interval\": 1, {office_hours()}"), () => {
+    set_clock(7, "08:00:00")
+    expect_read("B1", "DIVERT", "genetics")
+    set_clock(7, "08:20:00")
+    expect_read("B2", "PASS", "not_wanted")
+
+    set_clock(7, "08:30:00")
+    expect_report("B1", "MISSED")
+    expect send("STUDY genetics").ends_with(" today=0/3 season=0/730 shortfall=14 ready=1")
+    expect_read("B3", "DIVERT", "genetics")
+  })
+}
+
+test "MISSED is refused for a fish that isn't listed, and a malformed one is told what's wrong" {
+  with_server(() => {
+    set_clock(7, "08:00:00")
+    expect_read("B1", "DIVERT", "genetics")
+    set_clock(7, "08:10:00")
+    expect send("HANDLED 3DD.00000000B1") == "HANDLED 3DD.00000000B1"
+
+    set_clock(7, "08:30:00")
+    rows = stored_rows()
+    for fish in ["B1", "A4"] { expect_report(fish, "REFUSED") }
+    expect send("STUDY genetics").ends_with(" today=1/3 season=1/730 shortfall=13")
+    expect send("MISSED x") == "ERROR bad_tag"
+    expect send("MISSED") == "ERROR bad_request"
+    expect stored_rows() == rows
+  })
+}
+
+test "reads that can't be saved hold off a report, but a refused report doesn't hold off the next" {
+  with_server(() => {
+    expect_read("B1", "DIVERT", "genetics")
+    set_disk_fault(:full)
+    wait(40s)
+    expect send("READ 3DD.00000000B1 12") == "RETRY 3DD.00000000B1"
+
+    set_disk_fault(:ok)
+    wait(40s)
+    expect_report("B1", "REFUSED")
+    expect_read("B1", "DIVERT", "genetics")
+    for word in ["REFUSED", "MISSED"] {
+      wait(40s)
+      expect_report("B1", word)
+    }
+  })
+}

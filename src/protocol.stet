@@ -6,7 +6,7 @@ import ./verdict { Verdict }
 
 pub const max_request_size = 512  // in bytes, including the token
 
-pub type Request = read(Read) | handled(Tag) | tank(after: Tag?) | study(Name)
+pub type Request = read(Read) | handled(Tag) | missed(Tag) | tank(after: Tag?) | study(Name)
 
 pub type Mistake = bad_request | bad_tag | bad_temperature | unknown_study
 
@@ -34,10 +34,17 @@ pub spec fn spells_handled(line: [u8], tag: Tag) -> Bool {
   is_utf8(line) and words.size == 2 and words[0] == "HANDLED" and spells_tag(words[1], tag)
 }
 
+// Whether the line reports that just this fish was missed.
+pub spec fn spells_missed(line: [u8], tag: Tag) -> Bool {
+  words = line.word_list()
+  is_utf8(line) and words.size == 2 and words[0] == "MISSED" and spells_tag(words[1], tag)
+}
+
 pub fn parse(line: [u8]) -> Request fails Mistake {
   // The requests that change something are taken just as they were sent, and none is refused.
   claim if succeeds and result is :read(read) { spells_read(line, read) }
   claim if succeeds and result is :handled(tag) { spells_handled(line, tag) }
+  claim if succeeds and result is :missed(tag) { spells_missed(line, tag) }
   claim every read: Read {
     if spells_read(line, read) { succeeds and result == :read(read) }
   }
@@ -46,10 +53,15 @@ pub fn parse(line: [u8]) -> Request fails Mistake {
     if spells_handled(line, tag) { succeeds and result == :handled(tag) }
   }
 
+  claim every tag: Tag {
+    if spells_missed(line, tag) { succeeds and result == :missed(tag) }
+  }
+
   text = line.utf8() else fail :bad_request
   match text.words().list() {
     ["READ", tag, water] => :read(Read { tag: read_tag(tag), water: read_water(water) })
     ["HANDLED", tag] => :handled(read_tag(tag))
+    ["MISSED", tag] => :missed(read_tag(tag))
     ["TANK"] => :tank(none)
     ["TANK", after] => :tank(read_tag(after))
     ["STUDY", name] => :study(Name.of(name) else fail :unknown_study)

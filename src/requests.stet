@@ -25,6 +25,9 @@ pub fn respond(plan: Plan, line: [u8]) -> Text {
   }
 
   claim before State.mark_handled(_, tag, _) { protocol.spells_handled(line, tag) }
+  claim before State.mark_missed(_, station, tag, _, _) {
+    protocol.spells_missed(line, tag) and station == plan.station
+  }
 
   // Every read is noted, even one that can't be saved, and that's how its fish's arrival is known.
   claim every read: Read {
@@ -33,6 +36,15 @@ pub fn respond(plan: Plan, line: [u8]) -> Text {
 
   claim before State.answer(_, _, read, arrived, _) {
     visits.note_read(tag: read.tag) returned arrived
+  }
+
+  // A report allows for those reads, but isn't one of them.
+  claim before State.mark_missed(_, _, tag, arrived, _) {
+    visits.arrival(tag: tag) returned arrived
+  }
+
+  claim every tag: Tag {
+    if protocol.spells_missed(line, tag) { visits.Visits.add_read never called }
   }
 
   // A reply tells what was done once that's saved. It's RETRY only if the save or its wait failed.
@@ -53,6 +65,14 @@ pub fn respond(plan: Plan, line: [u8]) -> Text {
     }
   }
 
+  claim every tag: Tag {
+    if protocol.spells_missed(line, tag) {
+      (semaphore.with_permit failed and result == "RETRY {tag}")
+        or (was_saved(result) and State.mark_missed returned true and result == "MISSED {tag}")
+        or (was_saved(result) and State.mark_missed returned false and result == "REFUSED {tag}")
+    }
+  }
+
   request = protocol.parse(line) catch mistake { return protocol.error_line(mistake) }
   match request {
     :read(read) => {
@@ -65,6 +85,16 @@ pub fn respond(plan: Plan, line: [u8]) -> Text {
       state.mark_handled(tag, now)
       "HANDLED {tag}"
     })
+    :missed(tag) => {
+      arrived = visits.arrival(plan, tag)
+      save(tag, (state, now) => {
+        if state.mark_missed(plan.station, tag, arrived, now) {
+          "MISSED {tag}"
+        } else {
+          "REFUSED {tag}"
+        }
+      })
+    }
     :tank(after) => reports.tank(database.state(), plan, after)
     :study(name) => reports.study(database.state(), plan, name, Clock.now())
       else protocol.error_line(:unknown_study)

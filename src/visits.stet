@@ -10,7 +10,25 @@ pub type LatestVisits { by_tag: Map<Tag, Visit> = Map() }
 
 pub fn LatestVisits.new() -> LatestVisits { LatestVisits {} }
 
-pub shared port Visits = LatestVisits { add_read }
+pub shared port Visits = LatestVisits { add_read, length }
+
+// Returns how long ago the fish's visit began, or 0s if it has none that's still going.
+pub fn LatestVisits.length(self, tag: Tag, gap: Duration, now: MonotonicTime) -> Duration {
+  claim match @by_tag.get(tag) {
+    some(visit) if now - visit.last_read <= gap => result == now - visit.first_read
+    else => result == 0s
+  }
+
+  now - @start(tag, gap, now)
+}
+
+fn LatestVisits.start(self, tag: Tag, gap: Duration, now: MonotonicTime) -> MonotonicTime {
+  if @by_tag.get(tag) is some(visit) and now - visit.last_read <= gap {
+    visit.first_read
+  } else {
+    now
+  }
+}
 
 // Returns how long ago the visit began.
 pub fn LatestVisits.add_read(edit self, tag: Tag, gap: Duration, now: MonotonicTime) -> Duration {
@@ -27,12 +45,7 @@ pub fn LatestVisits.add_read(edit self, tag: Tag, gap: Duration, now: MonotonicT
     other == tag or @by_tag.get(other) == (old @by_tag).get(other)
   }
 
-  first_read = if @by_tag.get(tag) is some(visit) and now - visit.last_read <= gap {
-    visit.first_read
-  } else {
-    now
-  }
-
+  first_read = @start(tag, gap, now)
   @by_tag[tag] = Visit { first_read, last_read: now }
   now - first_read
 }
@@ -54,4 +67,17 @@ pub fn note_read(plan: Plan, tag: Tag) -> Moment {
   // A fish that's in no group always passes. Leaving it out keeps the map within the plan's size.
   if not plan.group_by_tag.has(tag) { return Clock.now() }
   Clock.now() - Visits.add_read(tag, 1s * plan.station.passage_gap_seconds, Clock.monotonic())
+}
+
+// Returns what `note_read` would, but notes nothing, so it doesn't keep a visit going.
+pub fn arrival(plan: Plan, tag: Tag) -> Moment {
+  claim before Visits.length(asked, gap, now) {
+    asked == tag and gap == 1s * plan.station.passage_gap_seconds and Clock.monotonic() returned now
+  }
+
+  claim any Visits.length(_, _, _) returned length {
+    any Clock.now() returned now { result == now - length }
+  }
+
+  Clock.now() - Visits.length(tag, 1s * plan.station.passage_gap_seconds, Clock.monotonic())
 }
