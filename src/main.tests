@@ -1077,3 +1077,111 @@ test "reads that can't be saved hold off a report, but a refused report doesn't 
     }
   })
 }
+
+// The last build without MISSED saved this, after it diverted B1 at 08:00 on 2027-01-07. The zeros
+// that padded its log are left off.
+const data_before_missed = embed "../test/data-before-missed/"
+
+test "a fish that an older build listed can only be cleared as handled" {
+  scenarios.run(main, autostart: false, files: [("plan.json", example_plan)], () => {
+    for (name, bytes) in data_before_missed { write_file("data/{name}", bytes) }
+    set_clock(7, "10:00:00")
+    start(["STATION_TOKEN={token}", "--listen", "127.0.0.1:8090", "--plan", "plan.json"])
+    expect_report("B1", "REFUSED")
+    expect send("TANK") == "TANK 1/4\n3DD.00000000B1 genetics"
+    expect send("HANDLED 3DD.00000000B1") == "HANDLED 3DD.00000000B1"
+    expect send("TANK") == "TANK 0/4"
+
+    // Its next diversion has a day.
+    set_clock(11)
+    expect_read("B1", "DIVERT", "genetics")
+    wait(2m)
+    expect_report("B1", "MISSED")
+    expect send("STUDY genetics").contains("today=0/3 season=1/730")
+  })
+}
+
+test "a study that has left the plan loses a missed fish too" {
+  with_server(() => {
+    divert_two_for_genetics()
+    restart_with([("genetics", "diet"), ("00B1", "00C1")])
+    expect_read("B3", "DIVERT", "diet")
+    wait(3h)  // A cleanup mustn't take the day of its credit.
+    expect_report("B1", "MISSED")
+    expect send("STUDY diet").contains("today=1/3 season=1/730")
+
+    restart_with([])
+    expect send("STUDY genetics").contains("today=1/3 season=1/730")
+  })
+}
+
+test "of several reports of one fish at once, at most one takes back its credit" {
+  words = ["MISSED", "MISSED", each("MISSED", "HANDLED")]
+  with_server(() => {
+    divert_two_for_genetics()
+    move_clock(2m)
+    replies = simulate(only: [], () => {
+      tasks.map_index(3, i => send("{words[i]} 3DD.00000000B1", client: "crew-{i}"))
+    })
+
+    accepted = replies.count(reply => reply == "MISSED 3DD.00000000B1")
+    refused = replies.count(reply => reply == "REFUSED 3DD.00000000B1")
+    expect accepted + refused == words.count(word => word == "MISSED")
+    expect accepted == 1 or (accepted == 0 and replies[2] == "HANDLED 3DD.00000000B1")
+    expect send("STUDY genetics").contains("today={2 - accepted}/3 season={2 - accepted}/730")
+    expect send("TANK") == "TANK 1/4\n3DD.00000000B2 genetics"
+  })
+}
+
+test "a fish that comes back just as it's reported is listed and credited only if it's diverted" {
+  with_server(() => {
+    expect_read("B1", "DIVERT", "genetics")
+    wait(each(59s, 59.9s, 61s))  // The reply came a tenth of a second ago.
+    (report, verdict) = simulate(only: [], () => {
+      tasks.all(
+        () => send("MISSED 3DD.00000000B1", client: "crew"),
+        () => send("READ 3DD.00000000B1 12", client: "antenna"),
+      )
+    })
+
+    if verdict == "DIVERT 3DD.00000000B1 genetics" {
+      expect send("TANK") == "TANK 1/4\n3DD.00000000B1 genetics"
+      expect send("STUDY genetics").contains("today=1/3 season=1/730")
+    } else {
+      expect report == "MISSED 3DD.00000000B1" and verdict == "PASS 3DD.00000000B1 recently_handled"
+      expect send("TANK") == "TANK 0/4"
+      expect send("STUDY genetics").contains("today=0/3 season=0/730")
+    }
+  })
+}
+
+test "whatever fails, a report that was accepted stands, and sending it again takes nothing more" {
+  (missed, refused) = ("MISSED 3DD.00000000B1", "REFUSED 3DD.00000000B1")
+  with_server(() => {
+    divert_two_for_genetics()
+    move_clock(2m)
+    first = simulate(() => send(missed, client: "crew"))
+    expect first == missed or first == "RETRY 3DD.00000000B1" or first == ""
+
+    second = send(missed)
+    expect second == refused or (second == missed and first != missed)
+    power_loss()
+    start([])
+    expect send("STUDY genetics").contains("today=1/3 season=1/730")
+    expect send("TANK") == "TANK 1/4\n3DD.00000000B2 genetics"
+  })
+}
+
+test "a report takes nothing back without the token, or while the disk is full" {
+  with_server(() => {
+    expect_read("B1", "DIVERT", "genetics")
+    move_clock(2m)
+    expect send_datagram("MISSED 3DD.00000000B1") == ""
+    set_disk_fault(:full)
+    expect_report("B1", "RETRY")
+    expect send("STUDY genetics").contains("today=1/3 season=1/730")
+
+    set_disk_fault(:ok)
+    expect send("MISSED 3dd.00000000b1\r\n") == "MISSED 3DD.00000000B1"
+  })
+}

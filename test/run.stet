@@ -1,6 +1,6 @@
 // Runs the built server on real sockets, with the largest replies and a million tags. Several
 // antennas read the same fish at once, and then the server is killed and started again. Last,
-// every study is given hours and the longest timing.
+// every study is given hours and the longest timing, and its first fish are reported missed.
 //
 // It runs in an empty folder, with the program's path in PROGRAM and a free port in PORT.
 import exec
@@ -42,12 +42,12 @@ fn paced_study() -> Text {
     """
 }
 
-fn largest_plan(study: Str) -> Text {
+fn largest_plan(study: Str, gap_seconds: Int = 3_600) -> Text {
   tags = List.filled_by(tag_count, number => "\"{fish(number)}\"").join(",")
   studies = study_names().map(name => "\"{name}\": {study}").join(",")
   """
     \{"station": \{"tank_places": 1000000, "max_water_celsius": 21, "rest_hours": 72,
-                 "passage_gap_seconds": 3600, "utc_offset_minutes": 0},
+                 "passage_gap_seconds": {gap_seconds}, "utc_offset_minutes": 0},
      "groups": \{"all": [{tags}]}, "studies": \{{studies}}}
     """
 }
@@ -120,7 +120,7 @@ fn main() {
   check(ask(port, "TANK".pad_end(512 - token.size - 1)), "TANK {quota}/1000000\n{page}")
   if exec.stop(second, :term, 10s) is not :exited(0) { panic("the server didn't stop cleanly") }
 
-  io.save("plan.json", largest_plan(paced_study()))
+  io.save("plan.json", largest_plan(paced_study(), gap_seconds: 1))
   third = start_server(port)
   for number in fish_count..fish_count + 50 {
     check(ask(port, "READ {fish(number)} 12.5"), "DIVERT {fish(number)} {study_names().join(",")}")
@@ -130,6 +130,16 @@ fn main() {
   if not standing.contains(" season=200/1000000 shortfall=499800 ready=") {
     panic("got {standing}")
   }
+
+  _ = tasks.sleep(1s)  // so that the first fish's passages are over
+  for number in 0..quota {
+    for word in ["MISSED", "REFUSED"] {
+      check(ask(port, "MISSED {fish(number)}"), "{word} {fish(number)}")
+    }
+  }
+
+  left = ask(port, "STUDY {study_names()[99]}")
+  if not left.contains(" season=50/1000000 shortfall=499950 ready=") { panic("got {left}") }
 
   if exec.stop(third, :term, 10s) is not :exited(0) { panic("the server didn't stop cleanly") }
 }
