@@ -30,10 +30,10 @@ pub type State {
   // Each fish's latest passage.
   passages: store.Table<Tag, Passage, store.InMemory, PassageIndexes> = store.Table(),
 
-  // The fish that were diverted and haven't been handled yet, with the studies that they're for.
+  // The fish that were diverted and haven't been reported yet, with the studies that they're for.
   pub readonly tank: store.Table<Tag, List<Name>> = store.Table(),
 
-  // The day on which each of those was credited. It lacks any that were listed before it was added.
+  // The day on which each of those was credited. A fish that an older build listed has none.
   credited_on: store.Table<Tag, time.Date> = store.Table(),
   handled_at: store.Table<Tag, Moment> = store.Table(),
   pub readonly tallies: Tallies = Tallies(),
@@ -61,8 +61,7 @@ pub State is saved_state.Stored {
     )
     proved require kept_leaves_to_rest
 
-    // The store doesn't know the plan, so the next two allow for the shortest gap that it could
-    // have.
+    // The store doesn't know the plan, so the next two rules allow for the shortest possible gap.
     passages_last = after.passages.all_changes(before.passages, (tag, was, passage) => {
       passage is not none
         or (was is some(ended) and now - ended.last_read > 1s * max_gap_seconds)
@@ -106,8 +105,7 @@ pub State is saved_state.Stored {
   }
 }
 
-// Whether the fish has left the list, each of its studies has lost it, and no DIVERT is left for
-// it.
+// Whether the fish has left the list, each of its studies has lost it, and it has no DIVERT.
 fn State.has_taken_back(self, before: State, tag: Tag) -> Bool {
   studies = before.tank.get(tag) else return false
   day = before.credited_on.get(tag) else return false

@@ -192,7 +192,14 @@ pub fn Tallies.take_back(edit self, names: [Name], day: time.Date) {
   claim every name: Name { @skipped(name) == (old self).skipped(name) }
 
   // As in `record`, a study counts once however often it's named.
-  for name in Set.of(names) {
+  credited = Set.of(names)
+  for name in credited {
+    invariant every each: Name, other: time.Date {
+      @taken_on(each, other)
+        == (old self).taken_on(each, other)
+          - if other == day and names.has(each) and not _rest.has(each) { 1 } else { 0 }
+    }
+
     season = @season.get(name) else Season {}
     @season.put(name, Season { ..season, taken: one_fewer(season.taken) })
     @daily.put((name, day), one_fewer(@daily.get((name, day)) else 0))
