@@ -63,12 +63,28 @@ A request is one datagram of up to 512 bytes: the token (UTF-8, with no spaces),
 |-|-|
 | `READ tag celsius`, from the gate controller. It sends `-` if it has no water temperature | `DIVERT tag study,study` or `PASS tag reason` |
 | `HANDLED tag`, from the crew, as they put a fish back in the river. It frees the fish's place, if it had one, and starts its rest | `HANDLED tag` |
+| `MISSED tag`, from the crew, for a fish that's listed in the tank but isn't there. It frees the fish's place, and takes back its credit | `MISSED tag` or `REFUSED tag` |
 | `TANK`, or `TANK tag` to go on after that tag | `TANK 2/4`, and then a line `tag study,study` for each of up to 16 fish |
 | `STUDY name` | `STUDY name 2027-03-01 today=2/3 season=2/730 shortfall=118`. For a study with `hours`, it ends with ` ready=N`: how many more fish it may have at this minute, whatever its interval or the tank. That's 0 if it isn't open |
 
 A tag is written as `3DD.003BC95F21`, in either case, and a temperature has up to four decimals. A malformed request gets `ERROR` and one of `bad_request`, `bad_tag`, `bad_temperature` or `unknown_study`.
 
 A verdict is on disk before it's sent. `RETRY tag` means that the request may not have been saved. After that or a lost reply, it's safe to send it again. A `DIVERT` can be withdrawn, so a controller should let a fish pass unless the latest reply for that tag is `DIVERT`. It should stop asking once the fish has gone by.
+
+## For the crew: which report to send
+| When | Send | What it does |
+|-|-|-|
+| You've handled a fish, here or anywhere else, and are putting it back | `HANDLED tag` | It leaves the list and starts its rest. Its studies keep their credit |
+| `TANK` lists a fish that never reached the tank | `MISSED tag` | It leaves the list with no rest, so it can be sampled if it comes back. Its studies lose their credit |
+
+After `MISSED`, each study that was credited with the fish has one fewer for the season, and for the day on which it was credited, even if that study has left the plan. Shortfalls and `ready` follow from the new counts, and intervals stay as they are.
+
+`REFUSED` means that this report changed nothing. Look at `TANK` to see why:
+- **The fish isn't listed.** Check the tag. If it's right, the fish has already been cleared, perhaps by your own report that got `RETRY` or no reply.
+- **It's listed, and its `DIVERT` still stands,** so the gate may yet take it. Wait until it's been away from the antennas for longer than `passage_gap_seconds`, look in the tank, and report it again.
+- **It was listed before the server was upgraded to take `MISSED`.** The old data doesn't say on which day it was credited, so it's always refused. Clear it with `HANDLED`, and its studies keep their credit.
+
+A report is about the fish's present listing. It may have come back and been diverted since you looked, so look again before you resend a `MISSED` much later.
 
 ## How a fish is judged
 A new passage passes for the first of these reasons that applies, and otherwise is diverted and credited to every study that's due it.
@@ -92,8 +108,9 @@ A repeated read gets its passage's verdict, with one exception. If that's `DIVER
 
 ## Limits for the operator
 - **Fit a study's dates and `timing` to its run.** It can't get ahead of its target, so one that expects fish after the run is over ends short.
-- **Have the crew check `TANK` against the real tank.** The server can't see the gate, so a fish that the gate missed stays credited, and holds its place until they report it as `HANDLED`. Otherwise missed fish fill the list, and sampling stops.
-- **Set the clock before starting the server,** which trusts it whichever way it moves. A jump forward can end a rest or split a passage. After a jump back, a passage lasts until the clock catches up or its fish is handled.
+- **Have the crew check `TANK` against the real tank.** The server can't see the gate, so a fish that the gate missed stays credited and holds its place until they report it as `MISSED`. Otherwise missed fish fill the list, and sampling stops.
+- **Back up the data before upgrading to a build with `MISSED`,** if you might go back. It opens older data, but an older build won't open what it has saved. Fish that are listed at the upgrade can only be cleared as `HANDLED`.
+- **Set the clock before starting the server,** which trusts it whichever way it moves. A jump forward can end a rest or split a passage. After a jump back, a passage lasts until the clock catches up or its fish is handled, and `MISSED` is refused for that long if its verdict is `DIVERT`.
 - **Daily counts go with their date.** A new `utc_offset_minutes` that changes today's date brings that date's quota.
 - **An outage longer than `passage_gap_seconds` ends every passage,** since a read happens when the server receives it. Reads that queue up while it's frozen are judged late, and can take quota and places for fish that have gone. It freezes if it's suspended, or if the disk is slow while it recovers from a failed write.
 - **Have a controller ask about one tag at most twice a second.** Every read is saved, one at a time, so reads that come faster than the disk syncs get other fish a `RETRY`.
@@ -113,19 +130,21 @@ A repeated read gets its passage's verdict, with one exception. If that's `DIVER
 - A study's interval starts again when it gains a fish. Any other new passage counts toward it once, if the study is in season, the fish is of its groups, and the fish isn't resting or in the tank. No other read counts.
 - A study that's due a fish gets it, if that's safe and either over half the tank is free or no study is further behind.
 - A report of handling frees the fish's place, starts its rest and ends its passage. The rest begins no earlier than that passage's last read, whatever the clock says.
+- A `MISSED` is accepted exactly when the fish is listed with its day of credit, and isn't in a passage whose verdict is `DIVERT`. Every new diversion records that day. A refused one changes nothing.
+- An accepted `MISSED` takes the fish off the list, so a repeat is refused. Each study that it was listed for loses one fish, for the season and for that day. No other count, interval, rest or fish changes, nor does a passage that's still going, and no plan or clock can revive the old `DIVERT`.
 - A cleanup removes only passages that have been silent for over an hour, and changes nothing else.
 
 **Requests,** for every datagram that's received:
 - One that doesn't begin with the token isn't carried out or answered. A token with a space, or of the wrong size, is refused at startup.
-- A fish is judged or marked as handled only by a request that names it, and is judged by the temperature in that request.
-- A well-formed `READ` or `HANDLED` is answered, to its sender, once the store has accepted the change. It gets `RETRY` instead only if that failed, or it gave up waiting for its turn.
-- The reply to a `READ` has that fish's tag and verdict, with exactly its reason or its studies.
+- A fish is judged or marked as handled or missed only by a request that names it, and is judged by the temperature in that request.
+- A well-formed `READ`, `HANDLED` or `MISSED` is answered, to its sender, once the store has accepted the change. It gets `RETRY` instead only if that failed, or it gave up waiting for its turn.
+- The reply to a `READ` has that fish's tag and verdict, with exactly its reason or its studies. The reply to a `MISSED` says whether it was accepted.
 
 **Saved data,** for every change that the server can make. All but the last are also checked at each save.
-- A fish that leaves the tank begins its rest, and a handling is never forgotten or backdated. So nothing shortens a rest but a change of plan or of the clock.
-- A passage is forgotten only once it's over or its fish is handled.
+- A fish that leaves the tank either begins its rest or has its credit taken back, and a handling is never forgotten or backdated. So nothing shortens a rest but a change of plan or of the clock.
+- A passage is forgotten only after an hour's silence, or when its fish is handled, or when its fish's credit is taken back after over a second's silence.
 - A passage's time never goes back. Its verdict can go from `DIVERT` to `too_warm` or `no_temperature`, and otherwise changes only if that time moves on by over a second, the shortest gap that a plan can have.
-- No study's count of fish taken, for a day or the season, goes down.
+- No study's count of fish taken, for a day or the season, goes down, except by exactly the credit of one fish that leaves the list.
 
 The proofs take the store and the other libraries at their word, including how a decimal is read. Those about verdicts start from the plan as it was loaded, and stop where a reply is handed to the socket. They don't say that a request finishes, or how soon, and they assume that no time limit runs out.
 
@@ -134,7 +153,9 @@ The proofs take the store and the other libraries at their word, including how a
 - Dropping a datagram of over 512 bytes.
 - The replies to `TANK` and `STUDY`, and which `ERROR` is given. The sums behind `shortfall` and `ready` are proved, but not that the reply shows them.
 - That a verdict names no study twice.
-- That a read is judged at the clock's present time, that the change which is saved holds the verdict or the handling, and that a verdict which was sent outlasts crashes and disk faults.
+- That data from before `MISSED` opens, and that its listed fish have no day of credit.
+- That a listed fish is still in its studies' counts. Each `MISSED` checks that no count would go below 0.
+- That a read is judged at the clock's present time, that the change which is saved holds the verdict or the report, and that a verdict or a `MISSED` which was sent outlasts crashes and disk faults.
 - Simultaneous reads, and that a reply is sent however long the disk took.
 - That cleanups run, that a token which isn't UTF-8 is refused, that a good one is accepted, and that a refused one isn't logged.
 
