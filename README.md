@@ -116,23 +116,31 @@ A repeated read gets its passage's verdict, with one exception. If that's `DIVER
 - **Have a controller ask about one tag at most twice a second.** Every read is saved, one at a time, so reads that come faster than the disk syncs get other fish a `RETRY`.
 
 ## What's proved
-**The plan:** in any that's accepted, every study samples the group of at least one tag.
+The proofs are about the server's own list, counts and clock. It can't see the real tank, so a mistaken `MISSED` can put the tank or a study over its limit. A wrong clock can cut a rest short.
+
+**The plan:** in any that's accepted, every study has at least one tag in its groups.
 
 **Verdicts,** for every plan, state and read:
 - A new passage gets the verdict that "How a fish is judged" gives. That includes the reason, each target and shortfall, what a study's hours have released, the held places, and the station's day and minute (in the years 0 to 9999).
 - No read, first or repeated, gets `DIVERT` unless its own temperature is known, and is from -2 °C up to the limit. Under no plan is that above 30 °C.
 - No new passage is diverted if the fish is resting or in the tank, or if the tank has no place for it.
-- A repeated read of a stored passage gets the stored verdict, unless its water withdraws a `DIVERT`, and then that `PASS` is stored in its place. It changes neither the tank, nor any study's counts, nor another fish's passage. No read makes a passage end sooner, even if the clock has gone back.
-- A read is a repeat if its fish arrived within the gap of the passage's last saved read. For a fish in a release group, it arrived with the first of an unbroken run of reads that this process received, saved or not.
 - A new passage that's diverted is for exactly the studies that are due the fish, and never for none. Each gains one fish, and no other study does.
 - A study that gains a fish is still within its daily and season quotas, and tonight's target. If it has hours, that minute is one of them, and today's fish are within what they've released.
 - With no `timing`, or an empty one, the target is the even pace. Hours release a fish in their first minute if the day's share has any, and all of it by their last.
 - A study's interval starts again when it gains a fish. Any other new passage counts toward it once, if the study is in season, the fish is of its groups, and the fish isn't resting or in the tank. No other read counts.
-- A study that's due a fish gets it, if that's safe and either over half the tank is free or no study is further behind.
-- A report of handling frees the fish's place, starts its rest and ends its passage. The rest begins no earlier than that passage's last read, whatever the clock says.
-- A `MISSED` is accepted exactly when the fish is listed with its day of credit, and isn't in a passage whose verdict is `DIVERT`. Every new diversion records that day. A refused one changes nothing.
-- An accepted `MISSED` takes the fish off the list, so a repeat is refused. Each study that it was listed for loses one fish, for the season and for that day. No other count, interval, rest or fish changes, nor does a passage that's still going, and no plan or clock can revive the old `DIVERT`.
-- A cleanup removes only passages that have been silent for over an hour, and changes nothing else.
+- Held places never cost a study a fish that it's due if over half the tank is free, or if no study is further behind.
+
+**Repeated reads:**
+- A read is a repeat if it comes within the gap of the passage's last saved read. For a fish in a release group, reads that got `RETRY` keep the passage going too. But a restart or a cleanup overlooks those, so it can split the passage and the fish is then judged again.
+- A repeat gets the saved verdict, unless its water withdraws a `DIVERT`, and then that `PASS` is saved in its place. It changes neither the tank, nor any study's counts, nor another fish's passage.
+- No read makes a passage end sooner, even if the clock has gone back.
+- A cleanup of old passages removes only those with no saved read for over an hour, and changes nothing else.
+
+**The crew's reports:**
+- `HANDLED` frees the fish's place, starts its rest and ends its passage. Even if the clock has gone back, the rest begins no earlier than the fish's last saved read, unless that passage has been forgotten.
+- `MISSED` is accepted exactly when the fish is listed with its day of credit, and isn't in a passage whose verdict is `DIVERT`. Every new diversion records that day. A refused report changes nothing.
+- An accepted `MISSED` takes the fish off the list. Each study that it was listed for loses one fish, for the season and for that day. No other count, interval, rest or fish changes, nor does a passage that's still going. No plan or clock can revive the old `DIVERT`.
+- Each diversion's credit is taken back at most once. A resent `MISSED` is refused until the fish is diverted again, but **after that it can take back the new credit.**
 
 **Requests,** for every datagram that's received:
 - One that doesn't begin with the token isn't carried out or answered. A token with a space, or of the wrong size, is refused at startup.
@@ -142,8 +150,8 @@ A repeated read gets its passage's verdict, with one exception. If that's `DIVER
 
 **Saved data,** for every change that the server can make. All but the last are also checked at each save.
 - A fish that leaves the tank either begins its rest or has its credit taken back, and a handling is never forgotten or backdated. So nothing shortens a rest but a change of plan or of the clock.
-- A passage is forgotten only after an hour's silence, or when its fish is handled, or when its fish's credit is taken back after over a second's silence.
-- A passage's time never goes back. Its verdict can go from `DIVERT` to `too_warm` or `no_temperature`, and otherwise changes only if that time moves on by over a second, the shortest gap that a plan can have.
+- A passage is forgotten only after an hour with no saved read, or when its fish is handled or has its credit taken back.
+- The time of a passage's last read never goes back. Within a second of that read, which is the shortest gap that a plan can have, its verdict changes only if a `DIVERT` is withdrawn.
 - No study's count of fish taken, for a day or the season, goes down, except by exactly the credit of one fish that leaves the list.
 
 The proofs take the store and the other libraries at their word, including how a decimal is read. Those about verdicts start from the plan as it was loaded, and stop where a reply is handed to the socket. They don't say that a request finishes, or how soon, and they assume that no time limit runs out.
@@ -155,8 +163,9 @@ The proofs take the store and the other libraries at their word, including how a
 - That a verdict names no study twice.
 - That data from before `MISSED` opens, and that its listed fish have no day of credit.
 - That a listed fish is still in its studies' counts. Each `MISSED` checks that no count would go below 0.
-- That a read is judged at the clock's present time, that the change which is saved holds the verdict or the report, and that a verdict or a `MISSED` which was sent outlasts crashes and disk faults.
-- Simultaneous reads, and that a reply is sent however long the disk took.
+- That a `READ` or a `MISSED` is judged against the saved data, at the clock's present time.
+- That a verdict or a report is really in what's saved, and that a verdict or a `MISSED` which was sent outlasts crashes and disk faults.
+- Simultaneous reads and reports, and that a reply is sent however long the disk took.
 - That cleanups run, that a token which isn't UTF-8 is refused, that a good one is accepted, and that a refused one isn't logged.
 
 The verdicts are also compared with a separate, plain model on random runs, in which the clock goes back and the limits, timings and hours change.
