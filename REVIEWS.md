@@ -1,5 +1,40 @@
 # Reviews
 
+## 2027-01-08, at 2aa5498
+**One bug found.** The cases begin on empty data with the example plan, and `B1` is short for `3DD.00000000B1`.
+
+### Bug: a stalled disk credits every fish that was waiting, and can split a passage
+**Input.** Have one write of the built server take 4 s, and then succeed:
+
+    strace -f -o /dev/null -p PID -e inject=pwrite64:delay_enter=4s:when=1
+
+Send `READ B1 14.5`, `READ B2 14.5` and `READ B3 14.5` a second apart, without waiting for replies.
+
+**The right answer** is a late `DIVERT` for `B1`, `RETRY` for the other two, and `today=1/3`. NOTES.md says that "a stalled disk credits at most the one fish that was being written", and that's what happens if `fdatasync` is delayed instead. README.md allows late judging only if the server is suspended (the last review's gap 7) or is recovering from a failed write. Here it's neither.
+
+**What it did.** All three got `DIVERT` at 4 s, leaving `TANK 3/4` and `today=3/3`. So fish that had gone by used up the day's quota, and held three places.
+
+It also showed in these ways:
+- **With a stalled sync.** Use `inject=fsync:delay_enter=8s:when=1`, and repeat `READ C1 14.5` until a reply is a second late. That took 61,233 reads, when the store rewrote its log. The three reads above then all got `DIVERT`, 5 to 7 s late.
+- **A passage counts twice, against rule 4.** Give `genetics` an interval of 2, delay the write by 70 s, and read `B1` at 0, 20, 40 and 60 s. Each should get `PASS not_wanted` or `RETRY`. The first got that `PASS`, and the rest `DIVERT`.
+- **`MISSED` is accepted while a `DIVERT` stands.** Take a gap of 5 s, delay the write by 8 s, and send `READ B1 14.5` and, 2 s later, `MISSED B1`. The report should get `RETRY` or `REFUSED`. The server sent `DIVERT B1 genetics` and `MISSED B1` together, so the gate was told to take a fish that had no place or credit.
+
+### What else was tried
+The last review only simulated disk faults and long waits, so these were on the built server. None showed a bug.
+- Failed writes, syncs, reads and opens, a full or read-only disk, a limit on file size, and little memory.
+- A kill or an error at each sync and truncation of a rewrite of the log, and 27 copies of the data that were taken while it was busy. No `DIVERT` that had been sent was lost.
+- An hour of 38 reads a second, with one fish lingering throughout, a cleanup of 300,000 passages, and then a kill. The counts were exact, no read got `RETRY`, and the slowest verdict took 54 ms.
+- A passage and `MISSED` across the station's midnight, with hours from 23:59 until 24:00.
+- The order of one fish's requests under overload, a log that nobody reads, callers that leave before their reply, IPv6, and data from the first finished build (887080f).
+
+### For the owner to decide
+README.md or NOTES.md allows each of these, but each was seen and could hurt. They're in addition to the last review's seven.
+
+1. **Should `HANDLED` say whether the fish was listed?** `B1` is diverted, and the crew mistypes it as `HANDLED 81`, which is in no group. That gets the usual reply. `B1` is now listed but not in the tank, so it looks like a missed fish. After `MISSED B1`, it gets `DIVERT` with no rest.
+2. **Should a `HANDLED` that got `RETRY` protect its fish?** `HANDLED B1`, for a fish that was handled elsewhere, gets `RETRY`, and its next read gets `DIVERT`. Resending the report, which README.md calls safe, then gives `TANK 0/4` while the fish is on its way in.
+3. **Should a place be held for a study whose fish are all resting?** With 2 places, report `A1` to `A4` as handled, and divert `B1`. `B2` gets `PASS room_held`, though `telemetry` can get no fish for 72 hours.
+4. **Should the server start without its data?** With a mistyped `DATA`, it logs a warning and starts empty, so it has no rests, counts or listed fish. `DATA_THERE=1` makes it refuse, but README.md doesn't mention that.
+
 ## 2027-01-07, at cae87da
 **No bug found,** beyond the known gaps that are listed below for the owner.
 
