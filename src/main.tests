@@ -330,6 +330,28 @@ test "a fish that lingers passes once the probe fails, and a restart doesn't und
   })
 }
 
+test "a temperature that can't be read withdraws a DIVERT, and the fish stays listed" {
+  broken = each(" NaN", " 25.12345", " 14.50001", " 12,5", " probe fault", "")
+  with_server(() => {
+    set_clock(7)
+    expect_read("B1", "DIVERT", "genetics")
+    expect send("READ 3DD.00000000B1{broken}") == "PASS 3DD.00000000B1 no_temperature"
+    expect_read("B1", "PASS", "no_temperature")
+    expect send("TANK") == "TANK 1/4\n3DD.00000000B1 genetics"
+  })
+}
+
+test "a read whose temperature can't be read still counts, unless it has no good tag" {
+  with_server(() => {
+    set_clock(7)
+    expect send("READ 3DD.00000000A1 NaN") == "PASS 3DD.00000000A1 no_temperature"
+    expect_read("A2", "DIVERT", "genetics,telemetry")
+    expect send("READ 3DD.00000000C1 NaN") == "PASS 3DD.00000000C1 unknown_tag"
+    expect send("READ x NaN") == "ERROR bad_tag"
+    expect send("READ") == "ERROR bad_request"
+  })
+}
+
 test "a PASS keeps its reason, whichever way the water goes" {
   with_server(() => {
     for water in ["25", "14.5"] {
