@@ -10,22 +10,18 @@ pub type Request = read(Read) | handled(Tag) | missed(Tag) | tank(after: Tag?) |
 
 pub type Mistake = bad_request | bad_tag | bad_temperature | unknown_study
 
-spec fn spells_water(word: [u8], water: Celsius?) -> Bool {
-  if water is some(celsius) {
-    word.utf8() is some(text) and Celsius.read(text) == celsius
-  } else {
-    word == "-"
-  }
+// The temperature in a READ's words, if just one follows its tag.
+spec fn water_in(words: [List<u8>]) -> Celsius? {
+  if words.size == 3 and words[2].utf8() is some(text) { Celsius.read(text) } else { none }
 }
 
-// Whether the line is a READ of just this tag and temperature.
+// Whether the line is a READ of this tag, whatever follows that, and gives this temperature.
 pub spec fn spells_read(line: [u8], read: Read) -> Bool {
   words = line.word_list()
-  is_utf8(line)
-    and words.size == 3
+  words.size >= 2
     and words[0] == "READ"
     and spells_tag(words[1], read.tag)
-    and spells_water(words[2], read.water)
+    and read.water == water_in(words)
 }
 
 // Whether the line reports that just this fish was handled.

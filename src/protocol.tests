@@ -4,6 +4,10 @@ test "a temperature is read exactly" (water: Celsius) {
   expect parse("READ 3dd.003bc95f21 {water}\r\n") == :read(Read { tag: fish, water })
 }
 
+test "a READ with a good tag is a read of that fish, whatever bytes follow" (rest: List<u8>) {
+  expect parse(concat(["READ {fish} ", rest])) is :read(read) and read.tag == fish
+}
+
 test "a request is refused if it has an extra word, or isn't text" {
   expect parse("READ {fish} 2 5") fails :bad_request
   expect parse("HANDLED {fish}\nHANDLED {fish}") fails :bad_request
