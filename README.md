@@ -67,7 +67,7 @@ A request is one datagram of up to 512 bytes: the token (UTF-8, with no spaces),
 | `TANK`, or `TANK tag` to go on after that tag | `TANK 2/4`, and then a line `tag study,study` for each of up to 16 fish |
 | `STUDY name` | `STUDY name 2027-03-01 today=2/3 season=2/730 shortfall=118`. For a study with `hours`, it ends with ` ready=N`: how many more fish it may have at this minute, whatever its interval or the tank. That's 0 if it isn't open |
 
-A tag is written as `3DD.003BC95F21`, in either case, and a temperature has up to four decimals. A malformed request gets `ERROR` and one of `bad_request`, `bad_tag`, `bad_temperature` or `unknown_study`.
+A tag is written as `3DD.003BC95F21`, in either case, and a temperature has up to four decimals. If a `READ` has a good tag, anything after it but one good temperature, even nothing, is taken as `-`. Any other malformed request gets `ERROR` and one of `bad_request`, `bad_tag` or `unknown_study`.
 
 A verdict is on disk before it's sent. `RETRY tag` means that the request may not have been saved. After that or a lost reply, it's safe to send it again. A `DIVERT` can be withdrawn, so a controller should let a fish pass unless the latest reply for that tag is `DIVERT`. It should stop asking once the fish has gone by.
 
@@ -93,7 +93,7 @@ A new passage passes for the first of these reasons that applies, and otherwise 
 |-|-|
 | `recently_handled` | The fish is resting, or is still listed in the tank |
 | `unknown_tag` | It's in no release group |
-| `no_temperature` | The controller has none, or it's below -2 °C, which means a broken probe |
+| `no_temperature` | The controller sent none that can be read, or it's below -2 °C, which means a broken probe |
 | `too_warm` | The water is above the limit |
 | `tank_full` | There's no free place |
 | `not_wanted` | No study is due it |

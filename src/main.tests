@@ -46,10 +46,6 @@ test "a malformed request is told what's wrong" {
   with_server(() => {
     expect send("HANDLED") == "ERROR bad_request"
     expect send("HANDLED salmon") == "ERROR bad_tag"
-    expect send("READ 3DD.00000000A1") == "ERROR bad_request"
-    for water in ["warm", "NaN", "12,5", "21.00001", "9".repeat(30)] {
-      expect send("READ 3DD.00000000A1 {water}") == "ERROR bad_temperature"
-    }
   })
 }
 
@@ -327,6 +323,13 @@ test "a fish that lingers passes once the probe fails, and a restart doesn't und
     for water in ["14.5", "25"] {
       expect send("READ 3DD.00000000A1 {water}") == "PASS 3DD.00000000A1 no_temperature"
     }
+  })
+}
+
+test "a temperature that can't be read is no temperature" {
+  water = each("", "warm", "NaN", "12,5", "21.00001", "9".repeat(30))
+  with_server(() => {
+    expect send("READ 3DD.00000000A1 {water}") == "PASS 3DD.00000000A1 no_temperature"
   })
 }
 

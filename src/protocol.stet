@@ -8,7 +8,7 @@ pub const max_request_size = 512  // in bytes, including the token
 
 pub type Request = read(Read) | handled(Tag) | missed(Tag) | tank(after: Tag?) | study(Name)
 
-pub type Mistake = bad_request | bad_tag | bad_temperature | unknown_study
+pub type Mistake = bad_request | bad_tag | unknown_study
 
 // The temperature in a READ's words, if just one follows its tag.
 spec fn water_in(words: [List<u8>]) -> Celsius? {
@@ -53,9 +53,15 @@ pub fn parse(line: [u8]) -> Request fails Mistake {
     if spells_missed(line, tag) { succeeds and result == :missed(tag) }
   }
 
+  // An ERROR has no tag, so it would leave the fish's DIVERT standing when the probe fails.
+  words = line.words().list()
+  if words is ["READ", word, ..] and word.utf8() is some(code) and parse_tag(code) is some(tag) {
+    return :read(Read { tag, water: if words is [_, _, water] { read_water(water) } else { none } })
+  }
+
   text = line.utf8() else fail :bad_request
   match text.words().list() {
-    ["READ", tag, water] => :read(Read { tag: read_tag(tag), water: read_water(water) })
+    ["READ", _, _] => fail :bad_tag
     ["HANDLED", tag] => :handled(read_tag(tag))
     ["MISSED", tag] => :missed(read_tag(tag))
     ["TANK"] => :tank(none)
@@ -67,11 +73,7 @@ pub fn parse(line: [u8]) -> Request fails Mistake {
 
 fn read_tag(word: Str) -> Tag fails Mistake { parse_tag(word) else fail :bad_tag }
 
-fn read_water(word: Str) -> Celsius? fails Mistake {
-  if word == "-" { return none }
-  celsius = Celsius.read(word) else fail :bad_temperature
-  celsius
-}
+fn read_water(word: [u8]) -> Celsius? { Celsius.read(try word.utf8()) }
 
 // Whether a controller that splits the line at its spaces and commas finds just this verdict.
 pub spec fn spells_verdict(line: [u8], tag: Tag, verdict: Verdict) -> Bool {
