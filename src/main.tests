@@ -1054,6 +1054,26 @@ test "a fish whose DIVERT was withdrawn can be reported missed, which frees a fu
   })
 }
 
+test "a fish whose DIVERT was withdrawn keeps its place until that passage is over" {
+  with_server(example_plan.replace(`"tank_places": 4`, `"tank_places": 1`), () => {
+    set_clock(7, "08:00:00")
+    expect_read("B1", "DIVERT", "genetics")
+    set_clock(7, "08:00:10")
+    expect send("READ 3DD.00000000B1 25") == "PASS 3DD.00000000B1 too_warm"
+    set_clock(7, "08:00:20")
+    expect_report("B1", "REFUSED")
+    expect_read("B2", "PASS", "tank_full")
+
+    start([])
+    set_clock(7, "08:01:05")
+    expect_report("B1", "REFUSED")
+    set_clock(7, "08:02:00")
+    expect_read("B1", "PASS", "recently_handled")
+    expect_report("B1", "MISSED")
+    expect_read("B3", "DIVERT", "genetics")
+  })
+}
+
 test "a study with hours can replace a missed fish at once" {
   with_server(example_plan.replace(`"interval": 1`, "\"interval\": 1, {office_hours()}"), () => {
     set_clock(7, "08:00:00")
