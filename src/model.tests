@@ -183,10 +183,11 @@ fn Model.read(edit self, tag: Tag, water: Celsius?, at: Int) -> Verdict {
 // Returns whether the report is accepted.
 fn Model.miss(edit self, tag: Tag, at: Int) -> Bool {
   if not @tank().has(tag) { return false }
+  began = @diary.last_where(event => event.tag == tag and event.kind is :first_read(_))
+  if began?.kind is some(:first_read(:divert(_))) and @continues_passage(tag, at) { return false }
+
   latest = @diary.last_where(event => event.tag == tag) else panic("it was read")
   was_left_diverted = latest.kind is :first_read(:divert(_)) | :repeat(:divert(_))
-  if was_left_diverted and @continues_passage(tag, at) { return false }
-
   for i in reverse 0..@diary.size {
     edit event = @diary[i]
     if event.tag != tag { continue }

@@ -61,7 +61,21 @@ pub State is saved_state.Stored {
     )
     proved require kept_leaves_to_rest
 
-    // The store doesn't know the plan, so the next two rules allow for the shortest possible gap.
+    // The store doesn't know the plan, so the next three rules allow for the shortest possible gap.
+    places_last = after.tank.all_changes(before.tank, (tag, _, studies) => {
+      passage = before.passages.get(tag) else return true
+      studies is not none
+        or (after.handled_at.get(tag) is some(then) and then >= now)
+        or passage.verdict is not (:divert(_) | :pass(:too_warm | :no_temperature))
+        or now - passage.last_read > 1s
+    })
+
+    kept_places_last = tx.keeps_rule(
+      "only handling frees a fish's place during the passage in which it was diverted",
+      places_last,
+    )
+    proved require kept_places_last
+
     passages_last = after.passages.all_changes(before.passages, (tag, was, passage) => {
       passage is not none
         or (was is some(ended) and now - ended.last_read > 1s * max_gap_seconds)
@@ -130,6 +144,13 @@ spec fn State.is_repeat(self, station: Station, tag: Tag, arrived: Moment) -> Bo
     and arrived - passage.last_read <= 1s * station.passage_gap_seconds
 }
 
+// Whether the fish is listed, and its latest passage is the one that diverted it. `answer` claims
+// that this is what these verdicts mean.
+spec fn State.was_just_diverted(self, tag: Tag) -> Bool {
+  @tank.row(tag) is not none
+    and @passages.row(tag)?.verdict is some(:divert(_) | :pass(:too_warm | :no_temperature))
+}
+
 spec fn State.is_resting(self, station: Station, tag: Tag, now: Moment) -> Bool {
   @tank.row(tag) is not none
     or (@handled_at.row(tag) is some(then) and now - then < 1h * station.rest_hours)
@@ -187,6 +208,10 @@ pub fn State.answer(edit self, plan: Plan, read: Read, arrived: Moment, now: Mom
       else => result == passage.verdict
     }
   }
+
+  // The passage that diverts a fish is known as such to its end, withdrawn or not, and no other is.
+  claim @was_just_diverted(read.tag)
+    == if is_repeat { before.was_just_diverted(read.tag) } else { result is :divert(_) }
 
   // Whatever the clock says, no read brings the end of a passage forward.
   claim every tag: Tag, moment: Moment {
@@ -430,7 +455,7 @@ pub fn State.mark_missed(
   claim result
     == (before.tank.row(tag) is not none
       and before.credited_on.row(tag) is not none
-      and not before.is_being_diverted(station, tag, min(arrived, now)))
+      and not (before.was_just_diverted(tag) and before.is_repeat(station, tag, min(arrived, now))))
 
   claim if not result { identical(self, before) }
 

@@ -501,6 +501,21 @@ test "the store lets a missed fish go only with its credit, and with a DIVERT th
   expect was_allowed == (takes_credit and ends_passage)
 }
 
+test "the store keeps a fish's place through the passage that diverted it, but not a later one" {
+  (reason, after_read) =
+    (each(Reason.too_warm, Reason.no_temperature, Reason.recently_handled), each(1s, 2m))
+  var ladder = Ladder([("a", study())])
+  _ = ladder.read(0)
+  ladder.state.rewrite_passage(:pass(reason), noon)
+  before = copy ladder.state
+  ladder.now += 2m
+  expect ladder.miss(0)
+
+  var tx = saved_state.fake_tx("", noon + after_read)
+  saved_state.run_rules(before, ladder.state, edit tx)
+  expect (tx.broken_rule is none) == (reason == :recently_handled or after_read == 2m)
+}
+
 fn State.rewrite_passage(edit self, verdict: Verdict, last_read: Moment) {
   @passages.put(fish(0), Passage { verdict, last_read })
 }
