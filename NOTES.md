@@ -1,7 +1,6 @@
 # Notes
 
 ## Open questions
-- Is it right to refuse `MISSED` for a listed fish whose passage is still going with the verdict `DIVERT`? The ticket doesn't name that case. If the report were accepted, the fish's next read would either repeat `DIVERT` with no place and no credit, against rules 3 and 7, or get a new verdict, against rule 4. So it's refused, and the crew sends it again once the fish has been silent for longer than the gap.
 - Should a report say which diversion it's about? It has only a tag. So if one is sent again after its fish has come back, been diverted again and finished that passage, it's taken as a report of the new diversion.
 
 ## Rules that must always hold
@@ -15,6 +14,7 @@
 8. A study with `hours` never gains a fish outside them, or beyond what has been released by that minute.
 9. A `MISSED` report takes back only the credit that its fish gave, and only once, however often it's sent.
 10. A refused report changes nothing.
+11. `MISSED` never frees a fish's place during the passage in which it was diverted. So it's refused while a `DIVERT` stands, and after a withdrawal until that passage is over.
 
 ## Other rules
 - An interval is a number of fish and not a time, so the sample follows the size of the run.
@@ -24,7 +24,7 @@
 - A fish counts toward the interval of each study that's in season and samples its group, even if it passes for warm water or a full tank. A recently handled fish doesn't count. A study that misses its turn takes the next fish that it can, and its interval starts again from there.
 - A fish that has rested can be sampled again, even by the same study.
 - A fish stays listed in the tank until the crew reports it, however long that takes, and even if the gate missed it. Its studies keep their credit unless the report is `MISSED`. The crew can also report a fish that was handled somewhere else. A repeated `HANDLED` starts the rest again.
-- `MISSED` is judged by whether the fish's passage was still going when the server received the report, counting reads that got `RETRY`. If it's accepted, the finished `DIVERT` is forgotten, so neither a longer gap nor a clock that's set back can revive it. A passage whose verdict is `PASS` doesn't hold up the report, and keeps that verdict to its end.
+- `MISSED` is judged by whether the fish's passage was still going when the server received the report, counting reads that got `RETRY`. If it's accepted, the finished `DIVERT` is forgotten, so neither a longer gap nor a clock that's set back can revive it. A later passage doesn't hold up the report, and keeps its `PASS` to its end.
 - A study's counts go with its name, and outlast a change of plan. So a new season needs a new name or a new data folder. If a quota or the tank is cut below what's already used, nothing more is added to it. A new gap, rest or interval also applies to those that have begun, and a new water limit to the next read of a passage. Daily counts go with their date, whatever the offset.
 - The server trusts its clock, whichever way it moves, and the station's offset doesn't follow daylight saving. A jump forward is time gone by. Setting the clock back renews no quota, and shortens no rest or passage. A rest begins no earlier than the fish's last handling, or its last read that's still stored. A passage's gap runs from the latest time of any of its reads, and a read that seems earlier than that is part of it. But once the clock has shown an hour's silence, the passage may be forgotten for good.
 - A read happens when the server receives it, so an outage longer than the gap ends every passage. A fish that's still there is judged again: it can't be credited twice, but it can get another verdict and count twice toward an interval.

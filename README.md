@@ -81,7 +81,7 @@ After `MISSED`, each study that was credited with the fish has one fewer for the
 
 `REFUSED` means that this report changed nothing. Look at `TANK` to see why:
 - **The fish isn't listed.** Check the tag. If it's right, the fish has already been cleared, perhaps by your own report that got `RETRY` or no reply.
-- **It's listed, and its `DIVERT` still stands,** so the gate may yet take it. Wait until it's been away from the antennas for longer than `passage_gap_seconds`, look in the tank, and report it again.
+- **It's listed, and the passage in which it was diverted isn't over,** so it may be on its way in, even if the `DIVERT` was withdrawn. A later passage doesn't hold up a report. Wait until it's been away from the antennas for longer than `passage_gap_seconds`, look in the tank, and report it again.
 - **It was listed before the server was upgraded to take `MISSED`.** The old data doesn't say on which day it was credited, so it's always refused. Clear it with `HANDLED`, and its studies keep their credit.
 
 A report is about the fish's present listing. It may have come back and been diverted since you looked, so look again before you resend a `MISSED` much later.
@@ -110,7 +110,7 @@ A repeated read gets its passage's verdict, with one exception. If that's `DIVER
 - **Fit a study's dates and `timing` to its run.** It can't get ahead of its target, so one that expects fish after the run is over ends short.
 - **Have the crew check `TANK` against the real tank.** The server can't see the gate, so a fish that the gate missed stays credited and holds its place until they report it as `MISSED`. Otherwise missed fish fill the list, and sampling stops.
 - **Back up the data before upgrading to a build with `MISSED`,** if you might go back. It opens older data, but an older build won't open what it has saved. Fish that are listed at the upgrade can only be cleared as `HANDLED`.
-- **Set the clock before starting the server,** which trusts it whichever way it moves. A jump forward can end a rest or split a passage. After a jump back, a passage lasts until the clock catches up or its fish is handled, and `MISSED` is refused for that long if its verdict is `DIVERT`.
+- **Set the clock before starting the server,** which trusts it whichever way it moves. A jump forward can end a rest or split a passage. After a jump back, a passage lasts until the clock catches up or its fish is handled, and `MISSED` is refused for that long if the fish was diverted in it.
 - **Daily counts go with their date.** A new `utc_offset_minutes` that changes today's date brings that date's quota.
 - **An outage longer than `passage_gap_seconds` ends every passage,** since a read happens when the server receives it. Reads that queue up while it's frozen are judged late, and can take quota and places for fish that have gone. It freezes if it's suspended, or if the disk is slow while it recovers from a failed write.
 - **Have a controller ask about one tag at most twice a second.** Every read is saved, one at a time, so reads that come faster than the disk syncs get other fish a `RETRY`.
@@ -138,7 +138,7 @@ The proofs are about the server's own list, counts and clock. It can't see the r
 
 **The crew's reports:**
 - `HANDLED` frees the fish's place, starts its rest and ends its passage. Even if the clock has gone back, the rest begins no earlier than the fish's last saved read, unless that passage has been forgotten.
-- `MISSED` is accepted exactly when the fish is listed with its day of credit, and isn't in a passage whose verdict is `DIVERT`. Every new diversion records that day. A refused report changes nothing.
+- `MISSED` is accepted exactly when the fish is listed with its day of credit, and isn't still in the passage that diverted it, withdrawn or not. Every new diversion records that day. A refused report changes nothing.
 - An accepted `MISSED` takes the fish off the list. Each study that it was listed for loses one fish, for the season and for that day. No other count, interval, rest or fish changes, nor does a passage that's still going. No plan or clock can revive the old `DIVERT`.
 - Each diversion's credit is taken back at most once. A resent `MISSED` is refused until the fish is diverted again, but **after that it can take back the new credit.**
 

@@ -20,6 +20,11 @@ fn Passage.includes(self, station: Station, arrived: Moment) -> Bool {
   arrived - @last_read <= 1s * station.passage_gap_seconds
 }
 
+// This is only for a fish that's listed, since all of its later passages are `recently_handled`.
+fn Passage.began_with_divert(self) -> Bool {
+  @verdict is :divert(_) | :pass(:too_warm | :no_temperature)
+}
+
 data PassageIndexes { last_read: store.Index<Moment> }
 
 PassageIndexes is store.Indexes<Tag, Passage> {
@@ -66,7 +71,7 @@ pub State is saved_state.Stored {
       passage = before.passages.get(tag) else return true
       studies is not none
         or (after.handled_at.get(tag) is some(then) and then >= now)
-        or passage.verdict is not (:divert(_) | :pass(:too_warm | :no_temperature))
+        or not passage.began_with_divert()
         or now - passage.last_read > 1s
     })
 
@@ -483,12 +488,12 @@ pub fn State.mark_missed(
 
   studies = @tank.get(tag) else return false
   day = @credited_on.get(tag) else return false
-  if @passages.get(tag) is some(passage) and passage.verdict is :divert(_) {
-    // The gate may yet take the fish, so it still needs its place and its studies.
-    if passage.includes(station, min(arrived, now)) { return false }
+  if @passages.get(tag) is some(passage) {
+    // The fish may be on its way in, so it still needs its place and its studies.
+    if passage.began_with_divert() and passage.includes(station, min(arrived, now)) { return false }
 
     // A longer gap, or a clock that's set back, mustn't revive the DIVERT.
-    @passages.remove(tag)
+    if passage.verdict is :divert(_) { @passages.remove(tag) }
   }
 
   @tallies.take_back(studies, day)

@@ -431,14 +431,29 @@ test "neither a longer gap nor an earlier clock sends a missed fish to a full ta
   expect ladder.read(0) == :pass(:tank_full)
 }
 
-test "a fish that's being passed can be reported missed, and passes until that passage ends" {
-  (after, reason) = each((1s, Reason.too_warm), (2m, Reason.recently_handled))
+test "a fish whose DIVERT was withdrawn can't be reported missed until that passage is over" {
+  (water, reason) = each<(Celsius?, Reason)>((25, :too_warm), (none, :no_temperature))
   var ladder = Ladder([("a", study())])
   expect ladder.read(0) == :divert(["a"])
-  ladder.now += after
-  expect ladder.read(0, water: 25) == :pass(reason)
+  expect ladder.read(0, water) == :pass(reason)
+  for now in [noon - 5h, noon, noon + 60s, noon + 120s] {
+    ladder.now = now
+    expect not ladder.miss(0)
+    expect ladder.read(0) == :pass(reason) and ladder.counts("a") == (1, 1)
+  }
+
+  ladder.now += 60s + 1ms
+  expect ladder.miss(0) and ladder.counts("a") == (0, 0)
+  expect ladder.read(0) == :divert(["a"])
+}
+
+test "a fish can be reported missed during a later passage, and passes until that ends" {
+  var ladder = Ladder([("a", study())])
+  expect ladder.read(0) == :divert(["a"])
+  ladder.now += 2m
+  expect ladder.read(0, water: 25) == :pass(:recently_handled)
   expect ladder.miss(0)
-  expect ladder.read(0) == :pass(reason) and ladder.counts("a") == (0, 0)
+  expect ladder.read(0) == :pass(:recently_handled) and ladder.counts("a") == (0, 0)
 
   ladder.now += 61s
   expect ladder.read(0) == :divert(["a"])
