@@ -263,6 +263,20 @@ test "the crew sees what's in the tank, and a team sees how its study stands" {
   })
 }
 
+test "HANDLED says when its fish wasn't listed, and still starts its rest" {
+  with_server(() => {
+    set_clock(7)
+    expect_read("B1", "DIVERT", "genetics")
+    expect send("HANDLED 3DD.0000000081") == "HANDLED 3DD.0000000081 unlisted"
+    expect send("TANK") == "TANK 1/4\n3DD.00000000B1 genetics"
+
+    expect send("HANDLED 3DD.00000000B1") == "HANDLED 3DD.00000000B1"
+    expect send("HANDLED 3DD.00000000B1") == "HANDLED 3DD.00000000B1 unlisted"
+    expect send("HANDLED 3DD.00000000B2") == "HANDLED 3DD.00000000B2 unlisted"
+    expect_read("B2", "PASS", "recently_handled")
+  })
+}
+
 test "passages, counts, the tank and rests all outlast a power failure" {
   with_server(() => {
     expect send("READ 3DD.00000000B1 12") == "DIVERT 3DD.00000000B1 genetics"
