@@ -303,7 +303,7 @@ fn compare(seed: u64, changes_limits: Bool = false, reports_misses: Bool = false
     at += clock_steps[rng.below(clock_steps.size)]
     (tag, now) = (fish(rng.below(13)), Moment.from_seconds(at))
     if rng.below(5) == 0 {
-      state.mark_handled(tag, now)
+      expect state.mark_handled(tag, now) == model.tank().has(tag)
       model.diary.push(Event { tag, at, kind: :handled })
     } else if reports_misses and rng.below(4) == 0 {
       expect state.mark_missed(model.plan.station, tag, now, now) == model.miss(tag, at)

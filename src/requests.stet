@@ -61,7 +61,10 @@ pub fn respond(plan: Plan, line: [u8]) -> Text {
   claim every tag: Tag {
     if protocol.spells_handled(line, tag) {
       (semaphore.with_permit failed and result == "RETRY {tag}")
-        or (was_saved(result) and State.mark_handled called and result == "HANDLED {tag}")
+        or (was_saved(result) and State.mark_handled returned true and result == "HANDLED {tag}")
+        or (was_saved(result)
+          and State.mark_handled returned false
+          and result == "HANDLED {tag} unlisted")
     }
   }
 
@@ -82,7 +85,7 @@ pub fn respond(plan: Plan, line: [u8]) -> Text {
       })
     }
     :handled(tag) => save(tag, (state, now) => {
-      state.mark_handled(tag, now)
+      _ = state.mark_handled(tag, now)
       "HANDLED {tag}"
     })
     :missed(tag) => {

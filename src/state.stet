@@ -402,8 +402,11 @@ fn water_hazard(station: Station, water: Celsius?) -> Reason? {
 // A new plan can leave the tank with more fish than places.
 pub fn State.room(self, station: Station) -> Places { max(station.tank_places - @tank.size(), 0) }
 
-// Records that someone has handled this fish and put it back in the river.
-pub fn State.mark_handled(edit self, tag: Tag, now: Moment) {
+// Records that someone has handled this fish and put it back in the river. Returns whether it was
+// listed in the tank.
+pub fn State.mark_handled(edit self, tag: Tag, now: Moment) -> Bool {
+  claim result == ((old @tank).row(tag) is not none)
+
   // The fish's rest runs from now at the earliest, and its next read begins a new passage.
   claim @handled_at.row(tag) is some(then) and then >= now
   claim if (old @handled_at).row(tag) is some(earlier) {
@@ -427,12 +430,14 @@ pub fn State.mark_handled(edit self, tag: Tag, now: Moment) {
     and @credited_on.differs_only_at(old @credited_on, tag)
     and identical(@tallies, old @tallies)
 
+  was_listed = @tank.has(tag)
   @handled_at.put(tag, @rest_start(tag, now))
   @tank.remove(tag)
   @credited_on.remove(tag)
 
   // If it's put back beside the antenna, its old verdict mustn't send it to the tank again.
   @passages.remove(tag)
+  was_listed
 }
 
 // A clock that was set back mustn't shorten the fish's rest.

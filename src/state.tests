@@ -43,7 +43,7 @@ fn Ladder.read(edit self, number: Int, water: Celsius? = 12) -> Verdict {
   @state.answer(@plan, Read { tag: fish(number), water }, @now, @now)
 }
 
-fn Ladder.handle(edit self, number: Int) { @state.mark_handled(fish(number), @now) }
+fn Ladder.handle(edit self, number: Int) { _ = @state.mark_handled(fish(number), @now) }
 
 fn Ladder.miss(edit self, number: Int) -> Bool {
   @state.mark_missed(@plan.station, fish(number), @now, @now)
@@ -488,7 +488,7 @@ fn is_allowed(make_edit: fn(edit State), now: Moment = noon) -> Bool {
 }
 
 test "the store refuses to lose track of a fish" {
-  expect is_allowed(state => state.mark_handled(fish(0), noon))
+  expect is_allowed(state => { _ = state.mark_handled(fish(0), noon) })
   expect not is_allowed(state => state.tank.remove(fish(0)))
   expect not is_allowed(state => {
     state.tank.remove(fish(0))
@@ -560,6 +560,6 @@ test "within a passage, the store lets only a DIVERT change, and only to pass fo
 test "the store refuses to shorten a rest" {
   expect not is_allowed(state => state.handled_at.remove(fish(1)))
   expect not is_allowed(state => state.handled_at.put(fish(1), noon - 1h), now: noon - 1h)
-  expect not is_allowed(state => state.mark_handled(fish(2), noon - 1h))
-  expect is_allowed(state => state.mark_handled(fish(1), noon + 1h), now: noon + 1h)
+  expect not is_allowed(state => { _ = state.mark_handled(fish(2), noon - 1h) })
+  expect is_allowed(state => { _ = state.mark_handled(fish(1), noon + 1h) }, now: noon + 1h)
 }
