@@ -62,7 +62,7 @@ A request is one datagram of up to 512 bytes: the token (UTF-8, with no spaces),
 | Request | Reply |
 |-|-|
 | `READ tag celsius`, from the gate controller. It sends `-` if it has no water temperature | `DIVERT tag study,study` or `PASS tag reason` |
-| `HANDLED tag`, from the crew, as they put a fish back in the river. It frees the fish's place, if it had one, and starts its rest | `HANDLED tag` |
+| `HANDLED tag`, from the crew, as they put a fish back in the river. It frees the fish's place, if it had one, and starts its rest | `HANDLED tag`, or `HANDLED tag unlisted` if the fish wasn't on the tank's list |
 | `MISSED tag`, from the crew, for a fish that's listed in the tank but isn't there. It frees the fish's place, and takes back its credit | `MISSED tag` or `REFUSED tag` |
 | `TANK`, or `TANK tag` to go on after that tag | `TANK 2/4`, and then a line `tag study,study` for each of up to 16 fish |
 | `STUDY name` | `STUDY name 2027-03-01 today=2/3 season=2/730 shortfall=118`. For a study with `hours`, it ends with ` ready=N`: how many more fish it may have at this minute, whatever its interval or the tank. That's 0 if it isn't open |
@@ -76,6 +76,8 @@ A verdict is on disk before it's sent. `RETRY tag` means that the request may no
 |-|-|-|
 | You've handled a fish, here or anywhere else, and are putting it back | `HANDLED tag` | It leaves the list and starts its rest. Its studies keep their credit |
 | `TANK` lists a fish that never reached the tank | `MISSED tag` | It leaves the list with no rest, so it can be sampled if it comes back. Its studies lose their credit |
+
+**If the reply to `HANDLED` ends with `unlisted`, check the tag and `TANK`.** It's expected for a fish that was handled elsewhere, or a report that you sent again. But if you mistyped, the wrong tag has begun a rest, and your fish is still listed and will look missed. Report it again with the right tag.
 
 After `MISSED`, each study that was credited with the fish has one fewer for the season, and for the day on which it was credited, even if that study has left the plan. Shortfalls and `ready` follow from the new counts, and intervals stay as they are.
 
@@ -146,7 +148,7 @@ The proofs are about the server's own list, counts and clock. It can't see the r
 - One that doesn't begin with the token isn't carried out or answered. A token with a space, or of the wrong size, is refused at startup.
 - A fish is judged or marked as handled or missed only by a request that names it, and is judged by the temperature in that request.
 - A well-formed `READ`, `HANDLED` or `MISSED` is answered, to its sender, once the store has accepted the change. It gets `RETRY` instead only if that failed, or it gave up waiting for its turn.
-- The reply to a `READ` has that fish's tag and verdict, with exactly its reason or its studies. The reply to a `MISSED` says whether it was accepted.
+- The reply to a `READ` has that fish's tag and verdict, with exactly its reason or its studies. The reply to a `HANDLED` says whether its fish was listed, and the reply to a `MISSED` whether it was accepted.
 
 **Saved data,** for every change that the server can make. All but the last are also checked at each save.
 - A fish that leaves the tank either begins its rest or has its credit taken back, and a handling is never forgotten or backdated. So nothing shortens a rest but a change of plan or of the clock.

@@ -35,7 +35,7 @@ fn send(request: Str, client: Str = "gate", patience: Duration = 5s) -> Text {
 
 test "a report of handling outlasts a power failure" {
   with_server(() => {
-    expect send("HANDLED 3dd.00000000a1\n") == "HANDLED 3DD.00000000A1"
+    expect send("HANDLED 3dd.00000000a1\n") == "HANDLED 3DD.00000000A1 unlisted"
     power_loss()
     start([])
     expect stored_rows("handled_at").size == 1
@@ -281,7 +281,7 @@ test "passages, counts, the tank and rests all outlast a power failure" {
   with_server(() => {
     expect send("READ 3DD.00000000B1 12") == "DIVERT 3DD.00000000B1 genetics"
     expect send("READ 3DD.00000000A1 25") == "PASS 3DD.00000000A1 too_warm"
-    expect send("HANDLED 3DD.00000000B2") == "HANDLED 3DD.00000000B2"
+    expect send("HANDLED 3DD.00000000B2") == "HANDLED 3DD.00000000B2 unlisted"
 
     power_loss()
     start([])
@@ -469,7 +469,7 @@ test "a new interval counts the fish that were skipped under the old one" {
 
 test "a new plan can lengthen a rest that was over, but only its water limit changes a verdict" {
   with_server(() => {
-    expect send("HANDLED 3DD.00000000A1") == "HANDLED 3DD.00000000A1"
+    expect send("HANDLED 3DD.00000000A1") == "HANDLED 3DD.00000000A1 unlisted"
     move_clock(73h)
     divert_two_for_genetics()
 
@@ -955,7 +955,7 @@ test "a shutdown lets a verdict that's being saved reach the gate" {
 test "old passages are cleaned up, but the tank and the rests are kept" {
   with_server(() => {
     expect send("READ 3DD.00000000B1 12") == "DIVERT 3DD.00000000B1 genetics"
-    expect send("HANDLED 3DD.00000000B2") == "HANDLED 3DD.00000000B2"
+    expect send("HANDLED 3DD.00000000B2") == "HANDLED 3DD.00000000B2 unlisted"
     expect stored_rows("passages").size == 1
 
     wait(3h)
@@ -1189,6 +1189,18 @@ test "of several reports of one fish at once, at most one takes back its credit"
     expect accepted == 1 or (accepted == 0 and replies[2] == "HANDLED 3DD.00000000B1")
     expect send("STUDY genetics").contains("today={2 - accepted}/3 season={2 - accepted}/730")
     expect send("TANK") == "TANK 1/4\n3DD.00000000B2 genetics"
+  })
+}
+
+test "of several reports that one fish was handled at once, just one finds it listed" {
+  with_server(() => {
+    expect_read("B1", "DIVERT", "genetics")
+    replies = simulate(only: [], () => {
+      tasks.map_index(3, i => send("HANDLED 3DD.00000000B1", client: "crew-{i}"))
+    })
+
+    expect replies.count(reply => reply == "HANDLED 3DD.00000000B1") == 1
+    expect replies.count(reply => reply == "HANDLED 3DD.00000000B1 unlisted") == 2
   })
 }
 

@@ -85,8 +85,7 @@ pub fn respond(plan: Plan, line: [u8]) -> Text {
       })
     }
     :handled(tag) => save(tag, (state, now) => {
-      _ = state.mark_handled(tag, now)
-      "HANDLED {tag}"
+      if state.mark_handled(tag, now) { "HANDLED {tag}" } else { "HANDLED {tag} unlisted" }
     })
     :missed(tag) => {
       arrived = visits.arrival(plan, tag)
