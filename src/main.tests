@@ -997,6 +997,20 @@ test "a cleanup that fails is tried again, and the server carries on" {
   })
 }
 
+test "a read that waits behind a cleanup's slow sync isn't counted" {
+  with_server(() => {
+    expect_read("C1", "PASS", "unknown_tag")
+    wait(2h - 5s)
+    set_disk_fault(:slow(20s))
+    wait(10s)
+    expect send("READ 3DD.00000000B1 12", patience: 1m) == "RETRY 3DD.00000000B1"
+
+    set_disk_fault(:ok)
+    wait(1m)
+    expect send("TANK") == "TANK 0/4"
+  })
+}
+
 test "one cleanup goes on past its first batch" {
   with_server(() => {
     for number in 0..1_001 {
