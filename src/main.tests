@@ -3,7 +3,7 @@ import system
 import tasks
 import time
 import server/scenarios {
-  checkpoint, move_clock, power_loss, send_sigterm, set_disk_fault, start, start_command,
+  checkpoint, main_host, move_clock, power_loss, send_sigterm, set_disk_fault, start, start_command,
   stored_rows, udp_connect_to, wait, write_bytes, write_file,
 }
 
@@ -868,6 +868,57 @@ test "however long the disk stalls, each read is answered, and counts only if it
   })
 }
 
+// The server goes on receiving during a verdict's sync. Any other call on a stalled disk freezes
+// it.
+type Stall = sync | freeze
+
+// A time in steps of 300 ms, which keep clear of the half second that a request may wait.
+type Steps = Int where 1 <= it <= 12
+
+test "however the disk stalls, a request that waits over half a second changes nothing" (
+  stall: Stall,
+  length: Steps,
+  sent: [Steps; 3],
+) {
+  requests = [
+    ("3DD.00000000B1", "READ 3DD.00000000B1 12", "DIVERT 3DD.00000000B1 genetics"),
+    ("3DD.00000000B2", "HANDLED 3DD.00000000B2", "HANDLED 3DD.00000000B2"),
+    ("3DD.00000000B3", "MISSED 3DD.00000000B3", "MISSED 3DD.00000000B3"),
+  ]
+  with_server(() => {
+    for fish in ["B2", "B3"] { expect_read(fish, "DIVERT", "genetics") }
+    move_clock(2m)
+    tank_before = send("TANK")
+    match stall {
+      :sync => set_disk_fault(:slow(300ms * length))
+      :freeze => main_host().pause(300ms * length)
+    }
+
+    (_, replies) = tasks.all(
+      () => send("READ 3DD.00000000C1 12", patience: 1m),
+      () => tasks.map_index(3, i => {
+        wait(300ms * sent[i])
+        set_disk_fault(:ok)
+        send(requests[i].1, client: "caller-{i}", patience: 1m)
+      }),
+    )
+
+    tank = send("TANK")
+    for i, (tag, _, done) in requests {
+      waited = 300ms * (length - sent[i])
+      is_in_doubt = stall is :freeze and waited >= 0s and 300ms * length > 500ms
+      expect replies[i] == done or replies[i] == "RETRY {tag}"
+      if waited > 500ms {
+        expect replies[i] != done
+      } else if not is_in_doubt {
+        expect replies[i] == done
+      }
+
+      expect (tank.contains(tag) != tank_before.contains(tag)) == (replies[i] == done)
+    }
+  })
+}
+
 test "reads that can't be saved still hold their passage together" {
   with_server(example_plan.replace(`"interval": 1`, `"interval": 2`), () => {
     expect send("READ 3DD.00000000B1 12") == "PASS 3DD.00000000B1 not_wanted"
@@ -895,14 +946,6 @@ type PauseTenths = Int where 1 <= it <= 19
 // Has the disk behave in this way, and reads the fish after this pause.
 data Reread { disk: DiskHealth, pause: PauseTenths }
 
-// The store recovers from a failed write with syncs that freeze the whole server. No server could
-// tell when a read arrived during that, so those syncs are never slow here (see NOTES.md).
-fn fault_at(rereads: [Reread], index: Int) -> scenarios.DiskFault {
-  disk = rereads[index].disk
-  is_recovering = rereads[..index].any(earlier => earlier.disk is :full | :failing)
-  if disk is :slow and is_recovering { :ok } else { disk.fault }
-}
-
 test "whatever the disk does, a passage lasts as long as its reads keep coming, and no longer" (
   rereads: [Reread; 6],
   is_wanted: Bool,
@@ -922,7 +965,7 @@ test "whatever the disk does, a passage lasts as long as its reads keep coming, 
     replies = tasks.map_index(rereads.size, i => {
       // The first reply came a tenth of a second ago.
       wait(100ms * (rereads[..i + 1].sum(reread => reread.pause) - 1))
-      set_disk_fault(fault_at(rereads, i), optional: true)
+      set_disk_fault(rereads[i].disk.fault, optional: true)
       send(read, client: "antenna-{i}", patience: 1m)
     })
 
@@ -935,6 +978,37 @@ test "whatever the disk does, a passage lasts as long as its reads keep coming, 
     set_disk_fault(:ok)
     wait(1s)
     expect send(read) == next_verdict
+  })
+}
+
+test "whenever the server freezes, a fish that lingers counts once and keeps its place" (
+  pauses: [PauseTenths; 4],
+  freeze_at: Steps,
+  length: Steps,
+) {
+  (diverted, retry) = ("DIVERT 3DD.00000000B1 genetics", "RETRY 3DD.00000000B1")
+  with_server(example_plan.replace(`"passage_gap_seconds": 60`, `"passage_gap_seconds": 2`), () => {
+    for fish in ["B2", "B1"] { expect_read(fish, "DIVERT", "genetics") }
+    _ = tasks.all(
+      () => {
+        wait(300ms * freeze_at)
+        main_host().pause(300ms * length)
+      },
+      // These go on until after the latest freeze.
+      () => tasks.each_index(pauses.size + 4, i => {
+        wait(100ms * ((pauses[..] + [19; 4])[..i + 1].sum(pause => Int(pause)) - 1))
+        verdict = send("READ 3DD.00000000B1 12", client: "antenna-{i}")
+        expect verdict == diverted or verdict == retry
+      }),
+      () => tasks.each_index(7, i => {
+        wait(1s * i)
+        reply = send("MISSED 3DD.00000000B1", client: "crew-{i}")
+        expect reply == "REFUSED 3DD.00000000B1" or reply == retry
+      }),
+    )
+
+    expect_read("B1", "DIVERT", "genetics")
+    expect_report("B2", "MISSED")  // The freeze doesn't keep a silent fish's passage going.
   })
 }
 
