@@ -15,6 +15,7 @@
 9. A `MISSED` report takes back only the credit that its fish gave, and only once, however often it's sent.
 10. A refused report changes nothing.
 11. `MISSED` never frees a fish's place during the passage in which it was diverted. So it's refused while a `DIVERT` stands, and after a withdrawal until that passage is over.
+12. A stalled disk credits at most the one fish that was being written.
 
 ## Other rules
 - An interval is a number of fish and not a time, so the sample follows the size of the run.
@@ -27,8 +28,9 @@
 - `MISSED` is judged by whether the fish's passage was still going when the server received the report, counting reads that got `RETRY`. If it's accepted, the finished `DIVERT` is forgotten, so neither a longer gap nor a clock that's set back can revive it. A later passage doesn't hold up the report, and keeps its `PASS` to its end.
 - A study's counts go with its name, and outlast a change of plan. So a new season needs a new name or a new data folder. If a quota or the tank is cut below what's already used, nothing more is added to it. A new gap, rest or interval also applies to those that have begun, and a new water limit to the next read of a passage. Daily counts go with their date, whatever the offset.
 - The server trusts its clock, whichever way it moves, and the station's offset doesn't follow daylight saving. A jump forward is time gone by. Setting the clock back renews no quota, and shortens no rest or passage. A rest begins no earlier than the fish's last handling, or its last read that's still stored. A passage's gap runs from the latest time of any of its reads, and a read that seems earlier than that is part of it. But once the clock has shown an hour's silence, the passage may be forgotten for good.
-- A read happens when the server receives it, so an outage longer than the gap ends every passage. A fish that's still there is judged again: it can't be credited twice, but it can get another verdict and count twice toward an interval.
-- Every read is saved, even a repeat, and requests are saved one at a time. One that has waited half a second for its turn gets `RETRY`, and isn't counted. So a stalled disk credits at most the one fish that was being written, whose verdict comes late. A read that gets `RETRY` still keeps its passage going, if the fish is in a release group, but a restart forgets that read and a cleanup doesn't see it.
+- After a restart, a passage's gap runs from its last saved read. If that has run out, a fish that's still there is judged again: it can't be credited twice, but it can get another verdict and count twice toward an interval.
+- Every read is saved, even a repeat, and requests are saved one at a time. One that has waited over half a second for its turn gets `RETRY`, and isn't counted. The one that was being written gets its reply late. A read that gets `RETRY` still keeps its passage going, if the fish is in a release group, but a cleanup doesn't see it.
+- A request may have come at any time since the server last saw that none was waiting, which is up to 20 ms ago when it's idle. Its wait runs from then, and so the silence before it ends then. The silence after a read begins when the server receives it.
 - A warm read that can't be saved gets `RETRY` and withdraws nothing, so the fish's next read in safe water can still get `DIVERT`.
 - A water limit below -2 is accepted, and then no fish is diverted.
 - The token comes from the variable STATION_TOKEN. The server won't start unless it has 16 to 473 bytes of UTF-8 and no space. Whoever has it may send any request.

@@ -69,7 +69,7 @@ A request is one datagram of up to 512 bytes: the token (UTF-8, with no spaces),
 
 A tag is written as `3DD.003BC95F21`, in either case, and a temperature has up to four decimals. If a `READ` has a good tag, anything after it but one good temperature, even nothing, is taken as `-`. Any other malformed request gets `ERROR` and one of `bad_request`, `bad_tag` or `unknown_study`.
 
-A verdict is on disk before it's sent. `RETRY tag` means that the request may not have been saved. After that or a lost reply, it's safe to send it again. A `DIVERT` can be withdrawn, so a controller should let a fish pass unless the latest reply for that tag is `DIVERT`. It should stop asking once the fish has gone by.
+A verdict is on disk before it's sent. A `READ`, `HANDLED` or `MISSED` gets `RETRY tag` if it can't be saved, or if it waited over half a second for its turn. `RETRY` means that the request may not have been saved. After that or a lost reply, it's safe to send it again. A `DIVERT` can be withdrawn, so a controller should let a fish pass unless the latest reply for that tag is `DIVERT`. It should stop asking once the fish has gone by.
 
 ## For the crew: which report to send
 | When | Send | What it does |
@@ -114,7 +114,8 @@ A repeated read gets its passage's verdict, with one exception. If that's `DIVER
 - **Back up the data before upgrading to a build with `MISSED`,** if you might go back. It opens older data, but an older build won't open what it has saved. Fish that are listed at the upgrade can only be cleared as `HANDLED`.
 - **Set the clock before starting the server,** which trusts it whichever way it moves. A jump forward can end a rest or split a passage. After a jump back, a passage lasts until the clock catches up or its fish is handled, and `MISSED` is refused for that long if the fish was diverted in it.
 - **Daily counts go with their date.** A new `utc_offset_minutes` that changes today's date brings that date's quota.
-- **An outage longer than `passage_gap_seconds` ends every passage,** since a read happens when the server receives it. Reads that queue up while it's frozen are judged late, and can take quota and places for fish that have gone. It freezes if it's suspended, or if the disk is slow while it recovers from a failed write.
+- **A stalled disk gets requests a `RETRY`,** so only the fish that was being written can be credited late. Most stalls freeze the server, and it then can't tell when the waiting requests came. So all of them may get `RETRY`, and a waiting read keeps alive the passage that its fish had when the stall began, as if the fish had stayed until the stall's end. A suspended server does the same when it resumes.
+- **After a restart, a passage's gap runs from its last saved read.** So an outage longer than `passage_gap_seconds` ends every passage, and a shorter one can.
 - **Have a controller ask about one tag at most twice a second.** Every read is saved, one at a time, so reads that come faster than the disk syncs get other fish a `RETRY`.
 
 ## What's proved

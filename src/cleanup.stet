@@ -1,6 +1,8 @@
 // Removes old passages, so that the store doesn't grow with every tag that's ever read.
+import semaphore
 import tasks
 import server/rules
+import ./requests { Turns }
 import ./state { database }
 
 // Reads wait for each batch.
@@ -15,10 +17,13 @@ pub fn run() {
 
 fn forget_old_passages() {
   loop {
-    removed = database.change(
-      rules.no_caller(),
-      (state, tx) => state.forget_old_passages(tx.now, batch_size),
-    )
+    removed = semaphore.with_permit(Turns, () => {
+      database.change(
+        rules.no_caller(),
+        (state, tx) => state.forget_old_passages(tx.now, batch_size),
+      )
+    })
+
     if removed < batch_size { return }
   }
 }

@@ -11,6 +11,7 @@ import system
 import tasks
 import server/config
 import server/saved_state
+import ./backlog { Backlog, LastEmpty }
 import ./cleanup
 import ./plan { Plan }
 import ./requests { Turns }
@@ -52,6 +53,7 @@ fn main() {
   _serving = serving.begin()
   with saved_state.Store = database.open(),
       Turns = semaphore.Semaphore.new(1),
+      Backlog = LastEmpty(Clock.monotonic()),
       Visits = LatestVisits() {
     database.upkeep().run(() => {
       tasks.cancel_when(() => serve_until_stopped(options.listen, token, loaded), cleanup.run)

@@ -1,5 +1,6 @@
 // Carries out a request. A change is on disk before its reply is sent.
 import semaphore
+import tasks
 import server/rules
 import server/saved_state
 import ./plan { Plan }
@@ -18,7 +19,8 @@ const max_wait = 500ms
 
 spec fn was_saved(reply: Text) -> Bool { saved_state.Database<State>.change<Text> returned reply }
 
-pub fn respond(plan: Plan, line: [u8]) -> Text {
+// The request came no earlier than `since`.
+pub fn respond(plan: Plan, line: [u8], since: MonotonicTime) -> Text {
   // Only the fish that the line names is judged or marked, and by the temperature that it gives.
   claim before State.answer(_, judged_by, read, _, _) {
     protocol.spells_read(line, read) and identical(judged_by, plan)
@@ -29,18 +31,23 @@ pub fn respond(plan: Plan, line: [u8]) -> Text {
     protocol.spells_missed(line, tag) and station == plan.station
   }
 
+  // Nor is it judged or marked if the request may have waited for over half a second.
+  claim before State.answer { is_late(since) returned false }
+  claim before State.mark_handled { is_late(since) returned false }
+  claim before State.mark_missed { is_late(since) returned false }
+
   // Every read is noted, even one that can't be saved, and that's how its fish's arrival is known.
   claim every read: Read {
-    if protocol.spells_read(line, read) { visits.note_read(tag: read.tag) called }
+    if protocol.spells_read(line, read) { visits.note_read(tag: read.tag, since: since) called }
   }
 
   claim before State.answer(_, _, read, arrived, _) {
-    visits.note_read(tag: read.tag) returned arrived
+    visits.note_read(tag: read.tag, since: since) returned arrived
   }
 
   // A report allows for those reads, but isn't one of them.
   claim before State.mark_missed(_, _, tag, arrived, _) {
-    visits.arrival(tag: tag) returned arrived
+    visits.arrival(tag: tag, since: since) returned arrived
   }
 
   claim every tag: Tag {
@@ -79,17 +86,17 @@ pub fn respond(plan: Plan, line: [u8]) -> Text {
   request = protocol.parse(line) catch mistake { return protocol.error_line(mistake) }
   match request {
     :read(read) => {
-      arrived = visits.note_read(plan, read.tag)
-      save(read.tag, (state, now) => {
+      arrived = visits.note_read(plan, read.tag, since)
+      save(read.tag, since, (state, now) => {
         protocol.verdict_line(read.tag, state.answer(plan, read, arrived, now))
       })
     }
-    :handled(tag) => save(tag, (state, now) => {
+    :handled(tag) => save(tag, since, (state, now) => {
       if state.mark_handled(tag, now) { "HANDLED {tag}" } else { "HANDLED {tag} unlisted" }
     })
     :missed(tag) => {
-      arrived = visits.arrival(plan, tag)
-      save(tag, (state, now) => {
+      arrived = visits.arrival(plan, tag, since)
+      save(tag, since, (state, now) => {
         if state.mark_missed(plan.station, tag, arrived, now) {
           "MISSED {tag}"
         } else {
@@ -105,11 +112,21 @@ pub fn respond(plan: Plan, line: [u8]) -> Text {
 
 // Makes a change, and returns its reply. A change that fails may still have been saved, so the
 // client is told only to ask again.
-fn save(tag: Tag, change: pure fn(edit State, Moment) -> Text) -> Text {
-  semaphore.with_permit(Turns, max_wait, () => {
-    database.change(rules.no_caller(), (state, tx) => change(edit state, tx.now))
+fn save(tag: Tag, since: MonotonicTime, change: pure fn(edit State, Moment) -> Text) -> Text {
+  semaphore.with_permit(Turns, since + max_wait - Clock.monotonic(), () => {
+    database.change(rules.no_caller(), (state, tx) => {
+      // The server may have been frozen at any point until now, with no chance to time out.
+      if is_late(since) { fail tasks.CancelReason.timed_out }
+      change(edit state, tx.now)
+    })
   }) catch e {
     Log.line("can't save a change for {tag}: {e}")
     "RETRY {tag}"
   }
+}
+
+fn is_late(since: MonotonicTime) -> Bool {
+  claim any Clock.monotonic() returned now { result == (now - since > 500ms) }
+
+  Clock.monotonic() - since > max_wait
 }

@@ -1,5 +1,8 @@
 // How long each fish has been at the antennas. It's kept in memory, so that it includes the reads
 // that couldn't be saved.
+//
+// A request came at some time from `since` until now, and is given the benefit of that doubt: a
+// silence is measured up to `since`, and the next one from now.
 import ./plan { Plan }
 import ./tag { Tag }
 
@@ -12,30 +15,42 @@ pub fn LatestVisits.new() -> LatestVisits { LatestVisits {} }
 
 pub shared port Visits = LatestVisits { add_read, length }
 
-// Returns how long ago the fish's visit began, or 0s if it has none that's still going.
-pub fn LatestVisits.length(self, tag: Tag, gap: Duration, now: MonotonicTime) -> Duration {
+// Returns how long ago the fish's visit began, or else how long ago `since` was.
+pub fn LatestVisits.length(
+  self,
+  tag: Tag,
+  gap: Duration,
+  since: MonotonicTime,
+  now: MonotonicTime,
+) -> Duration {
   claim match @by_tag.get(tag) {
-    some(visit) if now - visit.last_read <= gap => result == now - visit.first_read
-    else => result == 0s
+    some(visit) if since - visit.last_read <= gap => result == now - visit.first_read
+    else => result == now - since
   }
 
-  now - @start(tag, gap, now)
+  now - @start(tag, gap, since)
 }
 
-fn LatestVisits.start(self, tag: Tag, gap: Duration, now: MonotonicTime) -> MonotonicTime {
-  if @by_tag.get(tag) is some(visit) and now - visit.last_read <= gap {
+fn LatestVisits.start(self, tag: Tag, gap: Duration, since: MonotonicTime) -> MonotonicTime {
+  if @by_tag.get(tag) is some(visit) and since - visit.last_read <= gap {
     visit.first_read
   } else {
-    now
+    since
   }
 }
 
 // Returns how long ago the visit began.
-pub fn LatestVisits.add_read(edit self, tag: Tag, gap: Duration, now: MonotonicTime) -> Duration {
+pub fn LatestVisits.add_read(
+  edit self,
+  tag: Tag,
+  gap: Duration,
+  since: MonotonicTime,
+  now: MonotonicTime,
+) -> Duration {
   // Only a silence longer than the gap ends a visit, and it always does.
   claim match (old @by_tag).get(tag) {
-    some(visit) if now - visit.last_read <= gap => result == now - visit.first_read
-    else => result == 0s
+    some(visit) if since - visit.last_read <= gap => result == now - visit.first_read
+    else => result == now - since
   }
 
   claim @by_tag.get(tag) is some(visit)
@@ -45,19 +60,22 @@ pub fn LatestVisits.add_read(edit self, tag: Tag, gap: Duration, now: MonotonicT
     other == tag or @by_tag.get(other) == (old @by_tag).get(other)
   }
 
-  first_read = @start(tag, gap, now)
+  first_read = @start(tag, gap, since)
   @by_tag[tag] = Visit { first_read, last_read: now }
   now - first_read
 }
 
-// Notes that the fish was read just now, and returns when it arrived.
-pub fn note_read(plan: Plan, tag: Tag) -> Moment {
-  claim before Visits.add_read(noted, gap, now) {
-    noted == tag and gap == 1s * plan.station.passage_gap_seconds and Clock.monotonic() returned now
+// Notes that the fish was read, and returns when it arrived.
+pub fn note_read(plan: Plan, tag: Tag, since: MonotonicTime) -> Moment {
+  claim before Visits.add_read(noted, gap, from, now) {
+    noted == tag
+      and gap == 1s * plan.station.passage_gap_seconds
+      and from == since
+      and Clock.monotonic() returned now
   }
 
   claim if plan.group_by_tag.has(tag) {
-    any Visits.add_read(_, _, _) returned length {
+    any Visits.add_read(_, _, _, _) returned length {
       any Clock.now() returned now { result == now - length }
     }
   } else {
@@ -66,18 +84,22 @@ pub fn note_read(plan: Plan, tag: Tag) -> Moment {
 
   // A fish that's in no group always passes. Leaving it out keeps the map within the plan's size.
   if not plan.group_by_tag.has(tag) { return Clock.now() }
-  Clock.now() - Visits.add_read(tag, 1s * plan.station.passage_gap_seconds, Clock.monotonic())
+  Clock.now()
+    - Visits.add_read(tag, 1s * plan.station.passage_gap_seconds, since, Clock.monotonic())
 }
 
 // Returns what `note_read` would, but notes nothing, so it doesn't keep a visit going.
-pub fn arrival(plan: Plan, tag: Tag) -> Moment {
-  claim before Visits.length(asked, gap, now) {
-    asked == tag and gap == 1s * plan.station.passage_gap_seconds and Clock.monotonic() returned now
+pub fn arrival(plan: Plan, tag: Tag, since: MonotonicTime) -> Moment {
+  claim before Visits.length(asked, gap, from, now) {
+    asked == tag
+      and gap == 1s * plan.station.passage_gap_seconds
+      and from == since
+      and Clock.monotonic() returned now
   }
 
-  claim any Visits.length(_, _, _) returned length {
+  claim any Visits.length(_, _, _, _) returned length {
     any Clock.now() returned now { result == now - length }
   }
 
-  Clock.now() - Visits.length(tag, 1s * plan.station.passage_gap_seconds, Clock.monotonic())
+  Clock.now() - Visits.length(tag, 1s * plan.station.passage_gap_seconds, since, Clock.monotonic())
 }
