@@ -1,13 +1,32 @@
-// When the socket's queue was last seen to be empty. A stalled disk can freeze the whole server,
-// and then all that it knows of a waiting request is that it came after that time.
+// How long a request may have waited in the socket's queue. A stalled disk can freeze the whole
+// server, so that's only known from when the queue was last cleared.
 
-pub type LastEmpty { at: MonotonicTime }
+// A socket's buffer has at most 2 MiB, and the system takes over 256 bytes of it for each datagram.
+const max_queued = 8_192
 
-pub fn LastEmpty.new(at: MonotonicTime) -> LastEmpty { LastEmpty { at } }
+pub type Looks {
+  cleared_to: MonotonicTime,
 
-pub shared port Backlog = LastEmpty { since, mark_empty }
+  // A flood may never leave the queue empty. But once as many datagrams have been taken as it can
+  // hold, those that were there when the count began have gone.
+  count_began: MonotonicTime,
+  taken: Size = 0,
+}
+
+pub fn Looks.new(at: MonotonicTime) -> Looks { Looks { cleared_to: at, count_began: at } }
+
+pub shared port Backlog = Looks { since, add }
 
 // Every request that came before this time has been received.
-pub fn LastEmpty.since(self) -> MonotonicTime { @at }
+pub fn Looks.since(self) -> MonotonicTime { @cleared_to }
 
-pub fn LastEmpty.mark_empty(edit self, at: MonotonicTime) { @at = at }
+// Notes a look at the queue that began at this time, and either found it empty or took a datagram.
+pub fn Looks.add(edit self, at: MonotonicTime, was_empty: Bool) {
+  if was_empty {
+    self = Looks(at)
+  } else if @taken < max_queued {
+    @taken += 1
+  } else {
+    self = Looks { cleared_to: @count_began, count_began: at }
+  }
+}

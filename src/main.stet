@@ -11,7 +11,7 @@ import system
 import tasks
 import server/config
 import server/saved_state
-import ./backlog { Backlog, LastEmpty }
+import ./backlog { Backlog, Looks }
 import ./cleanup
 import ./plan { Plan }
 import ./requests { Turns }
@@ -53,7 +53,7 @@ fn main() {
   _serving = serving.begin()
   with saved_state.Store = database.open(),
       Turns = semaphore.Semaphore.new(1),
-      Backlog = LastEmpty(Clock.monotonic()),
+      Backlog = Looks(Clock.monotonic()),
       Visits = LatestVisits() {
     database.upkeep().run(() => {
       tasks.cancel_when(() => serve_until_stopped(options.listen, token, loaded), cleanup.run)

@@ -84,6 +84,19 @@ test "a datagram of over 512 bytes gets no reply, changes nothing, and doesn't s
   })
 }
 
+test "datagrams of over 512 bytes that waited get no reply, and don't hide a request's wait" {
+  with_server(() => {
+    main_host().pause(3s)
+    replies = tasks.map_index(101, i => {
+      if i == 100 { wait(1s) }
+      request = "{token} READ 3DD.00000000B1 12".pad_end(if i == 100 { 512 } else { 513 })
+      send_datagram(request, client: "antenna-{i}")
+    })
+
+    expect replies[..100].all(reply => reply == "") and replies[100] == "RETRY 3DD.00000000B1"
+  })
+}
+
 test "the server won't start without a long enough token" {
   scenarios.run(main, autostart: false, settings: each([], ["STATION_TOKEN=short"]), () => {
     since = checkpoint()

@@ -35,12 +35,11 @@ fn next_datagram(socket: net.Socket) -> tasks.Next<Datagram> {
   looked_at = Clock.monotonic()
 
   // If this call were left to drop long datagrams, a run of them would pass for an empty queue.
-  match Udp.receive_now(socket, edit bytes, max_datagram_size) {
-    :ok(size, sender) if size <= max_request_size => {
-      return :ok(Datagram { sender, bytes, since: Backlog.since() })
-    }
-    :empty => Backlog.mark_empty(looked_at)
-    :ok(_, _) | :refused | :closed => bytes.clear()
+  found = Udp.receive_now(socket, edit bytes, max_datagram_size)
+  Backlog.add(looked_at, was_empty: found is :empty)
+  if found is :ok(size, sender) {
+    if size > max_request_size { return :not_yet }
+    return :ok(Datagram { sender, bytes, since: Backlog.since() })
   }
 
   match tasks.limit_waits(look_interval, () => Udp.receive(socket, edit bytes, max_request_size)) {
