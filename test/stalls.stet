@@ -10,6 +10,7 @@ import time
 
 const example_plan: Str = embed "../plan.example.json"
 
+const token = "0123456789abcdef"
 const b1 = "3DD.00000000B1"
 const b2 = "3DD.00000000B2"
 const b3 = "3DD.00000000B3"
@@ -62,9 +63,14 @@ fn with_stalled_server<E>(folder: Str, plan: Str, stall: Duration, scenario: fn(
   if exec.stop(server, :term, 10s) is not :exited(0) { panic("the server didn't stop cleanly") }
 }
 
-fn ask(request: Str) -> Text {
+fn connect() -> net.Socket {
   :ok(socket) = Udp.connect("127.0.0.1", server_port()) else panic("there's no socket")
-  _ = Udp.write(socket, "0123456789abcdef {request}")
+  socket
+}
+
+fn ask(request: Str) -> Text {
+  socket = connect()
+  _ = Udp.write(socket, "{token} {request}")
   var bytes = List<u8>()
   received = tasks.limit_waits(30s, () => Udp.receive(socket, edit bytes, 65_507))
   if received is not :ok(_, _) { panic("{request} got no reply") }
@@ -112,6 +118,27 @@ fn a_passage_outlasts_the_stall() {
   })
 }
 
+fn a_passage_outlasts_a_full_socket() {
+  with_stalled_server("overflow", plan_text(gap_seconds: 4, interval: 2), 5s, () => {
+    _ = tasks.all(
+      () => check_timed([
+        (0s, "READ {b1} 14.5", "PASS {b1} not_wanted"),
+        (7s, "READ {b1} 14.5", "PASS {b1} not_wanted"),
+      ]),
+      () => {
+        _ = tasks.sleep(1s)
+        socket = connect()
+        for _ in 0..10_000 { _ = Udp.write(socket, "{token} READ 3DD.00000000C1 14.5") }
+        for _ in 0..3 {
+          _ = tasks.sleep(1s)
+          _ = Udp.write(socket, "{token} READ {b1} 14.5")  // There's no room for it.
+        }
+      },
+    )
+    check("READ {b2} 14.5", "DIVERT {b2} genetics")
+  })
+}
+
 fn a_waiting_report_frees_no_place() {
   with_stalled_server("report", plan_text(gap_seconds: 5), 8s, () => {
     check_timed([
@@ -126,6 +153,7 @@ fn main() {
   {
     only_the_fish_being_written_is_credited()
     a_passage_outlasts_the_stall()
+    a_passage_outlasts_a_full_socket()
     a_waiting_report_frees_no_place()
   } catch CannotTrace(_) {
     skip_file = Env.get("SKIP_FILE") else panic("SKIP_FILE isn't set")
