@@ -114,7 +114,7 @@ A repeated read gets its passage's verdict, with one exception. If that's `DIVER
 - **Back up the data before upgrading to a build with `MISSED`,** if you might go back. It opens older data, but an older build won't open what it has saved. Fish that are listed at the upgrade can only be cleared as `HANDLED`.
 - **Set the clock before starting the server,** which trusts it whichever way it moves. A jump forward can end a rest or split a passage. After a jump back, a passage lasts until the clock catches up or its fish is handled, and `MISSED` is refused for that long if the fish was diverted in it.
 - **Daily counts go with their date.** A new `utc_offset_minutes` that changes today's date brings that date's quota.
-- **A stalled disk gets requests a `RETRY`,** so only the fish that was being written can be credited late. Most stalls freeze the server, and it then can't tell when the waiting requests came. So all of them may get `RETRY`, and a waiting read keeps alive the passage that its fish had when the stall began, as if the fish had stayed until the stall's end. A suspended server does the same when it resumes.
+- **A stalled disk gets requests a `RETRY`,** so only the fish that was being written can be credited late. Most stalls freeze the server, and it then can't tell when the waiting requests came. So all of them may get `RETRY`, and a waiting read keeps alive the passage that its fish had when the stall began, as if the fish had stayed until the stall's end. If so many wait that the socket loses some, every passage is kept alive in that way. A suspended server does the same when it resumes.
 - **After a restart, a passage's gap runs from its last saved read.** So an outage longer than `passage_gap_seconds` ends every passage, and a shorter one can.
 - **Have a controller ask about one tag at most twice a second.** Every read is saved, one at a time, so reads that come faster than the disk syncs get other fish a `RETRY`.
 

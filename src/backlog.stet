@@ -11,11 +11,12 @@ pub type Looks {
   // hold, those that were there when the count began have gone.
   count_began: MonotonicTime,
   taken: Size = 0,
+  dropped: Int = 0,  // the socket's count of lost datagrams, when it was last noted
 }
 
 pub fn Looks.new(at: MonotonicTime) -> Looks { Looks { cleared_to: at, count_began: at } }
 
-pub shared port Backlog = Looks { since, add }
+pub shared port Backlog = Looks { since, add, note_dropped }
 
 // Every request that came before this time has been received.
 pub fn Looks.since(self) -> MonotonicTime { @cleared_to }
@@ -23,10 +24,13 @@ pub fn Looks.since(self) -> MonotonicTime { @cleared_to }
 // Notes a look at the queue that began at this time, and either found it empty or took a datagram.
 pub fn Looks.add(edit self, at: MonotonicTime, was_empty: Bool) {
   if was_empty {
-    self = Looks(at)
+    (@cleared_to, @count_began, @taken) = (at, at, 0)
   } else if @taken < max_queued {
     @taken += 1
   } else {
-    self = Looks { cleared_to: @count_began, count_began: at }
+    (@cleared_to, @count_began, @taken) = (@count_began, at, 0)
   }
 }
+
+// Returns whether the socket has lost any more datagrams.
+pub fn Looks.note_dropped(edit self, count: Int) -> Bool { replace(edit @dropped, count) != count }

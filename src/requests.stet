@@ -15,7 +15,7 @@ import ./visits
 // long.
 pub shared port Turns = semaphore.Semaphore
 
-const max_wait = 500ms
+pub const max_wait = 500ms
 
 spec fn was_saved(reply: Text) -> Bool { saved_state.Database<State>.change<Text> returned reply }
 

@@ -1,11 +1,13 @@
 // Receives datagrams, and replies to those that begin with the station's token.
 import net
+import sockets { Datagrams }
 import tasks
 import ./backlog { Backlog }
 import ./plan { Plan }
 import ./protocol { max_request_size }
 import ./requests
 import ./access { Token }
+import ./visits
 
 const time_to_finish = 5s
 
@@ -22,17 +24,20 @@ data Datagram { sender: net.Peer, bytes: List<u8>, since: MonotonicTime }
 pub fn serve(socket: net.Socket, token: Token, plan: Plan) -> Bool {
   tasks.workers<Datagram>(
     limits: tasks.request_limits,
-    () => next_datagram(socket),
+    () => next_datagram(socket, plan),
     datagram => answer(socket, token, plan, datagram),
   )
   tasks.is_canceled()
 }
 
-fn next_datagram(socket: net.Socket) -> tasks.Next<Datagram> {
+fn next_datagram(socket: net.Socket, plan: Plan) -> tasks.Next<Datagram> {
   // `receive_now` never waits, so a flood would otherwise hold up every other task.
   if not tasks.yield_now() { return :done }
   var bytes = List<u8>()
   looked_at = Clock.monotonic()
+  if looked_at - Backlog.since() > requests.max_wait and has_overflowed(socket) {
+    visits.note_lost_reads(plan, Backlog.since())
+  }
 
   // If this call were left to drop long datagrams, a run of them would pass for an empty queue.
   found = Udp.receive_now(socket, edit bytes, max_datagram_size)
@@ -47,6 +52,11 @@ fn next_datagram(socket: net.Socket) -> tasks.Next<Datagram> {
     :refused | :timed_out => :not_yet
     :closed | :canceled | :malformed => :done
   }
+}
+
+// Whether the system says that it has dropped any datagrams since it was last asked.
+fn has_overflowed(socket: net.Socket) -> Bool {
+  Datagrams.get_option(socket, :dropped) is :ok(:number(count)) and Backlog.note_dropped(count)
 }
 
 fn answer(socket: net.Socket, token: Token, plan: Plan, datagram: Datagram) {

@@ -9,13 +9,24 @@ import ./tag { Tag }
 // A run of reads with no silence longer than the plan's gap.
 data Visit { first_read: MonotonicTime, last_read: MonotonicTime }
 
-pub type LatestVisits { by_tag: Map<Tag, Visit> = Map() }
+pub type LatestVisits {
+  by_tag: Map<Tag, Visit> = Map(),
+  lost: Visit? = none,  // the datagrams that a stall lost, which may have been any fish's reads
+}
 
 pub fn LatestVisits.new() -> LatestVisits { LatestVisits {} }
 
-pub shared port Visits = LatestVisits { add_read, length }
+pub shared port Visits = LatestVisits { add_read, add_lost, length }
 
-// Returns how long ago the fish's visit began, or else how long ago `since` was.
+// When the silence before a request ended, counting lost reads.
+spec fn LatestVisits.silence_end(self, gap: Duration, since: MonotonicTime) -> MonotonicTime {
+  match @lost {
+    some(lost) if since - lost.last_read <= gap => lost.first_read
+    else => since
+  }
+}
+
+// Returns how long ago the fish's visit began, or would have if this request were a read.
 pub fn LatestVisits.length(
   self,
   tag: Tag,
@@ -23,20 +34,22 @@ pub fn LatestVisits.length(
   since: MonotonicTime,
   now: MonotonicTime,
 ) -> Duration {
+  spec end = @silence_end(gap, since)
   claim match @by_tag.get(tag) {
-    some(visit) if since - visit.last_read <= gap => result == now - visit.first_read
-    else => result == now - since
+    some(visit) if end - visit.last_read <= gap => result == now - visit.first_read
+    else => result == now - end
   }
 
   now - @start(tag, gap, since)
 }
 
 fn LatestVisits.start(self, tag: Tag, gap: Duration, since: MonotonicTime) -> MonotonicTime {
-  if @by_tag.get(tag) is some(visit) and since - visit.last_read <= gap {
-    visit.first_read
-  } else {
-    since
-  }
+  visit_start(@by_tag.get(tag), gap, visit_start(@lost, gap, since))
+}
+
+// Returns when the latest visit began if a read at this time is part of it, or else that time.
+fn visit_start(latest: Visit?, gap: Duration, at: MonotonicTime) -> MonotonicTime {
+  if latest is some(visit) and at - visit.last_read <= gap { visit.first_read } else { at }
 }
 
 // Returns how long ago the visit began.
@@ -48,9 +61,10 @@ pub fn LatestVisits.add_read(
   now: MonotonicTime,
 ) -> Duration {
   // Only a silence longer than the gap ends a visit, and it always does.
+  spec end = (old self).silence_end(gap, since)
   claim match (old @by_tag).get(tag) {
-    some(visit) if since - visit.last_read <= gap => result == now - visit.first_read
-    else => result == now - since
+    some(visit) if end - visit.last_read <= gap => result == now - visit.first_read
+    else => result == now - end
   }
 
   claim @by_tag.get(tag) is some(visit)
@@ -60,9 +74,20 @@ pub fn LatestVisits.add_read(
     other == tag or @by_tag.get(other) == (old @by_tag).get(other)
   }
 
+  claim @lost == old @lost
+
   first_read = @start(tag, gap, since)
   @by_tag[tag] = Visit { first_read, last_read: now }
   now - first_read
+}
+
+pub fn LatestVisits.add_lost(edit self, gap: Duration, since: MonotonicTime, now: MonotonicTime) {
+  @lost = Visit { first_read: visit_start(@lost, gap, since), last_read: now }
+}
+
+// Notes that any fish may have been read.
+pub fn note_lost_reads(plan: Plan, since: MonotonicTime) {
+  Visits.add_lost(1s * plan.station.passage_gap_seconds, since, Clock.monotonic())
 }
 
 // Notes that the fish was read, and returns when it arrived.

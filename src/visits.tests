@@ -19,3 +19,36 @@ test "a read that waited goes on with the visit that its fish had when the wait 
   expect visits.add_read(fish, 1m, start + 11m, start + 11m) == 11m
   expect visits.add_read(fish, 1m, start + 13m, start + 20m) == 7m
 }
+
+type Source = this_fish | other_fish | lost
+type Seconds = Int where 0 <= it <= 4
+
+// After this silence, a read came at some time during this stall.
+data Step { source: Source, silence: Seconds, stall: Seconds }
+
+test "a visit goes back to the last long silence in the reads that may have been the fish's" (
+  steps: List<Step>,
+) {
+  (fish, other, gap) = ("3DD.00000000A1", "3DD.00000000A2", 3s)
+  var visits = LatestVisits()
+  var now = Clock.monotonic()
+  var reads = List<(MonotonicTime, MonotonicTime)>()
+  for step in steps {
+    since = now + 1s * step.silence
+    now = since + 1s * step.stall
+    var began = since
+    for (earliest, latest) in reverse reads {
+      if began - latest > gap { break }
+      began = earliest
+    }
+
+    expect visits.length(fish, gap, since, now) == now - began
+    match step.source {
+      :this_fish => expect visits.add_read(fish, gap, since, now) == now - began
+      :other_fish => _ = visits.add_read(other, gap, since, now)
+      :lost => visits.add_lost(gap, since, now)
+    }
+
+    if step.source is not :other_fish { reads.push((since, now)) }
+  }
+}
