@@ -1068,6 +1068,38 @@ test "a passage keeps its verdict through a cleanup" {
   })
 }
 
+fn plan_with_longest_gap() -> Text {
+  example_plan
+    .replace(`"passage_gap_seconds": 60`, `"passage_gap_seconds": 3600`)
+    .replace(`"interval": 1`, `"interval": 2`)
+}
+
+fn read_b1_and_b2_on_a_full_disk() {
+  set_disk_fault(:full)
+  for tag in ["3DD.00000000B1", "3DD.00000000B2"] {
+    expect send("READ {tag} 14.5") == "RETRY {tag}"
+  }
+
+  set_disk_fault(:ok)
+}
+
+test "reads that can't be saved hold their passage together through a cleanup" {
+  with_server(plan_with_longest_gap(), () => {
+    set_clock(7, "08:00:00")
+    wait(50m)
+    expect_read("B1", "PASS", "not_wanted")
+    expect_read("B2", "DIVERT", "genetics")
+    wait(40m)
+    read_b1_and_b2_on_a_full_disk()
+
+    wait(40m)
+    expect_report("B2", "REFUSED")
+    expect_read("B1", "PASS", "not_wanted")
+    expect_read("B2", "DIVERT", "genetics")
+    expect_read("B3", "PASS", "not_wanted")
+  })
+}
+
 test "a cleanup that fails is tried again, and the server carries on" {
   with_server(() => {
     since = checkpoint()
