@@ -1100,6 +1100,40 @@ test "reads that can't be saved hold their passage together through a cleanup" {
   })
 }
 
+// What becomes of a read that comes 50 minutes after the last.
+type Fate = saved | disk_full | waits_an_hour
+
+test "whatever becomes of its reads, a cleanup forgets a passage only once they've stopped" {
+  fates = [each(Fate.all), each(Fate.all), each(Fate.all)]
+  with_server(plan_with_longest_gap(), () => {
+    expect_read("C1", "PASS", "unknown_tag")
+    for fate in [Fate.saved] + fates[..] + [Fate.saved] {
+      wait(50m)
+      match fate {
+        :saved => {
+          expect_read("B1", "PASS", "not_wanted")
+          expect_read("B2", "DIVERT", "genetics")
+        }
+        :disk_full => read_b1_and_b2_on_a_full_disk()
+        :waits_an_hour => {
+          main_host().pause(1h)
+          for fish in ["B1", "B2"] {
+            expect send("READ 3DD.00000000{fish} 14.5", client: "late") == ""
+          }
+
+          wait(1h)
+        }
+      }
+
+      expect_report("B2", "REFUSED")
+    }
+
+    expect stored_rows("passages").size == 2
+    wait(3h)
+    expect stored_rows("passages").is_empty()
+  })
+}
+
 test "a cleanup that fails is tried again, and the server carries on" {
   with_server(() => {
     since = checkpoint()
