@@ -134,10 +134,10 @@ The proofs are about the server's own list, counts and clock. It can't see the r
 - Held places never cost a study a fish that it's due if over half the tank is free, or if no study is further behind.
 
 **Repeated reads:**
-- A read is a repeat if it comes within the gap of the passage's last saved read. For a fish in a release group, reads that got `RETRY` keep the passage going too. But a restart or a cleanup overlooks those, so it can split the passage and the fish is then judged again.
+- A read is a repeat if it comes within the gap of the passage's last saved read. For a fish in a release group, reads that got `RETRY` keep the passage going too. But a restart forgets those, so it can split the passage and the fish is then judged again.
 - A repeat gets the saved verdict, unless its water withdraws a `DIVERT`, and then that `PASS` is saved in its place. It changes neither the tank, nor any study's counts, nor another fish's passage.
 - No read makes a passage end sooner, even if the clock has gone back.
-- A cleanup of old passages removes only those with no saved read for over an hour, and changes nothing else.
+- A cleanup of old passages removes only those with no saved read for over an hour, keeps any that a read at that moment would repeat, and changes nothing else.
 
 **The crew's reports:**
 - `HANDLED` frees the fish's place, starts its rest and ends its passage. Even if the clock has gone back, the rest begins no earlier than the fish's last saved read, unless that passage has been forgotten.

@@ -26,7 +26,7 @@ claim never uses requests.respond except [udp.answer]
 claim never uses State.answer except [requests.respond]
 claim never uses State.mark_handled except [requests.respond]
 claim never uses State.mark_missed except [requests.respond]
-claim never uses Visits except [requests.respond, visits.note_lost_reads]
+claim never uses Visits except [requests.respond, visits.arrival, visits.note_lost_reads]
 
 data Options is cli.Cli {
   listen: net.Address,  // where requests arrive, over UDP
@@ -56,7 +56,10 @@ fn main() {
       Backlog = Looks(Clock.monotonic()),
       Visits = LatestVisits() {
     database.upkeep().run(() => {
-      tasks.cancel_when(() => serve_until_stopped(options.listen, token, loaded), cleanup.run)
+      tasks.cancel_when(
+        () => serve_until_stopped(options.listen, token, loaded),
+        () => cleanup.run(loaded),
+      )
     })
   }
 }

@@ -1117,11 +1117,10 @@ test "whatever becomes of its reads, a cleanup forgets a passage only once they'
         :disk_full => read_b1_and_b2_on_a_full_disk()
         :waits_an_hour => {
           main_host().pause(1h)
-          for fish in ["B1", "B2"] {
-            expect send("READ 3DD.00000000{fish} 14.5", client: "late") == ""
-          }
-
-          wait(1h)
+          tasks.each_index(2, i => {
+            tag = "3DD.00000000B{i + 1}"
+            expect send("READ {tag} 14.5", client: "antenna-{i}", patience: 2h) == "RETRY {tag}"
+          })
         }
       }
 
@@ -1174,6 +1173,23 @@ test "one cleanup goes on past its first batch" {
     expect stored_rows("passages").size == 1_001
     wait(1h)
     expect stored_rows("passages").is_empty()
+  })
+}
+
+test "a cleanup gets past a whole batch of passages that are still going" {
+  tags = List.filled_by(1_000, number => "3DE.{number.zero_pad(10)}")
+  group = "\"late\": [{tags.map(tag => "\"{tag}\"").join(",")}], \"snake-wild\":"
+  with_server(plan_with_longest_gap().replace(`"snake-wild":`, group), () => {
+    wait(50m)
+    for tag in tags { expect send("READ {tag} 12") == "PASS {tag} not_wanted" }
+    expect_read("C1", "PASS", "unknown_tag")
+    wait(40m)
+    set_disk_fault(:full)
+    for tag in tags { expect send("READ {tag} 12") == "RETRY {tag}" }
+
+    set_disk_fault(:ok)
+    wait(40m)
+    expect stored_rows("passages").size == 1_000
   })
 }
 

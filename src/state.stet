@@ -507,42 +507,49 @@ pub fn State.mark_missed(
   true
 }
 
+pub fn State.has_passage(self, tag: Tag) -> Bool { @passages.has(tag) }
+
 spec fn State.is_over(self, tag: Tag, now: Moment) -> Bool {
   @passages.row(tag) is some(passage) and now - passage.last_read > 1h
 }
 
-// Removes up to `limit` passages that are over under any plan, and returns how many.
-pub fn State.forget_old_passages(edit self, now: Moment, limit: Size) -> Size {
+// Returns up to `limit` fish whose passages would be over under any plan, going by the saved reads.
+pub fn State.old_passages(self, now: Moment, limit: Size) -> List<Tag> {
+  claim every tag in result { @is_over(tag, now) }
+
+  // A short list means that there are no more.
+  claim result.size <= limit
+  claim if result.size < limit {
+    every tag: Tag {
+      if @is_over(tag, now) { result.has(tag) }
+    }
+  }
+
+  @passages.all_by(it => it.last_read).before(now - 1s * max_gap_seconds).limit(limit).keys()
+}
+
+// Removes those of these fish's passages that are over under any plan. Each fish's arrival is what
+// `answer` would be given for a read that came now.
+pub fn State.forget_passages(edit self, arrivals: Map<Tag, Moment>, now: Moment) {
   claim identical(self, State { ..old self, passages: @passages })
 
   // Each passage is left just as it was, or else was over and is gone.
   claim every tag: Tag {
-    @passages.row(tag) == (old @passages).row(tag)
-      or ((old self).is_over(tag, now) and @passages.row(tag) is none)
+    if arrivals.get(tag) is some(arrived) and (old self).is_over(tag, min(arrived, now)) {
+      @passages.row(tag) is none
+    } else {
+      @passages.row(tag) == (old @passages).row(tag)
+    }
   }
 
-  // No plan would have taken a later read as a repeat of a passage that's gone.
+  // No plan would have taken such a read as a repeat of a passage that's gone.
   claim every station: Station, tag: Tag {
-    if (old self).is_repeat(station, tag, now) { @is_repeat(station, tag, now) }
+    arrived = min(arrivals.get(tag) else now, now)
+    if (old self).is_repeat(station, tag, arrived) { @is_repeat(station, tag, arrived) }
   }
 
-  // Each batch makes headway, and a short one means that there's no more to do.
-  claim result <= limit
-  claim if result > 0 {
-    any tag: Tag { (old self).is_over(tag, now) and @passages.row(tag) is none }
+  for tag, arrived in arrivals {
+    passage = @passages.get(tag) else continue
+    if min(arrived, now) - passage.last_read > 1s * max_gap_seconds { @passages.remove(tag) }
   }
-
-  claim if result < limit {
-    every tag: Tag { not @is_over(tag, now) }
-  }
-
-  // `remove_range_by` would do the same, but a proof can't tell which rows that removes.
-  cutoff = now - 1s * max_gap_seconds
-  ended = @passages.all_by(it => it.last_read).before(cutoff).limit(limit).keys()
-  for tag in ended { @passages.remove(tag) }
-  prove if ended.first() is some(tag) {
-    (old self).is_over(tag, now) and @passages.row(tag) is none
-  }
-
-  ended.size
 }
