@@ -1320,6 +1320,24 @@ test "reads that can't be saved hold off a report, but a refused report doesn't 
   })
 }
 
+test "unsaved reads hold off a report even if a new plan has taken the fish out of its group" {
+  (water, verdict) =
+    each(("12", "DIVERT 3DD.00000000B1 genetics"), ("25", "PASS 3DD.00000000B1 too_warm"))
+  with_server(() => {
+    expect_read("B1", "DIVERT", "genetics")
+    restart_with([("00B1", "00C1")])
+    expect send("READ 3DD.00000000B1 {water}") == verdict
+    set_disk_fault(:full)
+    wait(40s)
+    expect send("READ 3DD.00000000B1 12") == "RETRY 3DD.00000000B1"
+
+    set_disk_fault(:ok)
+    wait(40s)
+    expect_report("B1", "REFUSED")
+    expect send("READ 3DD.00000000B1 12") == verdict
+  })
+}
+
 // The last build without MISSED saved this, after it diverted B1 at 08:00 on 2027-01-07. The zeros
 // that padded its log are left off.
 const data_before_missed = embed "../test/data-before-missed/"
