@@ -29,7 +29,7 @@
 - A study's counts go with its name, and outlast a change of plan. So a new season needs a new name or a new data folder. If a quota or the tank is cut below what's already used, nothing more is added to it. A new gap, rest or interval also applies to those that have begun, and a new water limit to the next read of a passage. Daily counts go with their date, whatever the offset.
 - The server trusts its clock, whichever way it moves, and the station's offset doesn't follow daylight saving. A jump forward is time gone by. Setting the clock back renews no quota, and shortens no rest or passage. A rest begins no earlier than the fish's last handling, or its last read that's still stored. A passage's gap runs from the latest time of any of its reads, and a read that seems earlier than that is part of it. But once the clock has shown an hour's silence, the passage may be forgotten for good.
 - After a restart, a passage's gap runs from its last saved read. If that has run out, a fish that's still there is judged again: it can't be credited twice, but it can get another verdict and count twice toward an interval.
-- Every read is saved, even a repeat, and requests are saved one at a time. One that has waited over half a second for its turn gets `RETRY`, and isn't counted. The one that was being written gets its reply late. A read that gets `RETRY` still keeps its passage going, however long that goes on, if the fish is in a release group.
+- Every read is saved, even a repeat, and requests are saved one at a time. One that has waited over half a second for its turn gets `RETRY`, and isn't counted. The one that was being written gets its reply late. A read that gets `RETRY` still keeps its passage going, however long that goes on, if the fish is in a release group or on the tank's list.
 - A request may have come at any time since the server last saw that none was waiting, which is up to 20 ms ago when it's idle. Its wait runs from then, and so the silence before it ends then. The silence after a read begins when the server receives it.
 - A warm read that can't be saved gets `RETRY` and withdraws nothing, so the fish's next read in safe water can still get `DIVERT`.
 - A water limit below -2 is accepted, and then no fish is diverted.

@@ -86,7 +86,7 @@ pub fn respond(plan: Plan, line: [u8], since: MonotonicTime) -> Text {
   request = protocol.parse(line) catch mistake { return protocol.error_line(mistake) }
   match request {
     :read(read) => {
-      arrived = visits.note_read(plan, read.tag, since)
+      arrived = visits.note_read(plan, read.tag, database.state().tank.has(read.tag), since)
       save(read.tag, since, (state, now) => {
         protocol.verdict_line(read.tag, state.answer(plan, read, arrived, now))
       })

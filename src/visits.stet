@@ -91,7 +91,7 @@ pub fn note_lost_reads(plan: Plan, since: MonotonicTime) {
 }
 
 // Notes that the fish was read, and returns when it arrived.
-pub fn note_read(plan: Plan, tag: Tag, since: MonotonicTime) -> Moment {
+pub fn note_read(plan: Plan, tag: Tag, is_listed: Bool, since: MonotonicTime) -> Moment {
   claim before Visits.add_read(noted, gap, from, now) {
     noted == tag
       and gap == 1s * plan.station.passage_gap_seconds
@@ -99,7 +99,7 @@ pub fn note_read(plan: Plan, tag: Tag, since: MonotonicTime) -> Moment {
       and Clock.monotonic() returned now
   }
 
-  claim if plan.group_by_tag.has(tag) {
+  claim if plan.group_by_tag.has(tag) or is_listed {
     any Visits.add_read(_, _, _, _) returned length {
       any Clock.now() returned now { result == now - length }
     }
@@ -107,8 +107,8 @@ pub fn note_read(plan: Plan, tag: Tag, since: MonotonicTime) -> Moment {
     Clock.now() returned result
   }
 
-  // A fish that's in no group always passes. Leaving it out keeps the map within the plan's size.
-  if not plan.group_by_tag.has(tag) { return Clock.now() }
+  // Any other fish always passes, and has no place. Leaving it out limits the map's size.
+  if not plan.group_by_tag.has(tag) and not is_listed { return Clock.now() }
   Clock.now()
     - Visits.add_read(tag, 1s * plan.station.passage_gap_seconds, since, Clock.monotonic())
 }
