@@ -20,6 +20,8 @@ Once it says that it's listening, ask about a fish, in bash:
 
 Those replies are for the first half of 2027, when both of the example's studies are in season. The server saves its data in the folder that `DATA` names, or in ./data.
 
+**After the first start, set `DATA_THERE=1`.** The server then refuses to start if that folder has no data. Otherwise a mistyped `DATA` or a missing disk starts it empty, with no rests, counts or listed fish.
+
 ## The plan
 [plan.example.json](plan.example.json) shows every field that's required. Only `timing` and `hours` are optional. If the plan breaks a rule below, the server says what's wrong and exits with 2. To change the plan, restart the server.
 
@@ -77,6 +79,8 @@ A verdict is on disk before it's sent. A `READ`, `HANDLED` or `MISSED` gets `RET
 | You've handled a fish, here or anywhere else, and are putting it back | `HANDLED tag` | It leaves the list and starts its rest. Its studies keep their credit |
 | `TANK` lists a fish that never reached the tank | `MISSED tag` | It leaves the list with no rest, so it can be sampled if it comes back. Its studies lose their credit |
 
+**See a `HANDLED` accepted before you let the fish go.** One that got `RETRY` or no reply may not protect its fish, so send it again.
+
 **If the reply to `HANDLED` ends with `unlisted`, check the tag and `TANK`.** It's expected for a fish that was handled elsewhere, or a report that you sent again. But if you mistyped, the wrong tag has begun a rest, and your fish is still listed and will look missed. Report it again with the right tag.
 
 After `MISSED`, each study that was credited with the fish has one fewer for the season, and for the day on which it was credited, even if that study has left the plan. Shortfalls and `ready` follow from the new counts, and intervals stay as they are.
@@ -86,7 +90,7 @@ After `MISSED`, each study that was credited with the fish has one fewer for the
 - **It's listed, and the passage in which it was diverted isn't over,** so it may be on its way in, even if the `DIVERT` was withdrawn. A later passage doesn't hold up a report. Wait until it's been away from the antennas for longer than `passage_gap_seconds`, look in the tank, and report it again.
 - **It was listed before the server was upgraded to take `MISSED`.** The old data doesn't say on which day it was credited, so it's always refused. Clear it with `HANDLED`, and its studies keep their credit.
 
-A report is about the fish's present listing. It may have come back and been diverted since you looked, so look again before you resend a `MISSED` much later.
+A `MISSED` can't be undone, and is about the fish's present listing. The fish may have come back and been diverted since you looked, so look again before you resend one much later.
 
 ## How a fish is judged
 A new passage passes for the first of these reasons that applies, and otherwise is diverted and credited to every study that's due it.
@@ -137,7 +141,7 @@ The proofs are about the server's own list, counts and clock. It can't see the r
 - A read is a repeat if it comes within the gap of the passage's last saved read. For a fish in a release group, reads that got `RETRY` keep the passage going too. But a restart forgets those, so it can split the passage and the fish is then judged again.
 - A repeat gets the saved verdict, unless its water withdraws a `DIVERT`, and then that `PASS` is saved in its place. It changes neither the tank, nor any study's counts, nor another fish's passage.
 - No read makes a passage end sooner, even if the clock has gone back.
-- A cleanup of old passages removes only those with no saved read for over an hour, keeps any that a read at that moment would repeat, and changes nothing else.
+- A cleanup of old passages removes only those with no saved read for over an hour, and changes nothing else. Given when a lingering fish arrived, it keeps any passage that the fish's next read would repeat.
 
 **The crew's reports:**
 - `HANDLED` frees the fish's place, starts its rest and ends its passage. Even if the clock has gone back, the rest begins no earlier than the fish's last saved read, unless that passage has been forgotten.
@@ -148,11 +152,13 @@ The proofs are about the server's own list, counts and clock. It can't see the r
 **Requests,** for every datagram that's received:
 - One that doesn't begin with the token isn't carried out or answered. A token with a space, or of the wrong size, is refused at startup.
 - A fish is judged or marked as handled or missed only by a request that names it, and is judged by the temperature in that request.
-- A well-formed `READ`, `HANDLED` or `MISSED` is answered, to its sender, once the store has accepted the change. It gets `RETRY` instead only if that failed, or it gave up waiting for its turn.
+- A `READ` with a good tag, whatever follows that, or a well-formed `HANDLED` or `MISSED`, is answered, to its sender, once the store has accepted the change. It gets `RETRY` instead only if that failed, or it gave up waiting for its turn.
+- None of those is carried out without a check that it has waited no more than half a second, by the server's own reckoning of when it came.
 - The reply to a `READ` has that fish's tag and verdict, with exactly its reason or its studies. The reply to a `HANDLED` says whether its fish was listed, and the reply to a `MISSED` whether it was accepted.
 
 **Saved data,** for every change that the server can make. All but the last are also checked at each save.
 - A fish that leaves the tank either begins its rest or has its credit taken back, and a handling is never forgotten or backdated. So nothing shortens a rest but a change of plan or of the clock.
+- Within a second of a read of the passage that diverted it, a fish leaves the tank only to begin its rest.
 - A passage is forgotten only after an hour with no saved read, or when its fish is handled or has its credit taken back.
 - The time of a passage's last read never goes back. Within a second of that read, which is the shortest gap that a plan can have, its verdict changes only if a `DIVERT` is withdrawn.
 - No study's count of fish taken, for a day or the season, goes down, except by exactly the credit of one fish that leaves the list.
@@ -169,6 +175,8 @@ The proofs take the store and the other libraries at their word, including how a
 - That a `READ` or a `MISSED` is judged against the saved data, at the clock's present time.
 - That a verdict or a report is really in what's saved, and that a verdict or a `MISSED` which was sent outlasts crashes and disk faults.
 - Simultaneous reads and reports, and that a reply is sent however long the disk took.
+- What a stall does: when the server reckons that a request came, that its wait is checked just before its change, and that reads which waited or were lost keep a passage going. test/stalls.stet stalls the built server with strace, and is skipped where that can't attach.
+- That a cleanup is told when each lingering fish arrived, and that a listed fish's unsaved reads count even if it has left its group.
 - That cleanups run, that a token which isn't UTF-8 is refused, that a good one is accepted, and that a refused one isn't logged.
 
 The verdicts are also compared with a separate, plain model on random runs, in which the clock goes back and the limits, timings and hours change.

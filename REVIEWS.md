@@ -1,5 +1,7 @@
 # Reviews
 
+Everything below has since been fixed, or settled by the owner. README.md and NOTES.md say what holds today.
+
 ## 2027-01-08, at 2aa5498
 **One bug found.** The cases begin on empty data with the example plan, and `B1` is short for `3DD.00000000B1`.
 

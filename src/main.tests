@@ -97,6 +97,20 @@ test "datagrams of over 512 bytes that waited get no reply, and don't hide a req
   })
 }
 
+test "with DATA_THERE, the server starts only on data that it has opened before" {
+  scenarios.run(main, autostart: false, files: [("plan.json", example_plan)], () => {
+    arguments = "STATION_TOKEN={token} --listen 127.0.0.1:8090 --plan plan.json"
+    expect start_command("DATA_THERE=1 {arguments}").wait_for_exit(5s) is some(code) and code != 0
+    for settings in ["", "DATA_THERE=1 "] {
+      server = start_command("{settings}{arguments}")
+      wait(1s)
+      expect send("TANK") == "TANK 0/4"
+      server.signal(:term)
+      expect server.wait_for_exit(5s) == 0
+    }
+  })
+}
+
 test "the server won't start without a long enough token" {
   scenarios.run(main, autostart: false, settings: each([], ["STATION_TOKEN=short"]), () => {
     since = checkpoint()
