@@ -26,6 +26,7 @@ claim never uses requests.respond except [udp.answer]
 claim never uses State.answer except [requests.respond]
 claim never uses State.mark_handled except [requests.respond]
 claim never uses State.mark_missed except [requests.respond]
+claim never uses Visits.add_read except [requests.respond]
 claim never uses Visits except [requests.respond, visits.arrival, visits.note_lost_reads]
 
 data Options is cli.Cli {
