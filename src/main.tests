@@ -1,19 +1,18 @@
 // These tests run the real main on a simulated network, disk and clock.
 import system
 import tasks
-import time
 import server/scenarios {
   checkpoint, main_host, move_clock, power_loss, send_sigterm, set_disk_fault, start, start_command,
-  stored_rows, udp_connect_to, wait, write_bytes, write_file,
+  stored_rows, wait, write_file,
+}
+import ./scenes/helpers {
+  a1, a2, a3, a4, b1, b2, b3, c1, divert_two_for_genetics, send, send_datagram, set_clock, token,
 }
 
 with scenarios
 
-const token = "0123456789abcdef"
-
 const example_plan: Str = embed "../plan.example.json"
 
-// The scene begins on 2027-03-01, just after 01:00 at the station.
 fn with_server(plan_text: Str = example_plan, scenario: fn()) {
   scenarios.run(
     main,
@@ -23,19 +22,9 @@ fn with_server(plan_text: Str = example_plan, scenario: fn()) {
   )
 }
 
-// Sends a datagram, and returns the reply, which is empty if there wasn't one.
-fn send_datagram(datagram: [u8], client: Str = "gate", patience: Duration = 5s) -> Text {
-  udp_connect_to(client, 8090)
-  write_bytes(client, datagram, patience).bytes().utf8_lossy().trim_end()
-}
-
-fn send(request: Str, client: Str = "gate", patience: Duration = 5s) -> Text {
-  send_datagram("{token} {request}", client, patience)
-}
-
 test "a report of handling outlasts a power failure" {
   with_server(() => {
-    expect send("HANDLED 3dd.00000000a1\n") == "HANDLED 3DD.00000000A1 unlisted"
+    expect send("HANDLED 3dd.00000000a1\n") == "HANDLED {a1} unlisted"
     power_loss()
     start([])
     expect stored_rows("handled_at").size == 1
@@ -60,7 +49,7 @@ test "a shutdown is prompt" {
 test "a datagram without the token gets no reply, and changes nothing" {
   with_server(() => {
     for prefix in ["", " ", "0123456789abcde ", "0123456789abcdeX ", "{token}0 "] {
-      expect send_datagram("{prefix}HANDLED 3DD.00000000A1") == ""
+      expect send_datagram("{prefix}HANDLED {a1}") == ""
     }
 
     expect stored_rows("handled_at").is_empty()
@@ -70,17 +59,17 @@ test "a datagram without the token gets no reply, and changes nothing" {
 test "a datagram of over 512 bytes gets no reply, changes nothing, and doesn't spoil the next" {
   with_server(() => {
     for size in [513, 1_024, 65_507] {
-      for request in ["READ 3DD.00000000B1 12", "HANDLED 3DD.00000000B1", "TANK"] {
+      for request in ["READ {b1} 12", "HANDLED {b1}", "TANK"] {
         expect send_datagram("{token} {request}".pad_end(size)) == ""
       }
     }
 
     // If this were cut to fit, 25 degrees would become 2.
-    expect send_datagram("{token} READ 3DD.00000000B1".pad_end(511) + "25") == ""
+    expect send_datagram("{token} READ {b1}".pad_end(511) + "25") == ""
     expect stored_rows("passages").is_empty() and stored_rows("handled_at").is_empty()
 
-    longest = "{token} READ 3DD.00000000B1".pad_end(510) + "25"
-    expect send_datagram(longest) == "PASS 3DD.00000000B1 too_warm"
+    longest = "{token} READ {b1}".pad_end(510) + "25"
+    expect send_datagram(longest) == "PASS {b1} too_warm"
   })
 }
 
@@ -89,11 +78,11 @@ test "datagrams of over 512 bytes that waited get no reply, and don't hide a req
     main_host().pause(3s)
     replies = tasks.map_index(101, i => {
       if i == 100 { wait(1s) }
-      request = "{token} READ 3DD.00000000B1 12".pad_end(if i == 100 { 512 } else { 513 })
+      request = "{token} READ {b1} 12".pad_end(if i == 100 { 512 } else { 513 })
       send_datagram(request, client: "antenna-{i}")
     })
 
-    expect replies[..100].all(reply => reply == "") and replies[100] == "RETRY 3DD.00000000B1"
+    expect replies[..100].all(reply => reply == "") and replies[100] == "RETRY {b1}"
   })
 }
 
@@ -166,8 +155,7 @@ test "the longest token leaves room for a study's longest name" {
   (longest, name) = (token.pad_end(473, 'x'), "g".repeat(32))
   with_server(example_plan.replace("genetics", name), () => {
     start(["STATION_TOKEN={longest}"])
-    expect send_datagram("{longest} READ 3DD.00000000B1 12.0625\r\n")
-      == "DIVERT 3DD.00000000B1 {name}"
+    expect send_datagram("{longest} READ {b1} 12.0625\r\n") == "DIVERT {b1} {name}"
     expect send_datagram("{longest} STUDY {name}").contains("today=1/3")
     expect send("TANK") == ""
   })
@@ -192,7 +180,7 @@ test "the server won't start with a water limit above 30" {
 
 test "the water limit can be 30" {
   with_server(example_plan.replace("21.0", "30"), () => {
-    expect send("READ 3DD.00000000A1 30") == "DIVERT 3DD.00000000A1 genetics"
+    expect send("READ {a1} 30") == "DIVERT {a1} genetics"
   })
 }
 
@@ -213,46 +201,46 @@ test "the server won't start with a study that can never get a fish" {
 
 test "a study can have an empty group beside one with tags" {
   with_server(plan_with_scales(`["late", "yakima-hatchery"]`), () => {
-    move_clock(-24h * 53)  // to 2027-01-07
-    expect send("READ 3DD.00000000B1 14.5") == "DIVERT 3DD.00000000B1 genetics,scales"
+    set_clock(7)
+    expect send("READ {b1} 14.5") == "DIVERT {b1} genetics,scales"
   })
 }
 
 test "a reply gives the gate's position, with the studies or the reason" {
   with_server(() => {
-    expect send("READ 3dd.00000000b1 14.5\r\n") == "DIVERT 3DD.00000000B1 genetics"
-    expect send("READ 3DD.00000000A1 14.5") == "DIVERT 3DD.00000000A1 genetics"
-    expect send("READ 3DD.00000000A2 14.5") == "DIVERT 3DD.00000000A2 genetics,telemetry"
-    expect send("READ 3DD.00000000B2 21.0625") == "PASS 3DD.00000000B2 too_warm"
-    expect send("READ 3DD.00000000B3 -") == "PASS 3DD.00000000B3 no_temperature"
-    expect send("READ 3DD.00000000C1 -0.5") == "PASS 3DD.00000000C1 unknown_tag"
+    expect send("READ 3dd.00000000b1 14.5\r\n") == "DIVERT {b1} genetics"
+    expect send("READ {a1} 14.5") == "DIVERT {a1} genetics"
+    expect send("READ {a2} 14.5") == "DIVERT {a2} genetics,telemetry"
+    expect send("READ {b2} 21.0625") == "PASS {b2} too_warm"
+    expect send("READ {b3} -") == "PASS {b3} no_temperature"
+    expect send("READ {c1} -0.5") == "PASS {c1} unknown_tag"
   })
 }
 
 test "antennas that read one fish at once get one verdict, and it counts once" {
   with_server(() => {
     replies = simulate(only: [], () => {
-      tasks.map_index(3, i => send("READ 3DD.00000000B1 12", client: "antenna-{i}"))
+      tasks.map_index(3, i => send("READ {b1} 12", client: "antenna-{i}"))
     })
 
-    expect replies.all(reply => reply == "DIVERT 3DD.00000000B1 genetics")
+    expect replies.all(reply => reply == "DIVERT {b1} genetics")
 
     // That left two of the day's three.
-    expect send("READ 3DD.00000000B2 12").starts_with("DIVERT")
-    expect send("READ 3DD.00000000B3 12").starts_with("DIVERT")
+    expect send("READ {b2} 12").starts_with("DIVERT")
+    expect send("READ {b3} 12").starts_with("DIVERT")
   })
 }
 
 test "if one of several antennas reads warm water at once, the DIVERT is withdrawn for good" {
-  (diverted, passed) = ("DIVERT 3DD.00000000B1 genetics", "PASS 3DD.00000000B1 too_warm")
+  (diverted, passed) = ("DIVERT {b1} genetics", "PASS {b1} too_warm")
   with_server(() => {
-    expect send("READ 3DD.00000000B1 12") == diverted
+    expect send("READ {b1} 12") == diverted
     replies = simulate(only: [], () => {
-      tasks.map_index(3, i => send("READ 3DD.00000000B1 {[12, 25, 12][i]}", client: "antenna-{i}"))
+      tasks.map_index(3, i => send("READ {b1} {[12, 25, 12][i]}", client: "antenna-{i}"))
     })
 
     expect replies[1] == passed and replies.all(reply => reply == diverted or reply == passed)
-    expect send("READ 3DD.00000000B1 12") == passed
+    expect send("READ {b1} 12") == passed
     expect send("STUDY genetics").contains("today=1/3 season=1/730")
   })
 }
@@ -262,7 +250,7 @@ test "of several fish that arrive at once, only one gets the last place or the l
     each((`"tank_places": 4`, `"tank_places": 1`), (`"daily_quota": 3`, `"daily_quota": 1`))
   with_server(example_plan.replace(from, to), () => {
     replies = simulate(only: [], () => {
-      tasks.map_index(3, i => send("READ 3DD.00000000B{i + 1} 12", client: "antenna-{i}"))
+      tasks.map_index(3, i => send("READ {[b1, b2, b3][i]} 12", client: "antenna-{i}"))
     })
 
     expect replies.count(reply => reply.starts_with("DIVERT")) == 1
@@ -272,14 +260,12 @@ test "of several fish that arrive at once, only one gets the last place or the l
 
 test "the crew sees what's in the tank, and a team sees how its study stands" {
   with_server(() => {
-    for tag in ["A2", "A1"] {
-      expect send("READ 3DD.00000000{tag} 12").starts_with("DIVERT")
-    }
+    for tag in [a2, a1] { expect send("READ {tag} 12").starts_with("DIVERT") }
 
-    expect send("TANK") == "TANK 2/4\n3DD.00000000A1 genetics,telemetry\n3DD.00000000A2 genetics"
-    expect send("TANK 3DD.00000000A1") == "TANK 2/4\n3DD.00000000A2 genetics"
-    expect send("HANDLED 3DD.00000000A1") == "HANDLED 3DD.00000000A1"
-    expect send("TANK") == "TANK 1/4\n3DD.00000000A2 genetics"
+    expect send("TANK") == "TANK 2/4\n{a1} genetics,telemetry\n{a2} genetics"
+    expect send("TANK {a1}") == "TANK 2/4\n{a2} genetics"
+    expect send("HANDLED {a1}") == "HANDLED {a1}"
+    expect send("TANK") == "TANK 1/4\n{a2} genetics"
 
     expect send("STUDY genetics")
       == "STUDY genetics 2027-03-01 today=2/3 season=2/730 shortfall=118"
@@ -293,29 +279,29 @@ test "the crew sees what's in the tank, and a team sees how its study stands" {
 test "HANDLED says when its fish wasn't listed, and still starts its rest" {
   with_server(() => {
     set_clock(7)
-    expect_read("B1", "DIVERT", "genetics")
+    expect send("READ {b1} 14.5") == "DIVERT {b1} genetics"
     expect send("HANDLED 3DD.0000000081") == "HANDLED 3DD.0000000081 unlisted"
-    expect send("TANK") == "TANK 1/4\n3DD.00000000B1 genetics"
+    expect send("TANK") == "TANK 1/4\n{b1} genetics"
 
-    expect send("HANDLED 3DD.00000000B1") == "HANDLED 3DD.00000000B1"
-    expect send("HANDLED 3DD.00000000B1") == "HANDLED 3DD.00000000B1 unlisted"
-    expect send("HANDLED 3DD.00000000B2") == "HANDLED 3DD.00000000B2 unlisted"
-    expect_read("B2", "PASS", "recently_handled")
+    expect send("HANDLED {b1}") == "HANDLED {b1}"
+    expect send("HANDLED {b1}") == "HANDLED {b1} unlisted"
+    expect send("HANDLED {b2}") == "HANDLED {b2} unlisted"
+    expect send("READ {b2} 14.5") == "PASS {b2} recently_handled"
   })
 }
 
 test "passages, counts, the tank and rests all outlast a power failure" {
   with_server(() => {
-    expect send("READ 3DD.00000000B1 12") == "DIVERT 3DD.00000000B1 genetics"
-    expect send("READ 3DD.00000000A1 25") == "PASS 3DD.00000000A1 too_warm"
-    expect send("HANDLED 3DD.00000000B2") == "HANDLED 3DD.00000000B2 unlisted"
+    expect send("READ {b1} 12") == "DIVERT {b1} genetics"
+    expect send("READ {a1} 25") == "PASS {a1} too_warm"
+    expect send("HANDLED {b2}") == "HANDLED {b2} unlisted"
 
     power_loss()
     start([])
-    expect send("READ 3DD.00000000B1 12") == "DIVERT 3DD.00000000B1 genetics"
-    expect send("READ 3DD.00000000A1 12") == "PASS 3DD.00000000A1 too_warm"
-    expect send("READ 3DD.00000000B2 12") == "PASS 3DD.00000000B2 recently_handled"
-    expect send("READ 3DD.00000000A2 12") == "DIVERT 3DD.00000000A2 genetics,telemetry"
+    expect send("READ {b1} 12") == "DIVERT {b1} genetics"
+    expect send("READ {a1} 12") == "PASS {a1} too_warm"
+    expect send("READ {b2} 12") == "PASS {b2} recently_handled"
+    expect send("READ {a2} 12") == "DIVERT {a2} genetics,telemetry"
     expect send("STUDY genetics").contains("today=2/3 season=2/730")
     expect send("TANK").starts_with("TANK 2/4")
   })
@@ -323,46 +309,44 @@ test "passages, counts, the tank and rests all outlast a power failure" {
 
 test "a fish that's handled while the clock is behind still rests once the clock is put right" {
   with_server(() => {
-    expect send("READ 3DD.00000000B1 12") == "DIVERT 3DD.00000000B1 genetics"
+    expect send("READ {b1} 12") == "DIVERT {b1} genetics"
     power_loss()
     move_clock(-96h)
     start([])
-    expect send("HANDLED 3DD.00000000B1") == "HANDLED 3DD.00000000B1"
+    expect send("HANDLED {b1}") == "HANDLED {b1}"
 
     move_clock(96h)
-    expect send("READ 3DD.00000000B1 12") == "PASS 3DD.00000000B1 recently_handled"
+    expect send("READ {b1} 12") == "PASS {b1} recently_handled"
   })
 }
 
 test "a fish that lingers passes once the water is too warm, and keeps its place and its credit" {
   with_server(() => {
-    move_clock(-24h * 53)  // to 2027-01-07
-    for water in ["14.5", "21", "-2"] {
-      expect send("READ 3DD.00000000A1 {water}") == "DIVERT 3DD.00000000A1 genetics"
-    }
+    set_clock(7)
+    for water in ["14.5", "21", "-2"] { expect send("READ {a1} {water}") == "DIVERT {a1} genetics" }
 
     for water in ["21.0001", "14.5", "-"] {
-      expect send("READ 3DD.00000000A1 {water}") == "PASS 3DD.00000000A1 too_warm"
+      expect send("READ {a1} {water}") == "PASS {a1} too_warm"
     }
 
-    expect send("TANK") == "TANK 1/4\n3DD.00000000A1 genetics"
+    expect send("TANK") == "TANK 1/4\n{a1} genetics"
     expect send("STUDY genetics") == "STUDY genetics 2027-01-07 today=1/3 season=1/730 shortfall=13"
 
     wait(61s)
-    expect send("READ 3DD.00000000A1 14.5") == "PASS 3DD.00000000A1 recently_handled"
+    expect send("READ {a1} 14.5") == "PASS {a1} recently_handled"
   })
 }
 
 test "a fish that lingers passes once the probe fails, and a restart doesn't undo that" {
   broken = each("-", "-2.0001")
   with_server(() => {
-    expect send("READ 3DD.00000000A1 14.5") == "DIVERT 3DD.00000000A1 genetics"
-    expect send("READ 3DD.00000000A1 {broken}") == "PASS 3DD.00000000A1 no_temperature"
+    expect send("READ {a1} 14.5") == "DIVERT {a1} genetics"
+    expect send("READ {a1} {broken}") == "PASS {a1} no_temperature"
 
     power_loss()
     start([])
     for water in ["14.5", "25"] {
-      expect send("READ 3DD.00000000A1 {water}") == "PASS 3DD.00000000A1 no_temperature"
+      expect send("READ {a1} {water}") == "PASS {a1} no_temperature"
     }
   })
 }
@@ -370,7 +354,7 @@ test "a fish that lingers passes once the probe fails, and a restart doesn't und
 test "a temperature that can't be read is no temperature" {
   water = each("", "warm", "NaN", "12,5", "21.00001", "9".repeat(30))
   with_server(() => {
-    expect send("READ 3DD.00000000A1 {water}") == "PASS 3DD.00000000A1 no_temperature"
+    expect send("READ {a1} {water}") == "PASS {a1} no_temperature"
   })
 }
 
@@ -378,19 +362,19 @@ test "a temperature that can't be read withdraws a DIVERT, and the fish stays li
   broken = each(" NaN", " 25.12345", " 14.50001", " 12,5", " probe fault", "")
   with_server(() => {
     set_clock(7)
-    expect_read("B1", "DIVERT", "genetics")
-    expect send("READ 3DD.00000000B1{broken}") == "PASS 3DD.00000000B1 no_temperature"
-    expect_read("B1", "PASS", "no_temperature")
-    expect send("TANK") == "TANK 1/4\n3DD.00000000B1 genetics"
+    expect send("READ {b1} 14.5") == "DIVERT {b1} genetics"
+    expect send("READ {b1}{broken}") == "PASS {b1} no_temperature"
+    expect send("READ {b1} 14.5") == "PASS {b1} no_temperature"
+    expect send("TANK") == "TANK 1/4\n{b1} genetics"
   })
 }
 
 test "a read whose temperature can't be read still counts, unless it has no good tag" {
   with_server(() => {
     set_clock(7)
-    expect send("READ 3DD.00000000A1 NaN") == "PASS 3DD.00000000A1 no_temperature"
-    expect_read("A2", "DIVERT", "genetics,telemetry")
-    expect send("READ 3DD.00000000C1 NaN") == "PASS 3DD.00000000C1 unknown_tag"
+    expect send("READ {a1} NaN") == "PASS {a1} no_temperature"
+    expect send("READ {a2} 14.5") == "DIVERT {a2} genetics,telemetry"
+    expect send("READ {c1} NaN") == "PASS {c1} unknown_tag"
     expect send("READ x NaN") == "ERROR bad_tag"
     expect send("READ") == "ERROR bad_request"
   })
@@ -398,22 +382,18 @@ test "a read whose temperature can't be read still counts, unless it has no good
 
 test "a PASS keeps its reason, whichever way the water goes" {
   with_server(() => {
-    for water in ["25", "14.5"] {
-      expect send("READ 3DD.00000000A1 {water}") == "PASS 3DD.00000000A1 too_warm"
-    }
+    for water in ["25", "14.5"] { expect send("READ {a1} {water}") == "PASS {a1} too_warm" }
 
-    for water in ["14.5", "25"] {
-      expect send("READ 3DD.00000000C1 {water}") == "PASS 3DD.00000000C1 unknown_tag"
-    }
+    for water in ["14.5", "25"] { expect send("READ {c1} {water}") == "PASS {c1} unknown_tag" }
   })
 }
 
 test "neither another fish's warm read nor a full tank withdraws a DIVERT" {
   with_server(example_plan.replace(`"tank_places": 4`, `"tank_places": 1`), () => {
-    expect send("READ 3DD.00000000A1 14.5") == "DIVERT 3DD.00000000A1 genetics"
-    expect send("READ 3DD.00000000B1 25") == "PASS 3DD.00000000B1 too_warm"
-    expect send("READ 3DD.00000000B2 14.5") == "PASS 3DD.00000000B2 tank_full"
-    expect send("READ 3DD.00000000A1 14.5") == "DIVERT 3DD.00000000A1 genetics"
+    expect send("READ {a1} 14.5") == "DIVERT {a1} genetics"
+    expect send("READ {b1} 25") == "PASS {b1} too_warm"
+    expect send("READ {b2} 14.5") == "PASS {b2} tank_full"
+    expect send("READ {a1} 14.5") == "DIVERT {a1} genetics"
   })
 }
 
@@ -429,12 +409,6 @@ fn restart_with(replacements: [(Str, Str)]) {
   start([])
 }
 
-fn divert_two_for_genetics() {
-  for tag in ["3DD.00000000B1", "3DD.00000000B2"] {
-    expect send("READ {tag} 12") == "DIVERT {tag} genetics"
-  }
-}
-
 test "a quota that's cut to what's used, or below, gets nothing more until it's raised" {
   (from, to, counts) = each(
     (`"daily_quota": 3`, `"daily_quota": 2`, "today=2/2 season=2/730 shortfall=118"),
@@ -445,14 +419,14 @@ test "a quota that's cut to what's used, or below, gets nothing more until it's 
   with_server(() => {
     divert_two_for_genetics()
     restart_with([(from, to)])
-    expect send("READ 3DD.00000000A1 12") == "PASS 3DD.00000000A1 not_wanted"
-    expect send("READ 3DD.00000000A2 12") == "DIVERT 3DD.00000000A2 telemetry"
+    expect send("READ {a1} 12") == "PASS {a1} not_wanted"
+    expect send("READ {a2} 12") == "DIVERT {a2} telemetry"
     expect send("STUDY genetics") == "STUDY genetics 2027-03-01 {counts}"
 
     restart_with([])
-    expect send("HANDLED 3DD.00000000A2") == "HANDLED 3DD.00000000A2"  // The last place is held.
-    expect send("READ 3DD.00000000B3 12") == "DIVERT 3DD.00000000B3 genetics"
-    expect send("READ 3DD.00000000A3 12") == "PASS 3DD.00000000A3 not_wanted"
+    expect send("HANDLED {a2}") == "HANDLED {a2}"  // The last place is held.
+    expect send("READ {b3} 12") == "DIVERT {b3} genetics"
+    expect send("READ {a3} 12") == "PASS {a3} not_wanted"
   })
 }
 
@@ -460,13 +434,13 @@ test "a tank that's cut below its fish keeps them, and takes no more until a pla
   with_server(() => {
     divert_two_for_genetics()
     restart_with([(`"tank_places": 4`, `"tank_places": 1`)])
-    expect send("READ 3DD.00000000A1 12") == "PASS 3DD.00000000A1 tank_full"
-    expect send("TANK") == "TANK 2/1\n3DD.00000000B1 genetics\n3DD.00000000B2 genetics"
+    expect send("READ {a1} 12") == "PASS {a1} tank_full"
+    expect send("TANK") == "TANK 2/1\n{b1} genetics\n{b2} genetics"
 
-    expect send("HANDLED 3DD.00000000B1") == "HANDLED 3DD.00000000B1"
-    expect send("READ 3DD.00000000A2 12") == "PASS 3DD.00000000A2 tank_full"
-    expect send("HANDLED 3DD.00000000B2") == "HANDLED 3DD.00000000B2"
-    expect send("READ 3DD.00000000A3 12") == "DIVERT 3DD.00000000A3 genetics,telemetry"
+    expect send("HANDLED {b1}") == "HANDLED {b1}"
+    expect send("READ {a2} 12") == "PASS {a2} tank_full"
+    expect send("HANDLED {b2}") == "HANDLED {b2}"
+    expect send("READ {a3} 12") == "DIVERT {a3} genetics,telemetry"
   })
 }
 
@@ -474,8 +448,8 @@ test "a study's counts go with its name, even through a plan that leaves it out"
   with_server(() => {
     divert_two_for_genetics()
     restart_with([("genetics", "diet")])
-    expect send("READ 3DD.00000000B1 12") == "DIVERT 3DD.00000000B1 genetics"
-    expect send("READ 3DD.00000000B3 12") == "DIVERT 3DD.00000000B3 diet"
+    expect send("READ {b1} 12") == "DIVERT {b1} genetics"
+    expect send("READ {b3} 12") == "DIVERT {b3} diet"
     expect send("STUDY diet").contains("today=1/3 season=1/730")
     expect send("STUDY genetics") == "ERROR unknown_study"
 
@@ -487,27 +461,27 @@ test "a study's counts go with its name, even through a plan that leaves it out"
 
 test "a new interval counts the fish that were skipped under the old one" {
   with_server(() => {
-    expect send("READ 3DD.00000000A1 12") == "DIVERT 3DD.00000000A1 genetics"
+    expect send("READ {a1} 12") == "DIVERT {a1} genetics"
     restart_with([(`"interval": 2`, `"interval": 3`)])
-    expect send("READ 3DD.00000000A2 12") == "DIVERT 3DD.00000000A2 genetics"
-    expect send("READ 3DD.00000000A3 12") == "DIVERT 3DD.00000000A3 genetics,telemetry"
+    expect send("READ {a2} 12") == "DIVERT {a2} genetics"
+    expect send("READ {a3} 12") == "DIVERT {a3} genetics,telemetry"
   })
 }
 
 test "a new plan can lengthen a rest that was over, but only its water limit changes a verdict" {
   with_server(() => {
-    expect send("HANDLED 3DD.00000000A1") == "HANDLED 3DD.00000000A1 unlisted"
+    expect send("HANDLED {a1}") == "HANDLED {a1} unlisted"
     move_clock(73h)
     divert_two_for_genetics()
 
     restart_with([(`"rest_hours": 72`, `"rest_hours": 74`), ("21.0", "10.0"), ("00B1", "00C1")])
-    expect send("READ 3DD.00000000A1 9") == "PASS 3DD.00000000A1 recently_handled"
-    for tag in ["3DD.00000000B1", "3DD.00000000B2"] {
+    expect send("READ {a1} 9") == "PASS {a1} recently_handled"
+    for tag in [b1, b2] {
       expect send("READ {tag} 10") == "DIVERT {tag} genetics"
       expect send("READ {tag} 12") == "PASS {tag} too_warm"
     }
 
-    expect send("READ 3DD.00000000B3 12") == "PASS 3DD.00000000B3 too_warm"
+    expect send("READ {b3} 12") == "PASS {b3} too_warm"
     expect send("STUDY genetics").contains("today=2/3 season=2/730")
   })
 }
@@ -532,21 +506,10 @@ fn timing_field(points: [(Text, Text)]) -> Text {
   "\"timing\": [{items.join(", ")}]"
 }
 
-// Sets the clock to a day of January 2027, and a time at the station.
-fn set_clock(day: Int, clock: Str = "12:00:00") {
-  moment = time.parse("2027-01-{day.zero_pad(2)}T{clock}-08:00") else panic("that's a time")
-  move_clock(moment - Moment.from_ms(checkpoint().at))
-}
-
-// Expects this verdict for the fish, such as A1, in cool water.
-fn expect_read(fish: Str, position: Str, detail: Str) {
-  expect send("READ 3DD.00000000{fish} 14.5") == "{position} 3DD.00000000{fish} {detail}"
-}
-
 test "a study's shortfall follows its timing" {
   with_server(plan_with_run([run_timing]), () => {
     set_clock(4)
-    expect_read("A1", "PASS", "not_wanted")
+    expect send("READ {a1} 14.5") == "PASS {a1} not_wanted"
     for (day, shortfall) in [
       (4, 0),
       (5, 2),
@@ -576,18 +539,18 @@ test "an empty timing is the even pace" {
 test "a study that a new timing puts ahead keeps its fish, and waits" {
   with_server(plan_with_run([run_timing]), () => {
     set_clock(5)
-    for fish in ["A1", "A2"] { expect_read(fish, "DIVERT", "run") }
-    expect_read("A3", "PASS", "not_wanted")
+    for tag in [a1, a2] { expect send("READ {tag} 14.5") == "DIVERT {tag} run" }
+    expect send("READ {a3} 14.5") == "PASS {a3} not_wanted"
 
     write_file("plan.json", plan_with_run([timing_field([("2027-01-06", "2")])]))
     start([])
     set_clock(6)
     expect send("STUDY run") == "STUDY run 2027-01-06 today=0/3 season=2/50 shortfall=0"
-    expect_read("A3", "PASS", "not_wanted")
+    expect send("READ {a3} 14.5") == "PASS {a3} not_wanted"
 
     set_clock(7)
     expect send("STUDY run").ends_with("shortfall=3")
-    expect_read("A3", "DIVERT", "run")
+    expect send("READ {a3} 14.5") == "DIVERT {a3} run"
   })
 }
 
@@ -638,14 +601,14 @@ fn office_hours() -> Text { hours_field("08:00", "14:00") }
 test "a fish counts toward the interval at any hour, and the end of the hours withdraws nothing" {
   with_server(plan_with_run([office_hours()]).replace(`"interval": 1`, `"interval": 2`), () => {
     set_clock(7, "07:00:00")
-    expect_read("A1", "PASS", "not_wanted")
+    expect send("READ {a1} 14.5") == "PASS {a1} not_wanted"
     for clock in ["13:59:50", "14:00:10"] {
       set_clock(7, clock)
-      expect_read("A2", "DIVERT", "run")
+      expect send("READ {a2} 14.5") == "DIVERT {a2} run"
     }
 
     set_clock(7, "14:00:20")
-    expect send("READ 3DD.00000000A2 25") == "PASS 3DD.00000000A2 too_warm"
+    expect send("READ {a2} 25") == "PASS {a2} too_warm"
   })
 }
 
@@ -662,8 +625,8 @@ test "a place is held for a study only within its hours" {
     each(("07:00:00", "DIVERT", "genetics"), ("08:00:00", "PASS", "room_held"))
   with_server(plan_with_genetics_and_run(), () => {
     set_clock(7, clock)
-    expect_read("B1", "DIVERT", "genetics")
-    expect_read("B2", position, detail)
+    expect send("READ {b1} 14.5") == "DIVERT {b1} genetics"
+    expect send("READ {b2} 14.5") == "{position} {b2} {detail}"
   })
 }
 
@@ -671,7 +634,7 @@ test "a study shares another's fish only within its hours" {
   (clock, studies) = each(("07:00:00", "genetics"), ("08:00:00", "genetics,run"))
   with_server(plan_with_genetics_and_run(), () => {
     set_clock(7, clock)
-    expect_read("A1", "DIVERT", studies)
+    expect send("READ {a1} 14.5") == "DIVERT {a1} {studies}"
   })
 }
 
@@ -679,7 +642,7 @@ test "of several fish that arrive at once, only one gets the turn that's been re
   with_server(plan_with_run([office_hours()]), () => {
     set_clock(7, "08:00:00")
     replies = simulate(only: [], () => {
-      tasks.map_index(3, i => send("READ 3DD.00000000A{i + 1} 12", client: "antenna-{i}"))
+      tasks.map_index(3, i => send("READ {[a1, a2, a3][i]} 12", client: "antenna-{i}"))
     })
 
     expect replies.count(reply => reply.starts_with("DIVERT")) == 1
@@ -691,11 +654,11 @@ test "a fish that can't be saved until a study's hours have ended isn't taken" {
   with_server(plan_with_run([office_hours()]), () => {
     set_clock(7, "13:59:50")
     set_disk_fault(:full)
-    expect send("READ 3DD.00000000A1 14.5") == "RETRY 3DD.00000000A1"
+    expect send("READ {a1} 14.5") == "RETRY {a1}"
 
     set_disk_fault(:ok)
     wait(20s)
-    expect_read("A1", "PASS", "not_wanted")
+    expect send("READ {a1} 14.5") == "PASS {a1} not_wanted"
   })
 }
 
@@ -708,20 +671,20 @@ test "a study with hours is told how many fish are ready, and gets just those" {
   with_server(plan_with_run([office_hours()]), () => {
     set_clock(7, "07:59:59")
     expect send("STUDY run") == "STUDY run 2027-01-07 today=0/3 season=0/50 shortfall=18 ready=0"
-    expect_read("A1", "PASS", "not_wanted")
+    expect send("READ {a1} 14.5") == "PASS {a1} not_wanted"
 
     expect_study_ends(7, "08:00:00", "ready=1")
-    expect_read("A1", "PASS", "not_wanted")  // It's the same passage.
-    expect_read("A2", "DIVERT", "run")
+    expect send("READ {a1} 14.5") == "PASS {a1} not_wanted"  // It's the same passage.
+    expect send("READ {a2} 14.5") == "DIVERT {a2} run"
 
     set_clock(7, "09:59:59")
-    expect_read("A3", "PASS", "not_wanted")
+    expect send("READ {a3} 14.5") == "PASS {a3} not_wanted"
     set_clock(7, "10:00:00")
-    expect_read("A4", "DIVERT", "run")
+    expect send("READ {a4} 14.5") == "DIVERT {a4} run"
 
     expect_study_ends(7, "13:59:59", "today=2/3 season=2/50 shortfall=16 ready=1")
     expect_study_ends(7, "14:00:00", "ready=0")
-    expect_read("A1", "PASS", "not_wanted")
+    expect send("READ {a1} 14.5") == "PASS {a1} not_wanted"
   })
 }
 
@@ -730,9 +693,9 @@ test "a day's share is what's left of tonight's target, and not the daily quota"
     .replace(`"season_quota": 50, "daily_quota": 3`, `"season_quota": 40, "daily_quota": 10`)
   with_server(plan_text, () => {
     set_clock(1, "08:00:00")
-    expect_read("A1", "DIVERT", "run")
+    expect send("READ {a1} 14.5") == "DIVERT {a1} run"
     set_clock(1, "10:59:00")
-    expect_read("A2", "PASS", "not_wanted")
+    expect send("READ {a2} 14.5") == "PASS {a2} not_wanted"
     expect_study_ends(1, "11:00:00", "shortfall=1 ready=1")
 
     for (clock, ready) in [("08:00:00", 1), ("10:00:00", 2), ("12:00:00", 3)] {
@@ -762,14 +725,14 @@ test "what's ready ignores the interval and the tank, but is nothing after the s
 test "a study that new hours put ahead keeps its fish, and waits" {
   with_server(plan_with_run([]), () => {
     set_clock(7, "07:00:00")
-    for fish in ["A1", "A2"] { expect_read(fish, "DIVERT", "run") }
+    for tag in [a1, a2] { expect send("READ {tag} 14.5") == "DIVERT {tag} run" }
 
     write_file("plan.json", plan_with_run([office_hours()]))
     start([])
     expect_study_ends(7, "08:00:00", "today=2/3 season=2/50 shortfall=16 ready=0")
-    expect_read("A3", "PASS", "not_wanted")
+    expect send("READ {a3} 14.5") == "PASS {a3} not_wanted"
     expect_study_ends(7, "12:00:00", "ready=1")
-    expect_read("A3", "DIVERT", "run")
+    expect send("READ {a3} 14.5") == "DIVERT {a3} run"
   })
 }
 
@@ -779,58 +742,58 @@ test "whatever fails, a verdict that was sent stands, and the fish counts once" 
   with_server(
     example_plan.replace(`"passage_gap_seconds": 60`, `"passage_gap_seconds": 3600`),
     () => {
-      diverted = "DIVERT 3DD.00000000B1 genetics"
-      first = simulate(() => send("READ 3DD.00000000B1 12", client: "first"))
-      expect first == diverted or first == "RETRY 3DD.00000000B1" or first == ""
-      if first == diverted { expect send("TANK") == "TANK 1/4\n3DD.00000000B1 genetics" }
+      diverted = "DIVERT {b1} genetics"
+      first = simulate(() => send("READ {b1} 12", client: "first"))
+      expect first == diverted or first == "RETRY {b1}" or first == ""
+      if first == diverted { expect send("TANK") == "TANK 1/4\n{b1} genetics" }
 
-      expect send("READ 3DD.00000000B1 12") == diverted
+      expect send("READ {b1} 12") == diverted
       power_loss()
       start([])
       expect send("STUDY genetics").contains("today=1/3 season=1/730")
-      expect send("TANK") == "TANK 1/4\n3DD.00000000B1 genetics"
+      expect send("TANK") == "TANK 1/4\n{b1} genetics"
     },
   )
 }
 
 test "whatever fails, a warm read isn't diverted, and a withdrawal that was sent stands" {
-  (diverted, passed) = ("DIVERT 3DD.00000000B1 genetics", "PASS 3DD.00000000B1 too_warm")
+  (diverted, passed) = ("DIVERT {b1} genetics", "PASS {b1} too_warm")
   with_server(
     example_plan.replace(`"passage_gap_seconds": 60`, `"passage_gap_seconds": 3600`),
     () => {
-      expect send("READ 3DD.00000000B1 12") == diverted
-      warm = simulate(() => send("READ 3DD.00000000B1 25", client: "warm"))
-      expect warm == passed or warm == "RETRY 3DD.00000000B1" or warm == ""
+      expect send("READ {b1} 12") == diverted
+      warm = simulate(() => send("READ {b1} 25", client: "warm"))
+      expect warm == passed or warm == "RETRY {b1}" or warm == ""
 
       power_loss()
       start([])
-      if warm == passed { expect send("READ 3DD.00000000B1 12") == passed }
+      if warm == passed { expect send("READ {b1} 12") == passed }
       expect send("STUDY genetics").contains("today=1/3 season=1/730")
-      expect send("TANK") == "TANK 1/4\n3DD.00000000B1 genetics"
+      expect send("TANK") == "TANK 1/4\n{b1} genetics"
     },
   )
 }
 
 test "a withdrawal isn't sent, and doesn't stand, until it's saved" {
   with_server(() => {
-    expect send("READ 3DD.00000000B1 12") == "DIVERT 3DD.00000000B1 genetics"
+    expect send("READ {b1} 12") == "DIVERT {b1} genetics"
     set_disk_fault(:full)
-    expect send("READ 3DD.00000000B1 25") == "RETRY 3DD.00000000B1"
+    expect send("READ {b1} 25") == "RETRY {b1}"
 
     set_disk_fault(:ok)
-    expect send("READ 3DD.00000000B1 12") == "DIVERT 3DD.00000000B1 genetics"
-    expect send("READ 3DD.00000000B1 25") == "PASS 3DD.00000000B1 too_warm"
+    expect send("READ {b1} 12") == "DIVERT {b1} genetics"
+    expect send("READ {b1} 25") == "PASS {b1} too_warm"
   })
 }
 
 test "no fish is diverted or counted while the disk is full" {
   with_server(() => {
     set_disk_fault(:full)
-    expect send("READ 3DD.00000000B1 12") == "RETRY 3DD.00000000B1"
+    expect send("READ {b1} 12") == "RETRY {b1}"
     expect send("TANK") == "TANK 0/4"
 
     set_disk_fault(:ok)
-    expect send("READ 3DD.00000000B1 12") == "DIVERT 3DD.00000000B1 genetics"
+    expect send("READ {b1} 12") == "DIVERT {b1} genetics"
   })
 }
 
@@ -838,25 +801,25 @@ test "a read that runs out of time behind a slow write isn't counted" {
   with_server(() => {
     set_disk_fault(:slow(3s))
     (writing, waiting) = tasks.all(
-      () => send("READ 3DD.00000000B1 12", client: "first"),
+      () => send("READ {b1} 12", client: "first"),
       () => {
         wait(1s)
-        send("READ 3DD.00000000B2 12", client: "second")
+        send("READ {b2} 12", client: "second")
       },
     )
-    expect writing == "DIVERT 3DD.00000000B1 genetics"
-    expect waiting == "RETRY 3DD.00000000B2"
+    expect writing == "DIVERT {b1} genetics"
+    expect waiting == "RETRY {b2}"
 
     set_disk_fault(:ok)
     wait(10s)
-    expect send("TANK") == "TANK 1/4\n3DD.00000000B1 genetics"
+    expect send("TANK") == "TANK 1/4\n{b1} genetics"
   })
 }
 
 test "a verdict that takes seven seconds to save is still sent" {
   with_server(() => {
     set_disk_fault(:slow(7s))
-    expect send("READ 3DD.00000000B1 12", patience: 1m) == "DIVERT 3DD.00000000B1 genetics"
+    expect send("READ {b1} 12", patience: 1m) == "DIVERT {b1} genetics"
     set_disk_fault(:ok)
   })
 }
@@ -876,7 +839,7 @@ test "however long the disk stalls, each read is answered, and counts only if it
   later: [StallSeconds; 2],
 ) {
   with_server(() => {
-    tags = ["3DD.00000000B1", "3DD.00000000B2", "3DD.00000000B3"]
+    tags = [b1, b2, b3]
     delays = [0s, 1s * later[0], 1s * later[1]]
     (_, replies) = tasks.all(
       () => stall_disk(stall),
@@ -908,12 +871,12 @@ test "however the disk stalls, a request that waits over half a second changes n
   sent: [Steps; 3],
 ) {
   requests = [
-    ("3DD.00000000B1", "READ 3DD.00000000B1 12", "DIVERT 3DD.00000000B1 genetics"),
-    ("3DD.00000000B2", "HANDLED 3DD.00000000B2", "HANDLED 3DD.00000000B2"),
-    ("3DD.00000000B3", "MISSED 3DD.00000000B3", "MISSED 3DD.00000000B3"),
+    (b1, "READ {b1} 12", "DIVERT {b1} genetics"),
+    (b2, "HANDLED {b2}", "HANDLED {b2}"),
+    (b3, "MISSED {b3}", "MISSED {b3}"),
   ]
   with_server(() => {
-    for fish in ["B2", "B3"] { expect_read(fish, "DIVERT", "genetics") }
+    for tag in [b2, b3] { expect send("READ {tag} 14.5") == "DIVERT {tag} genetics" }
     move_clock(2m)
     tank_before = send("TANK")
     match stall {
@@ -922,7 +885,7 @@ test "however the disk stalls, a request that waits over half a second changes n
     }
 
     (_, replies) = tasks.all(
-      () => send("READ 3DD.00000000C1 12", patience: 1m),
+      () => send("READ {c1} 12", patience: 1m),
       () => tasks.map_index(3, i => {
         wait(300ms * sent[i])
         set_disk_fault(:ok)
@@ -948,15 +911,15 @@ test "however the disk stalls, a request that waits over half a second changes n
 
 test "reads that can't be saved still hold their passage together" {
   with_server(example_plan.replace(`"interval": 1`, `"interval": 2`), () => {
-    expect send("READ 3DD.00000000B1 12") == "PASS 3DD.00000000B1 not_wanted"
+    expect send("READ {b1} 12") == "PASS {b1} not_wanted"
     set_disk_fault(:full)
     wait(40s)
-    expect send("READ 3DD.00000000B1 12") == "RETRY 3DD.00000000B1"
+    expect send("READ {b1} 12") == "RETRY {b1}"
 
     set_disk_fault(:ok)
     wait(40s)
-    expect send("READ 3DD.00000000B1 12") == "PASS 3DD.00000000B1 not_wanted"
-    expect send("READ 3DD.00000000B2 12") == "DIVERT 3DD.00000000B2 genetics"
+    expect send("READ {b1} 12") == "PASS {b1} not_wanted"
+    expect send("READ {b2} 12") == "DIVERT {b2} genetics"
   })
 }
 
@@ -980,11 +943,11 @@ test "whatever the disk does, a passage lasts as long as its reads keep coming, 
   plan_text = example_plan
     .replace(`"passage_gap_seconds": 60`, `"passage_gap_seconds": 2`)
     .replace(`"interval": 1`, if is_wanted { `"interval": 1` } else { `"interval": 2` })
-  (read, diverted) = ("READ 3DD.00000000B1 12", "DIVERT 3DD.00000000B1 genetics")
+  (read, diverted) = ("READ {b1} 12", "DIVERT {b1} genetics")
   (verdict, next_verdict) = if is_wanted {
-    (diverted, "PASS 3DD.00000000B1 recently_handled")
+    (diverted, "PASS {b1} recently_handled")
   } else {
-    ("PASS 3DD.00000000B1 not_wanted", diverted)
+    ("PASS {b1} not_wanted", diverted)
   }
 
   with_server(plan_text, () => {
@@ -996,12 +959,12 @@ test "whatever the disk does, a passage lasts as long as its reads keep coming, 
       send(read, client: "antenna-{i}", patience: 1m)
     })
 
-    expect replies.all(reply => reply == verdict or reply == "RETRY 3DD.00000000B1")
+    expect replies.all(reply => reply == verdict or reply == "RETRY {b1}")
 
     // A read that's lost after a longer silence doesn't bring the passage back.
     set_disk_fault(:full, optional: true)
     wait(2s + 100ms)
-    expect send(read) == "RETRY 3DD.00000000B1"
+    expect send(read) == "RETRY {b1}"
     set_disk_fault(:ok)
     wait(1s)
     expect send(read) == next_verdict
@@ -1013,9 +976,9 @@ test "whenever the server freezes, a fish that lingers counts once and keeps its
   freeze_at: Steps,
   length: Steps,
 ) {
-  (diverted, retry) = ("DIVERT 3DD.00000000B1 genetics", "RETRY 3DD.00000000B1")
+  (diverted, retry) = ("DIVERT {b1} genetics", "RETRY {b1}")
   with_server(example_plan.replace(`"passage_gap_seconds": 60`, `"passage_gap_seconds": 2`), () => {
-    for fish in ["B2", "B1"] { expect_read(fish, "DIVERT", "genetics") }
+    for tag in [b2, b1] { expect send("READ {tag} 14.5") == "DIVERT {tag} genetics" }
     _ = tasks.all(
       () => {
         wait(300ms * freeze_at)
@@ -1024,18 +987,20 @@ test "whenever the server freezes, a fish that lingers counts once and keeps its
       // These go on until after the latest freeze.
       () => tasks.each_index(pauses.size + 4, i => {
         wait(100ms * ((pauses[..] + [19; 4])[..i + 1].sum(pause => Int(pause)) - 1))
-        verdict = send("READ 3DD.00000000B1 12", client: "antenna-{i}")
+        verdict = send("READ {b1} 12", client: "antenna-{i}")
         expect verdict == diverted or verdict == retry
       }),
       () => tasks.each_index(7, i => {
         wait(1s * i)
-        reply = send("MISSED 3DD.00000000B1", client: "crew-{i}")
-        expect reply == "REFUSED 3DD.00000000B1" or reply == retry
+        reply = send("MISSED {b1}", client: "crew-{i}")
+        expect reply == "REFUSED {b1}" or reply == retry
       }),
     )
 
-    expect_read("B1", "DIVERT", "genetics")
-    expect_report("B2", "MISSED")  // The freeze doesn't keep a silent fish's passage going.
+    expect send("READ {b1} 14.5") == "DIVERT {b1} genetics"
+
+    // The freeze doesn't keep a silent fish's passage going.
+    expect send("MISSED {b2}") == "MISSED {b2}"
   })
 }
 
@@ -1043,42 +1008,40 @@ test "a shutdown lets a verdict that's being saved reach the gate" {
   with_server(() => {
     set_disk_fault(:slow(200ms))
     (reply, _) = tasks.all(
-      () => send("READ 3DD.00000000B1 12"),
+      () => send("READ {b1} 12"),
       () => {
         wait(50ms)
         send_sigterm()
       },
     )
-    expect reply == "DIVERT 3DD.00000000B1 genetics"
+    expect reply == "DIVERT {b1} genetics"
   })
 }
 
 test "old passages are cleaned up, but the tank and the rests are kept" {
   with_server(() => {
-    expect send("READ 3DD.00000000B1 12") == "DIVERT 3DD.00000000B1 genetics"
-    expect send("HANDLED 3DD.00000000B2") == "HANDLED 3DD.00000000B2 unlisted"
+    expect send("READ {b1} 12") == "DIVERT {b1} genetics"
+    expect send("HANDLED {b2}") == "HANDLED {b2} unlisted"
     expect stored_rows("passages").size == 1
 
     wait(3h)
     expect stored_rows("passages").is_empty()
-    for tag in ["B1", "B2"] {
-      expect send("READ 3DD.00000000{tag} 12").ends_with("recently_handled")
-    }
+    for tag in [b1, b2] { expect send("READ {tag} 12").ends_with("recently_handled") }
   })
 }
 
 test "a passage keeps its verdict through a cleanup" {
   with_server(() => {
-    expect send("READ 3DD.00000000A1 25") == "PASS 3DD.00000000A1 too_warm"
+    expect send("READ {a1} 25") == "PASS {a1} too_warm"
     wait(2h - 20s)
-    expect send("READ 3DD.00000000B1 12") == "DIVERT 3DD.00000000B1 genetics"
-    expect send("READ 3DD.00000000B2 25") == "PASS 3DD.00000000B2 too_warm"
+    expect send("READ {b1} 12") == "DIVERT {b1} genetics"
+    expect send("READ {b2} 25") == "PASS {b2} too_warm"
     expect stored_rows("passages").size == 3
 
     wait(40s)
     expect stored_rows("passages").size == 2
-    expect send("READ 3DD.00000000B1 12") == "DIVERT 3DD.00000000B1 genetics"
-    expect send("READ 3DD.00000000B2 12") == "PASS 3DD.00000000B2 too_warm"
+    expect send("READ {b1} 12") == "DIVERT {b1} genetics"
+    expect send("READ {b2} 12") == "PASS {b2} too_warm"
   })
 }
 
@@ -1090,9 +1053,7 @@ fn plan_with_longest_gap() -> Text {
 
 fn read_b1_and_b2_on_a_full_disk() {
   set_disk_fault(:full)
-  for tag in ["3DD.00000000B1", "3DD.00000000B2"] {
-    expect send("READ {tag} 14.5") == "RETRY {tag}"
-  }
+  for tag in [b1, b2] { expect send("READ {tag} 14.5") == "RETRY {tag}" }
 
   set_disk_fault(:ok)
 }
@@ -1101,16 +1062,16 @@ test "reads that can't be saved hold their passage together through a cleanup" {
   with_server(plan_with_longest_gap(), () => {
     set_clock(7, "08:00:00")
     wait(50m)
-    expect_read("B1", "PASS", "not_wanted")
-    expect_read("B2", "DIVERT", "genetics")
+    expect send("READ {b1} 14.5") == "PASS {b1} not_wanted"
+    expect send("READ {b2} 14.5") == "DIVERT {b2} genetics"
     wait(40m)
     read_b1_and_b2_on_a_full_disk()
 
     wait(40m)
-    expect_report("B2", "REFUSED")
-    expect_read("B1", "PASS", "not_wanted")
-    expect_read("B2", "DIVERT", "genetics")
-    expect_read("B3", "PASS", "not_wanted")
+    expect send("MISSED {b2}") == "REFUSED {b2}"
+    expect send("READ {b1} 14.5") == "PASS {b1} not_wanted"
+    expect send("READ {b2} 14.5") == "DIVERT {b2} genetics"
+    expect send("READ {b3} 14.5") == "PASS {b3} not_wanted"
   })
 }
 
@@ -1120,25 +1081,25 @@ type Fate = saved | disk_full | waits_an_hour
 test "whatever becomes of its reads, a cleanup forgets a passage only once they've stopped" {
   fates = [each(Fate.all), each(Fate.all), each(Fate.all)]
   with_server(plan_with_longest_gap(), () => {
-    expect_read("C1", "PASS", "unknown_tag")
+    expect send("READ {c1} 14.5") == "PASS {c1} unknown_tag"
     for fate in [Fate.saved] + fates[..] + [Fate.saved] {
       wait(50m)
       match fate {
         :saved => {
-          expect_read("B1", "PASS", "not_wanted")
-          expect_read("B2", "DIVERT", "genetics")
+          expect send("READ {b1} 14.5") == "PASS {b1} not_wanted"
+          expect send("READ {b2} 14.5") == "DIVERT {b2} genetics"
         }
         :disk_full => read_b1_and_b2_on_a_full_disk()
         :waits_an_hour => {
           main_host().pause(1h)
           tasks.each_index(2, i => {
-            tag = "3DD.00000000B{i + 1}"
+            tag = [b1, b2][i]
             expect send("READ {tag} 14.5", client: "antenna-{i}", patience: 2h) == "RETRY {tag}"
           })
         }
       }
 
-      expect_report("B2", "REFUSED")
+      expect send("MISSED {b2}") == "REFUSED {b2}"
     }
 
     expect stored_rows("passages").size == 2
@@ -1150,7 +1111,7 @@ test "whatever becomes of its reads, a cleanup forgets a passage only once they'
 test "a cleanup that fails is tried again, and the server carries on" {
   with_server(() => {
     since = checkpoint()
-    expect send("READ 3DD.00000000A1 25") == "PASS 3DD.00000000A1 too_warm"
+    expect send("READ {a1} 25") == "PASS {a1} too_warm"
     wait(2h - 20s)
     set_disk_fault(:full)
     wait(40s)
@@ -1159,17 +1120,17 @@ test "a cleanup that fails is tried again, and the server carries on" {
     set_disk_fault(:ok)
     wait(61m)
     expect stored_rows("passages").is_empty()
-    expect send("READ 3DD.00000000A1 12") == "DIVERT 3DD.00000000A1 genetics,telemetry"
+    expect send("READ {a1} 12") == "DIVERT {a1} genetics,telemetry"
   })
 }
 
 test "a read that waits behind a cleanup's slow sync isn't counted" {
   with_server(() => {
-    expect_read("C1", "PASS", "unknown_tag")
+    expect send("READ {c1} 14.5") == "PASS {c1} unknown_tag"
     wait(2h - 5s)
     set_disk_fault(:slow(20s))
     wait(10s)
-    expect send("READ 3DD.00000000B1 12", patience: 1m) == "RETRY 3DD.00000000B1"
+    expect send("READ {b1} 12", patience: 1m) == "RETRY {b1}"
 
     set_disk_fault(:ok)
     wait(1m)
@@ -1196,7 +1157,7 @@ test "a cleanup gets past a whole batch of passages that are still going" {
   with_server(plan_with_longest_gap().replace(`"snake-wild":`, group), () => {
     wait(50m)
     for tag in tags { expect send("READ {tag} 12") == "PASS {tag} not_wanted" }
-    expect_read("C1", "PASS", "unknown_tag")
+    expect send("READ {c1} 14.5") == "PASS {c1} unknown_tag"
     wait(40m)
     set_disk_fault(:full)
     for tag in tags { expect send("READ {tag} 12") == "RETRY {tag}" }
@@ -1207,13 +1168,8 @@ test "a cleanup gets past a whole batch of passages that are still going" {
   })
 }
 
-// Reports the fish, such as A1, as missed, and expects a reply that begins with this word.
-fn expect_report(fish: Str, word: Str) {
-  expect send("MISSED 3DD.00000000{fish}") == "{word} 3DD.00000000{fish}"
-}
-
 fn expect_only_a1_counts() {
-  expect send("TANK") == "TANK 1/4\n3DD.00000000A1 genetics"
+  expect send("TANK") == "TANK 1/4\n{a1} genetics"
   expect send("STUDY genetics").ends_with(" today=1/3 season=1/730 shortfall=13")
   expect send("STUDY telemetry").ends_with(" today=0/2 season=0/200 shortfall=8")
 }
@@ -1221,30 +1177,30 @@ fn expect_only_a1_counts() {
 test "a missed fish gives back its place and its credit for good, and can be sampled again" {
   with_server(() => {
     set_clock(7, "08:00:00")
-    expect_read("A1", "DIVERT", "genetics")
-    expect_read("A2", "DIVERT", "genetics,telemetry")
+    expect send("READ {a1} 14.5") == "DIVERT {a1} genetics"
+    expect send("READ {a2} 14.5") == "DIVERT {a2} genetics,telemetry"
     set_clock(7, "08:30:00")
-    expect_report("A2", "MISSED")
+    expect send("MISSED {a2}") == "MISSED {a2}"
     expect_only_a1_counts()
 
     power_loss()
     start([])
-    expect_report("A2", "REFUSED")
+    expect send("MISSED {a2}") == "REFUSED {a2}"
     expect_only_a1_counts()
     set_clock(7, "09:00:00")
-    expect_read("A2", "DIVERT", "genetics")
-    expect_read("A3", "DIVERT", "genetics,telemetry")
+    expect send("READ {a2} 14.5") == "DIVERT {a2} genetics"
+    expect send("READ {a3} 14.5") == "DIVERT {a3} genetics,telemetry"
   })
 }
 
 test "a fish that was missed yesterday doesn't come off today's count" {
   with_server(() => {
     set_clock(7, "23:50:00")
-    expect_read("B1", "DIVERT", "genetics")
+    expect send("READ {b1} 14.5") == "DIVERT {b1} genetics"
     set_clock(8, "06:00:00")
-    expect_read("B2", "DIVERT", "genetics")
+    expect send("READ {b2} 14.5") == "DIVERT {b2} genetics"
     set_clock(8, "07:00:00")
-    expect_report("B1", "MISSED")
+    expect send("MISSED {b1}") == "MISSED {b1}"
     expect send("STUDY genetics") == "STUDY genetics 2027-01-08 today=1/3 season=1/730 shortfall=15"
   })
 }
@@ -1252,15 +1208,15 @@ test "a fish that was missed yesterday doesn't come off today's count" {
 test "a fish whose DIVERT was withdrawn can be reported missed, which frees a full tank" {
   with_server(example_plan.replace(`"tank_places": 4`, `"tank_places": 1`), () => {
     set_clock(7, "08:00:00")
-    expect_read("B1", "DIVERT", "genetics")
+    expect send("READ {b1} 14.5") == "DIVERT {b1} genetics"
     set_clock(7, "08:00:10")
-    expect send("READ 3DD.00000000B1 25") == "PASS 3DD.00000000B1 too_warm"
+    expect send("READ {b1} 25") == "PASS {b1} too_warm"
     set_clock(7, "09:00:00")
-    expect_read("B2", "PASS", "tank_full")
+    expect send("READ {b2} 14.5") == "PASS {b2} tank_full"
 
     set_clock(7, "10:00:00")
-    expect_report("B1", "MISSED")
-    expect_read("B3", "DIVERT", "genetics")
+    expect send("MISSED {b1}") == "MISSED {b1}"
+    expect send("READ {b3} 14.5") == "DIVERT {b3} genetics"
     expect send("STUDY genetics").ends_with(" today=1/3 season=1/730 shortfall=13")
   })
 }
@@ -1268,47 +1224,47 @@ test "a fish whose DIVERT was withdrawn can be reported missed, which frees a fu
 test "a fish whose DIVERT was withdrawn keeps its place until that passage is over" {
   with_server(example_plan.replace(`"tank_places": 4`, `"tank_places": 1`), () => {
     set_clock(7, "08:00:00")
-    expect_read("B1", "DIVERT", "genetics")
+    expect send("READ {b1} 14.5") == "DIVERT {b1} genetics"
     set_clock(7, "08:00:10")
-    expect send("READ 3DD.00000000B1 25") == "PASS 3DD.00000000B1 too_warm"
+    expect send("READ {b1} 25") == "PASS {b1} too_warm"
     set_clock(7, "08:00:20")
-    expect_report("B1", "REFUSED")
-    expect_read("B2", "PASS", "tank_full")
+    expect send("MISSED {b1}") == "REFUSED {b1}"
+    expect send("READ {b2} 14.5") == "PASS {b2} tank_full"
 
     start([])
     set_clock(7, "08:01:05")
-    expect_report("B1", "REFUSED")
+    expect send("MISSED {b1}") == "REFUSED {b1}"
     set_clock(7, "08:02:00")
-    expect_read("B1", "PASS", "recently_handled")
-    expect_report("B1", "MISSED")
-    expect_read("B3", "DIVERT", "genetics")
+    expect send("READ {b1} 14.5") == "PASS {b1} recently_handled"
+    expect send("MISSED {b1}") == "MISSED {b1}"
+    expect send("READ {b3} 14.5") == "DIVERT {b3} genetics"
   })
 }
 
 test "a study with hours can replace a missed fish at once" {
   with_server(example_plan.replace(`"interval": 1`, "\"interval\": 1, {office_hours()}"), () => {
     set_clock(7, "08:00:00")
-    expect_read("B1", "DIVERT", "genetics")
+    expect send("READ {b1} 14.5") == "DIVERT {b1} genetics"
     set_clock(7, "08:20:00")
-    expect_read("B2", "PASS", "not_wanted")
+    expect send("READ {b2} 14.5") == "PASS {b2} not_wanted"
 
     set_clock(7, "08:30:00")
-    expect_report("B1", "MISSED")
+    expect send("MISSED {b1}") == "MISSED {b1}"
     expect send("STUDY genetics").ends_with(" today=0/3 season=0/730 shortfall=14 ready=1")
-    expect_read("B3", "DIVERT", "genetics")
+    expect send("READ {b3} 14.5") == "DIVERT {b3} genetics"
   })
 }
 
 test "MISSED is refused for a fish that isn't listed, and a malformed one is told what's wrong" {
   with_server(() => {
     set_clock(7, "08:00:00")
-    expect_read("B1", "DIVERT", "genetics")
+    expect send("READ {b1} 14.5") == "DIVERT {b1} genetics"
     set_clock(7, "08:10:00")
-    expect send("HANDLED 3DD.00000000B1") == "HANDLED 3DD.00000000B1"
+    expect send("HANDLED {b1}") == "HANDLED {b1}"
 
     set_clock(7, "08:30:00")
     rows = stored_rows()
-    for fish in ["B1", "A4"] { expect_report(fish, "REFUSED") }
+    for tag in [b1, a4] { expect send("MISSED {tag}") == "REFUSED {tag}" }
     expect send("STUDY genetics").ends_with(" today=1/3 season=1/730 shortfall=13")
     expect send("MISSED x") == "ERROR bad_tag"
     expect send("MISSED") == "ERROR bad_request"
@@ -1318,37 +1274,36 @@ test "MISSED is refused for a fish that isn't listed, and a malformed one is tol
 
 test "reads that can't be saved hold off a report, but a refused report doesn't hold off the next" {
   with_server(() => {
-    expect_read("B1", "DIVERT", "genetics")
+    expect send("READ {b1} 14.5") == "DIVERT {b1} genetics"
     set_disk_fault(:full)
     wait(40s)
-    expect send("READ 3DD.00000000B1 12") == "RETRY 3DD.00000000B1"
+    expect send("READ {b1} 12") == "RETRY {b1}"
 
     set_disk_fault(:ok)
     wait(40s)
-    expect_report("B1", "REFUSED")
-    expect_read("B1", "DIVERT", "genetics")
+    expect send("MISSED {b1}") == "REFUSED {b1}"
+    expect send("READ {b1} 14.5") == "DIVERT {b1} genetics"
     for word in ["REFUSED", "MISSED"] {
       wait(40s)
-      expect_report("B1", word)
+      expect send("MISSED {b1}") == "{word} {b1}"
     }
   })
 }
 
 test "unsaved reads hold off a report even if a new plan has taken the fish out of its group" {
-  (water, verdict) =
-    each(("12", "DIVERT 3DD.00000000B1 genetics"), ("25", "PASS 3DD.00000000B1 too_warm"))
+  (water, verdict) = each(("12", "DIVERT {b1} genetics"), ("25", "PASS {b1} too_warm"))
   with_server(() => {
-    expect_read("B1", "DIVERT", "genetics")
+    expect send("READ {b1} 14.5") == "DIVERT {b1} genetics"
     restart_with([("00B1", "00C1")])
-    expect send("READ 3DD.00000000B1 {water}") == verdict
+    expect send("READ {b1} {water}") == verdict
     set_disk_fault(:full)
     wait(40s)
-    expect send("READ 3DD.00000000B1 12") == "RETRY 3DD.00000000B1"
+    expect send("READ {b1} 12") == "RETRY {b1}"
 
     set_disk_fault(:ok)
     wait(40s)
-    expect_report("B1", "REFUSED")
-    expect send("READ 3DD.00000000B1 12") == verdict
+    expect send("MISSED {b1}") == "REFUSED {b1}"
+    expect send("READ {b1} 12") == verdict
   })
 }
 
@@ -1361,16 +1316,16 @@ test "a fish that an older build listed can only be cleared as handled" {
     for (name, bytes) in data_before_missed { write_file("data/{name}", bytes) }
     set_clock(7, "10:00:00")
     start(["STATION_TOKEN={token}", "--listen", "127.0.0.1:8090", "--plan", "plan.json"])
-    expect_report("B1", "REFUSED")
-    expect send("TANK") == "TANK 1/4\n3DD.00000000B1 genetics"
-    expect send("HANDLED 3DD.00000000B1") == "HANDLED 3DD.00000000B1"
+    expect send("MISSED {b1}") == "REFUSED {b1}"
+    expect send("TANK") == "TANK 1/4\n{b1} genetics"
+    expect send("HANDLED {b1}") == "HANDLED {b1}"
     expect send("TANK") == "TANK 0/4"
 
     // Its next diversion has a day.
     set_clock(11)
-    expect_read("B1", "DIVERT", "genetics")
+    expect send("READ {b1} 14.5") == "DIVERT {b1} genetics"
     wait(2m)
-    expect_report("B1", "MISSED")
+    expect send("MISSED {b1}") == "MISSED {b1}"
     expect send("STUDY genetics").contains("today=0/3 season=1/730")
   })
 }
@@ -1379,9 +1334,9 @@ test "a study that has left the plan loses a missed fish too" {
   with_server(() => {
     divert_two_for_genetics()
     restart_with([("genetics", "diet"), ("00B1", "00C1")])
-    expect_read("B3", "DIVERT", "diet")
+    expect send("READ {b3} 14.5") == "DIVERT {b3} diet"
     wait(3h)  // A cleanup mustn't take the day of its credit.
-    expect_report("B1", "MISSED")
+    expect send("MISSED {b1}") == "MISSED {b1}"
     expect send("STUDY diet").contains("today=1/3 season=1/730")
 
     restart_with([])
@@ -1395,46 +1350,46 @@ test "of several reports of one fish at once, at most one takes back its credit"
     divert_two_for_genetics()
     move_clock(2m)
     replies = simulate(only: [], () => {
-      tasks.map_index(3, i => send("{words[i]} 3DD.00000000B1", client: "crew-{i}"))
+      tasks.map_index(3, i => send("{words[i]} {b1}", client: "crew-{i}"))
     })
 
-    accepted = replies.count(reply => reply == "MISSED 3DD.00000000B1")
-    refused = replies.count(reply => reply == "REFUSED 3DD.00000000B1")
+    accepted = replies.count(reply => reply == "MISSED {b1}")
+    refused = replies.count(reply => reply == "REFUSED {b1}")
     expect accepted + refused == words.count(word => word == "MISSED")
-    expect accepted == 1 or (accepted == 0 and replies[2] == "HANDLED 3DD.00000000B1")
+    expect accepted == 1 or (accepted == 0 and replies[2] == "HANDLED {b1}")
     expect send("STUDY genetics").contains("today={2 - accepted}/3 season={2 - accepted}/730")
-    expect send("TANK") == "TANK 1/4\n3DD.00000000B2 genetics"
+    expect send("TANK") == "TANK 1/4\n{b2} genetics"
   })
 }
 
 test "of several reports that one fish was handled at once, just one finds it listed" {
   with_server(() => {
-    expect_read("B1", "DIVERT", "genetics")
+    expect send("READ {b1} 14.5") == "DIVERT {b1} genetics"
     replies = simulate(only: [], () => {
-      tasks.map_index(3, i => send("HANDLED 3DD.00000000B1", client: "crew-{i}"))
+      tasks.map_index(3, i => send("HANDLED {b1}", client: "crew-{i}"))
     })
 
-    expect replies.count(reply => reply == "HANDLED 3DD.00000000B1") == 1
-    expect replies.count(reply => reply == "HANDLED 3DD.00000000B1 unlisted") == 2
+    expect replies.count(reply => reply == "HANDLED {b1}") == 1
+    expect replies.count(reply => reply == "HANDLED {b1} unlisted") == 2
   })
 }
 
 test "a fish that comes back just as it's reported is listed and credited only if it's diverted" {
   with_server(() => {
-    expect_read("B1", "DIVERT", "genetics")
+    expect send("READ {b1} 14.5") == "DIVERT {b1} genetics"
     wait(each(59s, 59.9s, 61s))  // The reply came a tenth of a second ago.
     (report, verdict) = simulate(only: [], () => {
       tasks.all(
-        () => send("MISSED 3DD.00000000B1", client: "crew"),
-        () => send("READ 3DD.00000000B1 12", client: "antenna"),
+        () => send("MISSED {b1}", client: "crew"),
+        () => send("READ {b1} 12", client: "antenna"),
       )
     })
 
-    if verdict == "DIVERT 3DD.00000000B1 genetics" {
-      expect send("TANK") == "TANK 1/4\n3DD.00000000B1 genetics"
+    if verdict == "DIVERT {b1} genetics" {
+      expect send("TANK") == "TANK 1/4\n{b1} genetics"
       expect send("STUDY genetics").contains("today=1/3 season=1/730")
     } else {
-      expect report == "MISSED 3DD.00000000B1" and verdict == "PASS 3DD.00000000B1 recently_handled"
+      expect report == "MISSED {b1}" and verdict == "PASS {b1} recently_handled"
       expect send("TANK") == "TANK 0/4"
       expect send("STUDY genetics").contains("today=0/3 season=0/730")
     }
@@ -1442,32 +1397,32 @@ test "a fish that comes back just as it's reported is listed and credited only i
 }
 
 test "whatever fails, a report that was accepted stands, and sending it again takes nothing more" {
-  (missed, refused) = ("MISSED 3DD.00000000B1", "REFUSED 3DD.00000000B1")
+  (missed, refused) = ("MISSED {b1}", "REFUSED {b1}")
   with_server(() => {
     divert_two_for_genetics()
     move_clock(2m)
     first = simulate(() => send(missed, client: "crew"))
-    expect first == missed or first == "RETRY 3DD.00000000B1" or first == ""
+    expect first == missed or first == "RETRY {b1}" or first == ""
 
     second = send(missed)
     expect second == refused or (second == missed and first != missed)
     power_loss()
     start([])
     expect send("STUDY genetics").contains("today=1/3 season=1/730")
-    expect send("TANK") == "TANK 1/4\n3DD.00000000B2 genetics"
+    expect send("TANK") == "TANK 1/4\n{b2} genetics"
   })
 }
 
 test "a report takes nothing back without the token, or while the disk is full" {
   with_server(() => {
-    expect_read("B1", "DIVERT", "genetics")
+    expect send("READ {b1} 14.5") == "DIVERT {b1} genetics"
     move_clock(2m)
-    expect send_datagram("MISSED 3DD.00000000B1") == ""
+    expect send_datagram("MISSED {b1}") == ""
     set_disk_fault(:full)
-    expect_report("B1", "RETRY")
+    expect send("MISSED {b1}") == "RETRY {b1}"
     expect send("STUDY genetics").contains("today=1/3 season=1/730")
 
     set_disk_fault(:ok)
-    expect send("MISSED 3dd.00000000b1\r\n") == "MISSED 3DD.00000000B1"
+    expect send("MISSED 3dd.00000000b1\r\n") == "MISSED {b1}"
   })
 }
