@@ -8,16 +8,18 @@ import server/scenarios {
 import ./scenes/helpers {
   a1, a2, a3, a4, b1, b2, b3, c1, divert_two_for_genetics, send, send_datagram, set_clock, token,
 }
+import ./scenes/plans {
+  TestPlan, example_plan, hours_json, office_hours, plan_with_only_run, plan_with_run, tags_json,
+  timing_json,
+}
 
 with scenarios
 
-const example_plan: Str = embed "../plan.example.json"
-
-fn with_server(plan_text: Str = example_plan, scenario: fn()) {
+fn with_server(plan: TestPlan = example_plan(), scenario: fn()) {
   scenarios.run(
     main,
     settings: ["STATION_TOKEN={token}", "--listen", "127.0.0.1:8090", "--plan", "plan.json"],
-    files: [("plan.json", plan_text)],
+    files: [("plan.json", plan.text())],
     scenario,
   )
 }
@@ -87,7 +89,7 @@ test "datagrams of over 512 bytes that waited get no reply, and don't hide a req
 }
 
 test "with DATA_THERE, the server starts only on data that it has opened before" {
-  scenarios.run(main, autostart: false, files: [("plan.json", example_plan)], () => {
+  scenarios.run(main, autostart: false, files: [("plan.json", example_plan().text())], () => {
     arguments = "STATION_TOKEN={token} --listen 127.0.0.1:8090 --plan plan.json"
     expect start_command("DATA_THERE=1 {arguments}").wait_for_exit(5s) is some(code) and code != 0
     for settings in ["", "DATA_THERE=1 "] {
@@ -120,7 +122,7 @@ test "the server won't start with a token that no request could carry, and doesn
     main,
     autostart: false,
     settings: ["STATION_TOKEN={unusable}"],
-    files: [("plan.json", example_plan)],
+    files: [("plan.json", example_plan().text())],
     () => {
       since = checkpoint()
       expect start_command("--listen 127.0.0.1:8090 --plan plan.json").wait_for_exit(5s) == 2
@@ -139,7 +141,7 @@ test "a token is either refused at startup, or works just as it was set" (
     main,
     autostart: false,
     settings: ["STATION_TOKEN={system.decode_file_name(bytes)}"],
-    files: [("plan.json", example_plan)],
+    files: [("plan.json", example_plan().text())],
     () => {
       exit_code = start_command("--listen 127.0.0.1:8090 --plan plan.json").wait_for_exit(1s)
       if bytes.utf8() is none or bytes.has(' ') {
@@ -153,7 +155,7 @@ test "a token is either refused at startup, or works just as it was set" (
 
 test "the longest token leaves room for a study's longest name" {
   (longest, name) = (token.pad_end(473, 'x'), "g".repeat(32))
-  with_server(example_plan.replace("genetics", name), () => {
+  with_server(example_plan().rename("genetics", name), () => {
     start(["STATION_TOKEN={longest}"])
     expect send_datagram("{longest} READ {b1} 12.0625\r\n") == "DIVERT {b1} {name}"
     expect send_datagram("{longest} STUDY {name}").contains("today=1/3")
@@ -161,8 +163,8 @@ test "the longest token leaves room for a study's longest name" {
   })
 }
 
-fn expect_plan_is_refused(plan_text: Str, complaint: Str) {
-  scenarios.run(main, autostart: false, files: [("plan.json", plan_text)], () => {
+fn expect_plan_is_refused(plan: TestPlan, complaint: Str) {
+  scenarios.run(main, autostart: false, files: [("plan.json", plan.text())], () => {
     since = checkpoint()
     arguments = "STATION_TOKEN={token} --listen 127.0.0.1:8090 --plan plan.json"
     expect start_command(arguments).wait_for_exit(5s) == 2
@@ -171,38 +173,32 @@ fn expect_plan_is_refused(plan_text: Str, complaint: Str) {
 }
 
 test "the server won't start on a plan with a mistake" {
-  expect_plan_is_refused(example_plan.replace("00B1", "00A1"), "is in both")
+  expect_plan_is_refused(example_plan().rename(b1, a1), "is in both")
 }
 
 test "the server won't start with a water limit above 30" {
-  expect_plan_is_refused(example_plan.replace("21.0", each("70", "30.0001")), "max_water_celsius")
+  plan = example_plan().set("station.max_water_celsius", each("70", "30.0001"))
+  expect_plan_is_refused(plan, "max_water_celsius")
 }
 
 test "the water limit can be 30" {
-  with_server(example_plan.replace("21.0", "30"), () => {
+  with_server(example_plan().set("station.max_water_celsius", 30), () => {
     expect send("READ {a1} 30") == "DIVERT {a1} genetics"
   })
 }
 
-// The example plan with an empty group, late, and a study, scales, that samples these groups.
-fn plan_with_scales(groups: Str) -> Text {
-  scales = """
-    "scales": \{"groups": {groups}, "first_day": "2027-01-01", "last_day": "2027-01-31",
-      "season_quota": 10, "daily_quota": 2, "interval": 1}
-    """
-  example_plan
-    .replace(`"snake-wild":`, `"late": [], "snake-wild":`)
-    .replace(`"telemetry":`, "{scales}, \"telemetry\":")
-}
-
 test "the server won't start with a study that can never get a fish" {
-  expect_plan_is_refused(plan_with_scales(each("[]", `["late"]`)), "scales")
+  plan = plan_with_run().add("groups.late", "[]").set("studies.run.groups", each("[]", `["late"]`))
+  expect_plan_is_refused(plan, "the study run")
 }
 
 test "a study can have an empty group beside one with tags" {
-  with_server(plan_with_scales(`["late", "yakima-hatchery"]`), () => {
+  plan = plan_with_run()
+    .add("groups.late", "[]")
+    .set("studies.run.groups", `["late", "yakima-hatchery"]`)
+  with_server(plan, () => {
     set_clock(7)
-    expect send("READ {b1} 14.5") == "DIVERT {b1} genetics,scales"
+    expect send("READ {b1} 14.5") == "DIVERT {b1} genetics,run"
   })
 }
 
@@ -246,9 +242,8 @@ test "if one of several antennas reads warm water at once, the DIVERT is withdra
 }
 
 test "of several fish that arrive at once, only one gets the last place or the last of a quota" {
-  (from, to) =
-    each((`"tank_places": 4`, `"tank_places": 1`), (`"daily_quota": 3`, `"daily_quota": 1`))
-  with_server(example_plan.replace(from, to), () => {
+  limit = each("station.tank_places", "studies.genetics.daily_quota")
+  with_server(example_plan().set(limit, 1), () => {
     replies = simulate(only: [], () => {
       tasks.map_index(3, i => send("READ {[b1, b2, b3][i]} 12", client: "antenna-{i}"))
     })
@@ -389,7 +384,7 @@ test "a PASS keeps its reason, whichever way the water goes" {
 }
 
 test "neither another fish's warm read nor a full tank withdraws a DIVERT" {
-  with_server(example_plan.replace(`"tank_places": 4`, `"tank_places": 1`), () => {
+  with_server(example_plan().set("station.tank_places", 1), () => {
     expect send("READ {a1} 14.5") == "DIVERT {a1} genetics"
     expect send("READ {b1} 25") == "PASS {b1} too_warm"
     expect send("READ {b2} 14.5") == "PASS {b2} tank_full"
@@ -397,33 +392,27 @@ test "neither another fish's warm read nor a full tank withdraws a DIVERT" {
   })
 }
 
-// Restarts on the same data, with the example plan as these replacements leave it.
-fn restart_with(replacements: [(Str, Str)]) {
-  var plan_text: Text = example_plan
-  for (from, to) in replacements {
-    expect plan_text.contains(from)
-    plan_text = plan_text.replace(from, to)
-  }
-
-  write_file("plan.json", plan_text)
+// Restarts on the same data.
+fn restart_with(plan: TestPlan) {
+  write_file("plan.json", plan.text())
   start([])
 }
 
 test "a quota that's cut to what's used, or below, gets nothing more until it's raised" {
-  (from, to, counts) = each(
-    (`"daily_quota": 3`, `"daily_quota": 2`, "today=2/2 season=2/730 shortfall=118"),
-    (`"daily_quota": 3`, `"daily_quota": 1`, "today=2/1 season=2/730 shortfall=118"),
-    (`"season_quota": 730`, `"season_quota": 2`, "today=2/3 season=2/2 shortfall=0"),
-    (`"season_quota": 730`, `"season_quota": 0`, "today=2/3 season=2/0 shortfall=0"),
+  (quota, value, counts) = each(
+    ("daily_quota", 2, "today=2/2 season=2/730 shortfall=118"),
+    ("daily_quota", 1, "today=2/1 season=2/730 shortfall=118"),
+    ("season_quota", 2, "today=2/3 season=2/2 shortfall=0"),
+    ("season_quota", 0, "today=2/3 season=2/0 shortfall=0"),
   )
   with_server(() => {
     divert_two_for_genetics()
-    restart_with([(from, to)])
+    restart_with(example_plan().set("studies.genetics.{quota}", value))
     expect send("READ {a1} 12") == "PASS {a1} not_wanted"
     expect send("READ {a2} 12") == "DIVERT {a2} telemetry"
     expect send("STUDY genetics") == "STUDY genetics 2027-03-01 {counts}"
 
-    restart_with([])
+    restart_with(example_plan())
     expect send("HANDLED {a2}") == "HANDLED {a2}"  // The last place is held.
     expect send("READ {b3} 12") == "DIVERT {b3} genetics"
     expect send("READ {a3} 12") == "PASS {a3} not_wanted"
@@ -433,7 +422,7 @@ test "a quota that's cut to what's used, or below, gets nothing more until it's 
 test "a tank that's cut below its fish keeps them, and takes no more until a place is free" {
   with_server(() => {
     divert_two_for_genetics()
-    restart_with([(`"tank_places": 4`, `"tank_places": 1`)])
+    restart_with(example_plan().set("station.tank_places", 1))
     expect send("READ {a1} 12") == "PASS {a1} tank_full"
     expect send("TANK") == "TANK 2/1\n{b1} genetics\n{b2} genetics"
 
@@ -447,14 +436,14 @@ test "a tank that's cut below its fish keeps them, and takes no more until a pla
 test "a study's counts go with its name, even through a plan that leaves it out" {
   with_server(() => {
     divert_two_for_genetics()
-    restart_with([("genetics", "diet")])
+    restart_with(example_plan().rename("genetics", "diet"))
     expect send("READ {b1} 12") == "DIVERT {b1} genetics"
     expect send("READ {b3} 12") == "DIVERT {b3} diet"
     expect send("STUDY diet").contains("today=1/3 season=1/730")
     expect send("STUDY genetics") == "ERROR unknown_study"
 
     wait(3h)  // A cleanup mustn't take its counts either.
-    restart_with([])
+    restart_with(example_plan())
     expect send("STUDY genetics").contains("today=2/3 season=2/730")
   })
 }
@@ -462,7 +451,7 @@ test "a study's counts go with its name, even through a plan that leaves it out"
 test "a new interval counts the fish that were skipped under the old one" {
   with_server(() => {
     expect send("READ {a1} 12") == "DIVERT {a1} genetics"
-    restart_with([(`"interval": 2`, `"interval": 3`)])
+    restart_with(example_plan().set("studies.telemetry.interval", 3))
     expect send("READ {a2} 12") == "DIVERT {a2} genetics"
     expect send("READ {a3} 12") == "DIVERT {a3} genetics,telemetry"
   })
@@ -474,7 +463,8 @@ test "a new plan can lengthen a rest that was over, but only its water limit cha
     move_clock(73h)
     divert_two_for_genetics()
 
-    restart_with([(`"rest_hours": 72`, `"rest_hours": 74`), ("21.0", "10.0"), ("00B1", "00C1")])
+    plan = example_plan().set("station.rest_hours", 74).set("station.max_water_celsius", 10)
+    restart_with(plan.rename(b1, c1))
     expect send("READ {a1} 9") == "PASS {a1} recently_handled"
     for tag in [b1, b2] {
       expect send("READ {tag} 10") == "DIVERT {tag} genetics"
@@ -486,28 +476,21 @@ test "a new plan can lengthen a rest that was over, but only its water limit cha
   })
 }
 
-const run_timing = """
-  "timing": [\{"day": "2027-01-04", "percent": 0}, \{"day": "2027-01-07", "percent": 10},
-    \{"day": "2027-01-10", "percent": 80}, \{"day": "2027-01-12", "percent": 80}]
-  """
+const run_timing = timing_json([
+  ("2027-01-04", "0"),
+  ("2027-01-07", "10"),
+  ("2027-01-10", "80"),
+  ("2027-01-12", "80"),
+])
 
-// The example's station and groups, and one study, run, which also has these fields.
-fn plan_with_run(fields: [Str]) -> Text {
-  run = """
-    "groups": ["snake-wild"], "first_day": "2027-01-01", "last_day": "2027-01-20",
-    "season_quota": 50, "daily_quota": 3, "interval": 1
-    """
-  (station_and_groups, _) = example_plan.cut_text(`"studies"`)
-  "{station_and_groups} \"studies\": \{\"run\": \{{run}{fields.map(field => ", {field}").join("")}}}}"
-}
+fn timed_run(timing: Str) -> TestPlan { plan_with_only_run().add("studies.run.timing", timing) }
 
-fn timing_field(points: [(Text, Text)]) -> Text {
-  items = points.map(((day, percent)) => "\{\"day\": \"{day}\", \"percent\": {percent}}")
-  "\"timing\": [{items.join(", ")}]"
+fn run_with_hours(hours: Str = office_hours) -> TestPlan {
+  plan_with_only_run().add("studies.run.hours", hours)
 }
 
 test "a study's shortfall follows its timing" {
-  with_server(plan_with_run([run_timing]), () => {
+  with_server(timed_run(run_timing), () => {
     set_clock(4)
     expect send("READ {a1} 14.5") == "PASS {a1} not_wanted"
     for (day, shortfall) in [
@@ -530,20 +513,19 @@ test "a study's shortfall follows its timing" {
 }
 
 test "an empty timing is the even pace" {
-  with_server(plan_with_run(each([], [`"timing": []`])), () => {
+  with_server(each(plan_with_only_run(), timed_run("[]")), () => {
     set_clock(7)
     expect send("STUDY run") == "STUDY run 2027-01-07 today=0/3 season=0/50 shortfall=18"
   })
 }
 
 test "a study that a new timing puts ahead keeps its fish, and waits" {
-  with_server(plan_with_run([run_timing]), () => {
+  with_server(timed_run(run_timing), () => {
     set_clock(5)
     for tag in [a1, a2] { expect send("READ {tag} 14.5") == "DIVERT {tag} run" }
     expect send("READ {a3} 14.5") == "PASS {a3} not_wanted"
 
-    write_file("plan.json", plan_with_run([timing_field([("2027-01-06", "2")])]))
-    start([])
+    restart_with(timed_run(timing_json([("2027-01-06", "2")])))
     set_clock(6)
     expect send("STUDY run") == "STUDY run 2027-01-06 today=0/3 season=2/50 shortfall=0"
     expect send("READ {a3} 14.5") == "PASS {a3} not_wanted"
@@ -568,38 +550,32 @@ const bad_timings: List<(List<(Text, Text)>, Text)> = [
 
 test "the server won't start with a timing that breaks a rule, and names the field" {
   (points, complaint) = each(bad_timings)
-  expect_plan_is_refused(plan_with_run([timing_field(points)]), complaint)
+  expect_plan_is_refused(timed_run(timing_json(points)), complaint)
 }
 
 test "a run can be over on its first day or its last" {
   (day, shortfall) = each(("2027-01-01", 50), ("2027-01-20", 3))
-  with_server(plan_with_run([timing_field([(day, "100")])]), () => {
+  with_server(timed_run(timing_json([(day, "100")])), () => {
     set_clock(1)
     expect send("STUDY run").ends_with("shortfall={shortfall}")
   })
 }
 
-fn hours_field(from: Str, until: Str) -> Text {
-  "\"hours\": \{\"from\": \"{from}\", \"until\": \"{until}\"}"
-}
-
 test "the server won't start with hours that break a rule, and names the field" {
-  (field, complaint) = each(
-    (hours_field("08:00", "08:00"), "in hours, from must be earlier than until"),
-    (hours_field("20:00", "06:00"), "in hours, from must be earlier than until"),
-    (hours_field("24:00", "24:00"), "in hours, from must be earlier than until"),
-    (hours_field("8:00", "14:00"), "from must be HH:MM"),
-    (hours_field("08:60", "14:00"), "from must be HH:MM"),
-    (hours_field("08:00", "24:01"), "until must be HH:MM"),
-    (Text(`"hours": {"from": "08:00"}`), "until is needed"),
+  (hours, complaint) = each(
+    (hours_json("08:00", "08:00"), "in hours, from must be earlier than until"),
+    (hours_json("20:00", "06:00"), "in hours, from must be earlier than until"),
+    (hours_json("24:00", "24:00"), "in hours, from must be earlier than until"),
+    (hours_json("8:00", "14:00"), "from must be HH:MM"),
+    (hours_json("08:60", "14:00"), "from must be HH:MM"),
+    (hours_json("08:00", "24:01"), "until must be HH:MM"),
+    (Text(`{"from": "08:00"}`), "until is needed"),
   )
-  expect_plan_is_refused(plan_with_run([field]), complaint)
+  expect_plan_is_refused(run_with_hours(hours), complaint)
 }
-
-fn office_hours() -> Text { hours_field("08:00", "14:00") }
 
 test "a fish counts toward the interval at any hour, and the end of the hours withdraws nothing" {
-  with_server(plan_with_run([office_hours()]).replace(`"interval": 1`, `"interval": 2`), () => {
+  with_server(run_with_hours().set("studies.run.interval", 2), () => {
     set_clock(7, "07:00:00")
     expect send("READ {a1} 14.5") == "PASS {a1} not_wanted"
     for clock in ["13:59:50", "14:00:10"] {
@@ -613,17 +589,17 @@ test "a fish counts toward the interval at any hour, and the end of the hours wi
 }
 
 // Two places in the tank, the example's genetics, and then run with its hours.
-fn plan_with_genetics_and_run() -> Text {
-  (up_to_genetics, _) = example_plan.cut_text(`"telemetry"`)
-  (_, from_run) = plan_with_run([office_hours()]).cut_text(`"studies": {`)
-  up_to_genetics.replace(`"tank_places": 4`, `"tank_places": 2`)
-    + (from_run else panic("it has studies"))
+fn run_beside_genetics() -> TestPlan {
+  plan_with_run()
+    .remove("studies.telemetry")
+    .add("studies.run.hours", office_hours)
+    .set("station.tank_places", 2)
 }
 
 test "a place is held for a study only within its hours" {
   (clock, position, detail) =
     each(("07:00:00", "DIVERT", "genetics"), ("08:00:00", "PASS", "room_held"))
-  with_server(plan_with_genetics_and_run(), () => {
+  with_server(run_beside_genetics(), () => {
     set_clock(7, clock)
     expect send("READ {b1} 14.5") == "DIVERT {b1} genetics"
     expect send("READ {b2} 14.5") == "{position} {b2} {detail}"
@@ -632,14 +608,14 @@ test "a place is held for a study only within its hours" {
 
 test "a study shares another's fish only within its hours" {
   (clock, studies) = each(("07:00:00", "genetics"), ("08:00:00", "genetics,run"))
-  with_server(plan_with_genetics_and_run(), () => {
+  with_server(run_beside_genetics(), () => {
     set_clock(7, clock)
     expect send("READ {a1} 14.5") == "DIVERT {a1} {studies}"
   })
 }
 
 test "of several fish that arrive at once, only one gets the turn that's been released" {
-  with_server(plan_with_run([office_hours()]), () => {
+  with_server(run_with_hours(), () => {
     set_clock(7, "08:00:00")
     replies = simulate(only: [], () => {
       tasks.map_index(3, i => send("READ {[a1, a2, a3][i]} 12", client: "antenna-{i}"))
@@ -651,7 +627,7 @@ test "of several fish that arrive at once, only one gets the turn that's been re
 }
 
 test "a fish that can't be saved until a study's hours have ended isn't taken" {
-  with_server(plan_with_run([office_hours()]), () => {
+  with_server(run_with_hours(), () => {
     set_clock(7, "13:59:50")
     set_disk_fault(:full)
     expect send("READ {a1} 14.5") == "RETRY {a1}"
@@ -668,7 +644,7 @@ fn expect_study_ends(day: Int, clock: Str, ending: Str) {
 }
 
 test "a study with hours is told how many fish are ready, and gets just those" {
-  with_server(plan_with_run([office_hours()]), () => {
+  with_server(run_with_hours(), () => {
     set_clock(7, "07:59:59")
     expect send("STUDY run") == "STUDY run 2027-01-07 today=0/3 season=0/50 shortfall=18 ready=0"
     expect send("READ {a1} 14.5") == "PASS {a1} not_wanted"
@@ -689,9 +665,8 @@ test "a study with hours is told how many fish are ready, and gets just those" {
 }
 
 test "a day's share is what's left of tonight's target, and not the daily quota" {
-  plan_text = plan_with_run([office_hours()])
-    .replace(`"season_quota": 50, "daily_quota": 3`, `"season_quota": 40, "daily_quota": 10`)
-  with_server(plan_text, () => {
+  plan = run_with_hours().set("studies.run.season_quota", 40).set("studies.run.daily_quota", 10)
+  with_server(plan, () => {
     set_clock(1, "08:00:00")
     expect send("READ {a1} 14.5") == "DIVERT {a1} run"
     set_clock(1, "10:59:00")
@@ -705,7 +680,7 @@ test "a day's share is what's left of tonight's target, and not the daily quota"
 }
 
 test "timing sets the share that hours release, and they can last all day" {
-  with_server(plan_with_run([run_timing, hours_field("00:00", "24:00")]), () => {
+  with_server(timed_run(run_timing).add("studies.run.hours", hours_json("00:00", "24:00")), () => {
     for (clock, ready) in [("11:59:00", 1), ("12:00:00", 2), ("23:59:59", 2)] {
       expect_study_ends(5, clock, "shortfall=2 ready={ready}")
     }
@@ -713,22 +688,19 @@ test "timing sets the share that hours release, and they can last all day" {
 }
 
 test "what's ready ignores the interval and the tank, but is nothing after the season" {
-  plan_text = plan_with_run([office_hours()])
-    .replace(`"interval": 1`, `"interval": 9`)
-    .replace(`"tank_places": 4`, `"tank_places": 0`)
-  with_server(plan_text, () => {
+  plan = run_with_hours().set("studies.run.interval", 9).set("station.tank_places", 0)
+  with_server(plan, () => {
     expect_study_ends(20, "12:00:00", "shortfall=50 ready=3")
     expect_study_ends(21, "12:00:00", "shortfall=50 ready=0")
   })
 }
 
 test "a study that new hours put ahead keeps its fish, and waits" {
-  with_server(plan_with_run([]), () => {
+  with_server(plan_with_only_run(), () => {
     set_clock(7, "07:00:00")
     for tag in [a1, a2] { expect send("READ {tag} 14.5") == "DIVERT {tag} run" }
 
-    write_file("plan.json", plan_with_run([office_hours()]))
-    start([])
+    restart_with(run_with_hours())
     expect_study_ends(7, "08:00:00", "today=2/3 season=2/50 shortfall=16 ready=0")
     expect send("READ {a3} 14.5") == "PASS {a3} not_wanted"
     expect_study_ends(7, "12:00:00", "ready=1")
@@ -739,39 +711,33 @@ test "a study that new hours put ahead keeps its fish, and waits" {
 // This runs many times, with a crash, a power loss or a bad disk at each write and sync in turn.
 test "whatever fails, a verdict that was sent stands, and the fish counts once" {
   // `simulate` can take a minute to end a fault, and the passage has to last through that.
-  with_server(
-    example_plan.replace(`"passage_gap_seconds": 60`, `"passage_gap_seconds": 3600`),
-    () => {
-      diverted = "DIVERT {b1} genetics"
-      first = simulate(() => send("READ {b1} 12", client: "first"))
-      expect first == diverted or first == "RETRY {b1}" or first == ""
-      if first == diverted { expect send("TANK") == "TANK 1/4\n{b1} genetics" }
+  with_server(example_plan().set("station.passage_gap_seconds", 3_600), () => {
+    diverted = "DIVERT {b1} genetics"
+    first = simulate(() => send("READ {b1} 12", client: "first"))
+    expect first == diverted or first == "RETRY {b1}" or first == ""
+    if first == diverted { expect send("TANK") == "TANK 1/4\n{b1} genetics" }
 
-      expect send("READ {b1} 12") == diverted
-      power_loss()
-      start([])
-      expect send("STUDY genetics").contains("today=1/3 season=1/730")
-      expect send("TANK") == "TANK 1/4\n{b1} genetics"
-    },
-  )
+    expect send("READ {b1} 12") == diverted
+    power_loss()
+    start([])
+    expect send("STUDY genetics").contains("today=1/3 season=1/730")
+    expect send("TANK") == "TANK 1/4\n{b1} genetics"
+  })
 }
 
 test "whatever fails, a warm read isn't diverted, and a withdrawal that was sent stands" {
   (diverted, passed) = ("DIVERT {b1} genetics", "PASS {b1} too_warm")
-  with_server(
-    example_plan.replace(`"passage_gap_seconds": 60`, `"passage_gap_seconds": 3600`),
-    () => {
-      expect send("READ {b1} 12") == diverted
-      warm = simulate(() => send("READ {b1} 25", client: "warm"))
-      expect warm == passed or warm == "RETRY {b1}" or warm == ""
+  with_server(example_plan().set("station.passage_gap_seconds", 3_600), () => {
+    expect send("READ {b1} 12") == diverted
+    warm = simulate(() => send("READ {b1} 25", client: "warm"))
+    expect warm == passed or warm == "RETRY {b1}" or warm == ""
 
-      power_loss()
-      start([])
-      if warm == passed { expect send("READ {b1} 12") == passed }
-      expect send("STUDY genetics").contains("today=1/3 season=1/730")
-      expect send("TANK") == "TANK 1/4\n{b1} genetics"
-    },
-  )
+    power_loss()
+    start([])
+    if warm == passed { expect send("READ {b1} 12") == passed }
+    expect send("STUDY genetics").contains("today=1/3 season=1/730")
+    expect send("TANK") == "TANK 1/4\n{b1} genetics"
+  })
 }
 
 test "a withdrawal isn't sent, and doesn't stand, until it's saved" {
@@ -910,7 +876,7 @@ test "however the disk stalls, a request that waits over half a second changes n
 }
 
 test "reads that can't be saved still hold their passage together" {
-  with_server(example_plan.replace(`"interval": 1`, `"interval": 2`), () => {
+  with_server(example_plan().set("studies.genetics.interval", 2), () => {
     expect send("READ {b1} 12") == "PASS {b1} not_wanted"
     set_disk_fault(:full)
     wait(40s)
@@ -940,9 +906,9 @@ test "whatever the disk does, a passage lasts as long as its reads keep coming, 
   rereads: [Reread; 6],
   is_wanted: Bool,
 ) {
-  plan_text = example_plan
-    .replace(`"passage_gap_seconds": 60`, `"passage_gap_seconds": 2`)
-    .replace(`"interval": 1`, if is_wanted { `"interval": 1` } else { `"interval": 2` })
+  plan = example_plan()
+    .set("station.passage_gap_seconds", 2)
+    .set("studies.genetics.interval", if is_wanted { 1 } else { 2 })
   (read, diverted) = ("READ {b1} 12", "DIVERT {b1} genetics")
   (verdict, next_verdict) = if is_wanted {
     (diverted, "PASS {b1} recently_handled")
@@ -950,7 +916,7 @@ test "whatever the disk does, a passage lasts as long as its reads keep coming, 
     ("PASS {b1} not_wanted", diverted)
   }
 
-  with_server(plan_text, () => {
+  with_server(plan, () => {
     expect send(read) == verdict
     replies = tasks.map_index(rereads.size, i => {
       // The first reply came a tenth of a second ago.
@@ -977,7 +943,7 @@ test "whenever the server freezes, a fish that lingers counts once and keeps its
   length: Steps,
 ) {
   (diverted, retry) = ("DIVERT {b1} genetics", "RETRY {b1}")
-  with_server(example_plan.replace(`"passage_gap_seconds": 60`, `"passage_gap_seconds": 2`), () => {
+  with_server(example_plan().set("station.passage_gap_seconds", 2), () => {
     for tag in [b2, b1] { expect send("READ {tag} 14.5") == "DIVERT {tag} genetics" }
     _ = tasks.all(
       () => {
@@ -1045,10 +1011,9 @@ test "a passage keeps its verdict through a cleanup" {
   })
 }
 
-fn plan_with_longest_gap() -> Text {
-  example_plan
-    .replace(`"passage_gap_seconds": 60`, `"passage_gap_seconds": 3600`)
-    .replace(`"interval": 1`, `"interval": 2`)
+// With an interval of 2, a passage that counted twice would turn from PASS to DIVERT.
+fn hour_gap_and_every_second_fish() -> TestPlan {
+  example_plan().set("station.passage_gap_seconds", 3_600).set("studies.genetics.interval", 2)
 }
 
 fn read_b1_and_b2_on_a_full_disk() {
@@ -1059,7 +1024,7 @@ fn read_b1_and_b2_on_a_full_disk() {
 }
 
 test "reads that can't be saved hold their passage together through a cleanup" {
-  with_server(plan_with_longest_gap(), () => {
+  with_server(hour_gap_and_every_second_fish(), () => {
     set_clock(7, "08:00:00")
     wait(50m)
     expect send("READ {b1} 14.5") == "PASS {b1} not_wanted"
@@ -1080,7 +1045,7 @@ type Fate = saved | disk_full | waits_an_hour
 
 test "whatever becomes of its reads, a cleanup forgets a passage only once they've stopped" {
   fates = [each(Fate.all), each(Fate.all), each(Fate.all)]
-  with_server(plan_with_longest_gap(), () => {
+  with_server(hour_gap_and_every_second_fish(), () => {
     expect send("READ {c1} 14.5") == "PASS {c1} unknown_tag"
     for fate in [Fate.saved] + fates[..] + [Fate.saved] {
       wait(50m)
@@ -1153,8 +1118,7 @@ test "one cleanup goes on past its first batch" {
 
 test "a cleanup gets past a whole batch of passages that are still going" {
   tags = List.filled_by(1_000, number => "3DE.{number.zero_pad(10)}")
-  group = "\"late\": [{tags.map(tag => "\"{tag}\"").join(",")}], \"snake-wild\":"
-  with_server(plan_with_longest_gap().replace(`"snake-wild":`, group), () => {
+  with_server(hour_gap_and_every_second_fish().add("groups.late", tags_json(tags)), () => {
     wait(50m)
     for tag in tags { expect send("READ {tag} 12") == "PASS {tag} not_wanted" }
     expect send("READ {c1} 14.5") == "PASS {c1} unknown_tag"
@@ -1206,7 +1170,7 @@ test "a fish that was missed yesterday doesn't come off today's count" {
 }
 
 test "a fish whose DIVERT was withdrawn can be reported missed, which frees a full tank" {
-  with_server(example_plan.replace(`"tank_places": 4`, `"tank_places": 1`), () => {
+  with_server(example_plan().set("station.tank_places", 1), () => {
     set_clock(7, "08:00:00")
     expect send("READ {b1} 14.5") == "DIVERT {b1} genetics"
     set_clock(7, "08:00:10")
@@ -1222,7 +1186,7 @@ test "a fish whose DIVERT was withdrawn can be reported missed, which frees a fu
 }
 
 test "a fish whose DIVERT was withdrawn keeps its place until that passage is over" {
-  with_server(example_plan.replace(`"tank_places": 4`, `"tank_places": 1`), () => {
+  with_server(example_plan().set("station.tank_places", 1), () => {
     set_clock(7, "08:00:00")
     expect send("READ {b1} 14.5") == "DIVERT {b1} genetics"
     set_clock(7, "08:00:10")
@@ -1242,7 +1206,7 @@ test "a fish whose DIVERT was withdrawn keeps its place until that passage is ov
 }
 
 test "a study with hours can replace a missed fish at once" {
-  with_server(example_plan.replace(`"interval": 1`, "\"interval\": 1, {office_hours()}"), () => {
+  with_server(example_plan().add("studies.genetics.hours", office_hours), () => {
     set_clock(7, "08:00:00")
     expect send("READ {b1} 14.5") == "DIVERT {b1} genetics"
     set_clock(7, "08:20:00")
@@ -1294,7 +1258,7 @@ test "unsaved reads hold off a report even if a new plan has taken the fish out 
   (water, verdict) = each(("12", "DIVERT {b1} genetics"), ("25", "PASS {b1} too_warm"))
   with_server(() => {
     expect send("READ {b1} 14.5") == "DIVERT {b1} genetics"
-    restart_with([("00B1", "00C1")])
+    restart_with(example_plan().rename(b1, c1))
     expect send("READ {b1} {water}") == verdict
     set_disk_fault(:full)
     wait(40s)
@@ -1312,7 +1276,7 @@ test "unsaved reads hold off a report even if a new plan has taken the fish out 
 const data_before_missed = embed "../test/data-before-missed/"
 
 test "a fish that an older build listed can only be cleared as handled" {
-  scenarios.run(main, autostart: false, files: [("plan.json", example_plan)], () => {
+  scenarios.run(main, autostart: false, files: [("plan.json", example_plan().text())], () => {
     for (name, bytes) in data_before_missed { write_file("data/{name}", bytes) }
     set_clock(7, "10:00:00")
     start(["STATION_TOKEN={token}", "--listen", "127.0.0.1:8090", "--plan", "plan.json"])
@@ -1333,13 +1297,13 @@ test "a fish that an older build listed can only be cleared as handled" {
 test "a study that has left the plan loses a missed fish too" {
   with_server(() => {
     divert_two_for_genetics()
-    restart_with([("genetics", "diet"), ("00B1", "00C1")])
+    restart_with(example_plan().rename("genetics", "diet").rename(b1, c1))
     expect send("READ {b3} 14.5") == "DIVERT {b3} diet"
     wait(3h)  // A cleanup mustn't take the day of its credit.
     expect send("MISSED {b1}") == "MISSED {b1}"
     expect send("STUDY diet").contains("today=1/3 season=1/730")
 
-    restart_with([])
+    restart_with(example_plan())
     expect send("STUDY genetics").contains("today=1/3 season=1/730")
   })
 }
