@@ -1,4 +1,5 @@
 // These tests run the real main on a simulated network, disk and clock.
+import net
 import system
 import tasks
 import server/scenarios {
@@ -15,13 +16,50 @@ import ./scenes/plans {
 
 with scenarios
 
-fn with_server(plan: TestPlan = example_plan(), scenario: fn()) {
+// Runs a scene in which the server is already listening. Tests of races need this one, since
+// `simulate` can hold up a server that the scene itself started for long enough to get a RETRY.
+pub fn with_server(plan: TestPlan = example_plan(), scene: fn()) {
+  run_scene(plan, token, autostart: true, scene)
+}
+
+// Runs a scene on a machine that has this plan and token, where the server hasn't been started.
+pub fn with_machine(plan: TestPlan = example_plan(), station_token: Text? = token, scene: fn()) {
+  run_scene(plan, station_token, autostart: false, scene)
+}
+
+fn run_scene(plan: TestPlan, station_token: Text?, autostart: Bool, scene: fn()) {
+  var settings = arguments(scenarios.port)
+  if station_token is some(text) { settings.push("STATION_TOKEN={text}") }
   scenarios.run(
     main,
-    settings: ["STATION_TOKEN={token}", "--listen", "127.0.0.1:8090", "--plan", "plan.json"],
+    autostart,
+    settings: settings.map(setting => setting[..]),
     files: [("plan.json", plan.text())],
-    scenario,
+    scene,
   )
+}
+
+// Restarts the server on the same data.
+pub fn restart_with(plan: TestPlan) {
+  write_file("plan.json", plan.text())
+  start([])
+}
+
+// Starts a server without waiting for it to listen, so that the test can see it exit.
+fn launch(variables: Str = "", port: net.Port = scenarios.port) -> scenarios.HostProcess {
+  start_command("{variables} {arguments(port).join(" ")}".trim())
+}
+
+fn arguments(port: net.Port) -> List<Text> {
+  ["--listen", "127.0.0.1:{port}", "--plan", "plan.json"]
+}
+
+pub fn expect_plan_is_refused(plan: TestPlan, complaint: Str) {
+  with_machine(plan, () => {
+    since = checkpoint()
+    expect launch().wait_for_exit(5s) == 2
+    expect since.was_logged(complaint)
+  })
 }
 
 test "a report of handling outlasts a power failure" {
@@ -89,11 +127,10 @@ test "datagrams of over 512 bytes that waited get no reply, and don't hide a req
 }
 
 test "with DATA_THERE, the server starts only on data that it has opened before" {
-  scenarios.run(main, autostart: false, files: [("plan.json", example_plan().text())], () => {
-    arguments = "STATION_TOKEN={token} --listen 127.0.0.1:8090 --plan plan.json"
-    expect start_command("DATA_THERE=1 {arguments}").wait_for_exit(5s) is some(code) and code != 0
-    for settings in ["", "DATA_THERE=1 "] {
-      server = start_command("{settings}{arguments}")
+  with_machine(() => {
+    expect launch("DATA_THERE=1").wait_for_exit(5s) is some(code) and code != 0
+    for variables in ["", "DATA_THERE=1"] {
+      server = launch(variables)
       wait(1s)
       expect send("TANK") == "TANK 0/4"
       server.signal(:term)
@@ -103,9 +140,9 @@ test "with DATA_THERE, the server starts only on data that it has opened before"
 }
 
 test "the server won't start without a long enough token" {
-  scenarios.run(main, autostart: false, settings: each([], ["STATION_TOKEN=short"]), () => {
+  with_machine(station_token: each<Text?>(none, "short"), () => {
     since = checkpoint()
-    expect start_command("--listen 127.0.0.1:8090 --plan plan.json").wait_for_exit(5s) == 2
+    expect launch().wait_for_exit(5s) == 2
     expect since.was_logged("STATION_TOKEN")
   })
 }
@@ -118,17 +155,11 @@ test "the server won't start with a token that no request could carry, and doesn
     (token.pad_end(474, 'x'), "at most 473 bytes"),
     (system.decode_file_name(concat([token, [0xe9]])), "must be UTF-8"),
   )
-  scenarios.run(
-    main,
-    autostart: false,
-    settings: ["STATION_TOKEN={unusable}"],
-    files: [("plan.json", example_plan().text())],
-    () => {
-      since = checkpoint()
-      expect start_command("--listen 127.0.0.1:8090 --plan plan.json").wait_for_exit(5s) == 2
-      expect since.was_logged(complaint) and not since.was_logged(token)
-    },
-  )
+  with_machine(station_token: unusable, () => {
+    since = checkpoint()
+    expect launch().wait_for_exit(5s) == 2
+    expect since.was_logged(complaint) and not since.was_logged(token)
+  })
 }
 
 type VariableByte = u8 where it != 0
@@ -137,20 +168,14 @@ test "a token is either refused at startup, or works just as it was set" (
   ending: [VariableByte; 3],
 ) {
   bytes = concat([token, ending.map(byte => u8(byte))])
-  scenarios.run(
-    main,
-    autostart: false,
-    settings: ["STATION_TOKEN={system.decode_file_name(bytes)}"],
-    files: [("plan.json", example_plan().text())],
-    () => {
-      exit_code = start_command("--listen 127.0.0.1:8090 --plan plan.json").wait_for_exit(1s)
-      if bytes.utf8() is none or bytes.has(' ') {
-        expect exit_code == 2
-      } else {
-        expect send_datagram(concat([bytes, " TANK"])) == "TANK 0/4"
-      }
-    },
-  )
+  with_machine(station_token: system.decode_file_name(bytes), () => {
+    exit_code = launch().wait_for_exit(1s)
+    if bytes.utf8() is none or bytes.has(' ') {
+      expect exit_code == 2
+    } else {
+      expect send_datagram(concat([bytes, " TANK"])) == "TANK 0/4"
+    }
+  })
 }
 
 test "the longest token leaves room for a study's longest name" {
@@ -160,15 +185,6 @@ test "the longest token leaves room for a study's longest name" {
     expect send_datagram("{longest} READ {b1} 12.0625\r\n") == "DIVERT {b1} {name}"
     expect send_datagram("{longest} STUDY {name}").contains("today=1/3")
     expect send("TANK") == ""
-  })
-}
-
-fn expect_plan_is_refused(plan: TestPlan, complaint: Str) {
-  scenarios.run(main, autostart: false, files: [("plan.json", plan.text())], () => {
-    since = checkpoint()
-    arguments = "STATION_TOKEN={token} --listen 127.0.0.1:8090 --plan plan.json"
-    expect start_command(arguments).wait_for_exit(5s) == 2
-    expect since.was_logged(complaint)
   })
 }
 
@@ -390,12 +406,6 @@ test "neither another fish's warm read nor a full tank withdraws a DIVERT" {
     expect send("READ {b2} 14.5") == "PASS {b2} tank_full"
     expect send("READ {a1} 14.5") == "DIVERT {a1} genetics"
   })
-}
-
-// Restarts on the same data.
-fn restart_with(plan: TestPlan) {
-  write_file("plan.json", plan.text())
-  start([])
 }
 
 test "a quota that's cut to what's used, or below, gets nothing more until it's raised" {
@@ -1276,10 +1286,10 @@ test "unsaved reads hold off a report even if a new plan has taken the fish out 
 const data_before_missed = embed "../test/data-before-missed/"
 
 test "a fish that an older build listed can only be cleared as handled" {
-  scenarios.run(main, autostart: false, files: [("plan.json", example_plan().text())], () => {
+  with_machine(() => {
     for (name, bytes) in data_before_missed { write_file("data/{name}", bytes) }
     set_clock(7, "10:00:00")
-    start(["STATION_TOKEN={token}", "--listen", "127.0.0.1:8090", "--plan", "plan.json"])
+    start([])
     expect send("MISSED {b1}") == "REFUSED {b1}"
     expect send("TANK") == "TANK 1/4\n{b1} genetics"
     expect send("HANDLED {b1}") == "HANDLED {b1}"
