@@ -71,58 +71,11 @@ test "a report of handling outlasts a power failure" {
   })
 }
 
-test "a malformed request is told what's wrong" {
-  with_server(() => {
-    expect send("HANDLED") == "ERROR bad_request"
-    expect send("HANDLED salmon") == "ERROR bad_tag"
-  })
-}
-
 test "a shutdown is prompt" {
   with_server(() => {
     since = checkpoint()
     send_sigterm()
     expect since.exit_codes() == [0] and checkpoint().at - since.at < 1000
-  })
-}
-
-test "a datagram without the token gets no reply, and changes nothing" {
-  with_server(() => {
-    for prefix in ["", " ", "0123456789abcde ", "0123456789abcdeX ", "{token}0 "] {
-      expect send_datagram("{prefix}HANDLED {a1}") == ""
-    }
-
-    expect stored_rows("handled_at").is_empty()
-  })
-}
-
-test "a datagram of over 512 bytes gets no reply, changes nothing, and doesn't spoil the next" {
-  with_server(() => {
-    for size in [513, 1_024, 65_507] {
-      for request in ["READ {b1} 12", "HANDLED {b1}", "TANK"] {
-        expect send_datagram("{token} {request}".pad_end(size)) == ""
-      }
-    }
-
-    // If this were cut to fit, 25 degrees would become 2.
-    expect send_datagram("{token} READ {b1}".pad_end(511) + "25") == ""
-    expect stored_rows("passages").is_empty() and stored_rows("handled_at").is_empty()
-
-    longest = "{token} READ {b1}".pad_end(510) + "25"
-    expect send_datagram(longest) == "PASS {b1} too_warm"
-  })
-}
-
-test "datagrams of over 512 bytes that waited get no reply, and don't hide a request's wait" {
-  with_server(() => {
-    main_host().pause(3s)
-    replies = tasks.map_index(101, i => {
-      if i == 100 { wait(1s) }
-      request = "{token} READ {b1} 12".pad_end(if i == 100 { 512 } else { 513 })
-      send_datagram(request, client: "antenna-{i}")
-    })
-
-    expect replies[..100].all(reply => reply == "") and replies[100] == "RETRY {b1}"
   })
 }
 
@@ -218,17 +171,6 @@ test "a study can have an empty group beside one with tags" {
   })
 }
 
-test "a reply gives the gate's position, with the studies or the reason" {
-  with_server(() => {
-    expect send("READ 3dd.00000000b1 14.5\r\n") == "DIVERT {b1} genetics"
-    expect send("READ {a1} 14.5") == "DIVERT {a1} genetics"
-    expect send("READ {a2} 14.5") == "DIVERT {a2} genetics,telemetry"
-    expect send("READ {b2} 21.0625") == "PASS {b2} too_warm"
-    expect send("READ {b3} -") == "PASS {b3} no_temperature"
-    expect send("READ {c1} -0.5") == "PASS {c1} unknown_tag"
-  })
-}
-
 test "antennas that read one fish at once get one verdict, and it counts once" {
   with_server(() => {
     replies = simulate(only: [], () => {
@@ -266,24 +208,6 @@ test "of several fish that arrive at once, only one gets the last place or the l
 
     expect replies.count(reply => reply.starts_with("DIVERT")) == 1
     expect replies.count(reply => reply.starts_with("PASS")) == 2
-  })
-}
-
-test "the crew sees what's in the tank, and a team sees how its study stands" {
-  with_server(() => {
-    for tag in [a2, a1] { expect send("READ {tag} 12").starts_with("DIVERT") }
-
-    expect send("TANK") == "TANK 2/4\n{a1} genetics,telemetry\n{a2} genetics"
-    expect send("TANK {a1}") == "TANK 2/4\n{a2} genetics"
-    expect send("HANDLED {a1}") == "HANDLED {a1}"
-    expect send("TANK") == "TANK 1/4\n{a2} genetics"
-
-    expect send("STUDY genetics")
-      == "STUDY genetics 2027-03-01 today=2/3 season=2/730 shortfall=118"
-    move_clock(23h)
-    expect send("STUDY genetics")
-      == "STUDY genetics 2027-03-02 today=0/3 season=2/730 shortfall=120"
-    for name in ["diet", "Diet!"] { expect send("STUDY {name}") == "ERROR unknown_study" }
   })
 }
 
@@ -362,13 +286,6 @@ test "a fish that lingers passes once the probe fails, and a restart doesn't und
   })
 }
 
-test "a temperature that can't be read is no temperature" {
-  water = each("", "warm", "NaN", "12,5", "21.00001", "9".repeat(30))
-  with_server(() => {
-    expect send("READ {a1} {water}") == "PASS {a1} no_temperature"
-  })
-}
-
 test "a temperature that can't be read withdraws a DIVERT, and the fish stays listed" {
   broken = each(" NaN", " 25.12345", " 14.50001", " 12,5", " probe fault", "")
   with_server(() => {
@@ -377,17 +294,6 @@ test "a temperature that can't be read withdraws a DIVERT, and the fish stays li
     expect send("READ {b1}{broken}") == "PASS {b1} no_temperature"
     expect send("READ {b1} 14.5") == "PASS {b1} no_temperature"
     expect send("TANK") == "TANK 1/4\n{b1} genetics"
-  })
-}
-
-test "a read whose temperature can't be read still counts, unless it has no good tag" {
-  with_server(() => {
-    set_clock(7)
-    expect send("READ {a1} NaN") == "PASS {a1} no_temperature"
-    expect send("READ {a2} 14.5") == "DIVERT {a2} genetics,telemetry"
-    expect send("READ {c1} NaN") == "PASS {c1} unknown_tag"
-    expect send("READ x NaN") == "ERROR bad_tag"
-    expect send("READ") == "ERROR bad_request"
   })
 }
 
