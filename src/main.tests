@@ -6,8 +6,8 @@ import tasks
 import server/scenarios {
   checkpoint, send_sigterm, set_disk_fault, start, start_command, wait, write_file,
 }
-import ./scenes/helpers { a1, b1, send, send_datagram, set_clock, token }
-import ./scenes/plans { TestPlan, example_plan, plan_with_run }
+import ./scenes/helpers { a1, b1, b2, b3, c1, send, send_datagram, set_clock, token }
+import ./scenes/plans { TestPlan, example_plan, plan_with_run, tags_json }
 
 with scenarios
 
@@ -67,6 +67,15 @@ test "with DATA_THERE, the server starts only on data that it has opened before"
       server.signal(:term)
       expect server.wait_for_exit(5s) == 0
     }
+  })
+}
+
+test "a second server on the same data exits with 3, and the first carries on" {
+  with_server(() => {
+    set_clock(7)
+    expect send("READ {b1} 14.5") == "DIVERT {b1} genetics"
+    expect launch(port: 8091).wait_for_exit(1m) == 3
+    expect send("TANK") == "TANK 1/4\n{b1} genetics"
   })
 }
 
@@ -134,6 +143,15 @@ test "the water limit can be 30" {
   })
 }
 
+test "the water limit can be below -2, and then no fish is diverted" {
+  with_server(example_plan().set("station.max_water_celsius", -3), () => {
+    set_clock(7)
+    expect send("READ {b1} -2") == "PASS {b1} too_warm"
+    expect send("READ {b2} -2.5") == "PASS {b2} no_temperature"
+    expect send("READ {b3} -3") == "PASS {b3} no_temperature"
+  })
+}
+
 test "the server won't start with a study that can never get a fish" {
   plan = plan_with_run().add("groups.late", "[]").set("studies.run.groups", each("[]", `["late"]`))
   expect_plan_is_refused(plan, "the study run")
@@ -146,6 +164,18 @@ test "a study can have an empty group beside one with tags" {
   with_server(plan, () => {
     set_clock(7)
     expect send("READ {b1} 14.5") == "DIVERT {b1} genetics,run"
+  })
+}
+
+test "a plan can have no studies, and a group can list a tag twice" {
+  plan = example_plan()
+    .set("studies", `{}`)
+    .set("groups.yakima-hatchery", tags_json([b1, b2, b3, b1.lower_ascii()]))
+  with_server(plan, () => {
+    set_clock(7)
+    expect send("READ {b1} 14.5") == "PASS {b1} not_wanted"
+    expect send("HANDLED {c1}") == "HANDLED {c1} unlisted"
+    expect send("READ {c1} 14.5") == "PASS {c1} recently_handled"
   })
 }
 

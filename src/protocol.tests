@@ -19,3 +19,8 @@ test "any other request is refused if it has an extra word, or isn't text" {
   expect parse("HANDLED {fish}\nHANDLED {fish}") fails :bad_request
   expect parse(concat(["READ {fish}", [0xff], " 2"])) fails :bad_request
 }
+
+test "a byte that isn't text makes a bad request, whatever else is wrong" {
+  start = each("READ x ", "READ x", "HANDLED x", "MISSED x", "TANK x", "STUDY x")
+  expect parse(concat([start, [0xff]])) fails :bad_request
+}

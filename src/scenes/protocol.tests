@@ -3,6 +3,7 @@ import tasks
 import server/scenarios { main_host, move_clock, stored_rows, wait }
 import ../main { with_server }
 import ./helpers { a1, a2, b1, b2, b3, c1, send, send_datagram, set_clock, token }
+import ./plans { example_plan, tags_json }
 
 with scenarios
 
@@ -14,6 +15,15 @@ test "a reply gives the gate's position, with the studies or the reason" {
     expect send("READ {b2} 21.0625") == "PASS {b2} too_warm"
     expect send("READ {b3} -") == "PASS {b3} no_temperature"
     expect send("READ {c1} -0.5") == "PASS {c1} unknown_tag"
+  })
+}
+
+test "a reply names its studies in the plan's order" {
+  with_server(example_plan().rename("genetics", "zoology"), () => {
+    set_clock(7)
+    expect send("READ {a1} 14.5") == "DIVERT {a1} zoology"
+    expect send("READ {a2} 14.5") == "DIVERT {a2} zoology,telemetry"
+    expect send("TANK") == "TANK 2/4\n{a1} zoology\n{a2} zoology,telemetry"
   })
 }
 
@@ -35,10 +45,55 @@ test "the crew sees what's in the tank, and a team sees how its study stands" {
   })
 }
 
+test "TANK lists 16 fish at a time in the order of their tags, and goes on after any tag" {
+  tags = List.filled_by(18, i => "3DD.00000000{10 + i}")
+  lines = tags.map(tag => "\n{tag} genetics")
+  plan = example_plan()
+    .set("station.tank_places", 20)
+    .set("studies.genetics.daily_quota", 20)
+    .set("studies.genetics.season_quota", 7_300)
+    .set("groups.yakima-hatchery", tags_json(tags + [b1, b2, b3]))
+  with_server(plan, () => {
+    set_clock(7)
+    for tag in reverse tags { expect send("READ {tag} 14.5") == "DIVERT {tag} genetics" }
+
+    expect send("TANK") == "TANK 18/20{lines[..16].join("")}"
+    expect send("TANK 3DD.0000000025") == "TANK 18/20{lines[16..].join("")}"
+    expect send("TANK 3DD.000000001f") == "TANK 18/20{lines[10..].join("")}"
+    expect send("TANK 3DD.0000000027") == "TANK 18/20"
+    expect send("TANK x") == "ERROR bad_tag"
+  })
+}
+
 test "a malformed request is told what's wrong" {
   with_server(() => {
     expect send("HANDLED") == "ERROR bad_request"
     expect send("HANDLED salmon") == "ERROR bad_tag"
+  })
+}
+
+test "a request in lower case, or with the wrong number of words, changes nothing" {
+  with_server(() => {
+    set_clock(7)
+    for request in ["read {b1} 14.5", "READ x", "STUDY", "STUDY genetics now", "TANK {b1} now"] {
+      expect send(request) == "ERROR bad_request"
+    }
+
+    expect send_datagram(token) == "ERROR bad_request"
+    expect send("STUDY Genetics") == "ERROR unknown_study"
+    expect send("TANK") == "TANK 0/4"
+  })
+}
+
+test "a temperature can be written in any usual way, and any blanks can part the words" {
+  with_server(() => {
+    set_clock(7)
+    for water in ["+14.5", "14.500000", ".5", "2.1e1"] {
+      expect send("READ {b1} {water}") == "DIVERT {b1} genetics"
+    }
+
+    expect send("READ\t{b1}  14.5") == "DIVERT {b1} genetics"
+    expect send("READ {b1} 2.5e1") == "PASS {b1} too_warm"
   })
 }
 

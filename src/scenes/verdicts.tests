@@ -10,7 +10,6 @@ with scenarios
 test "a PASS keeps its reason, whichever way the water goes" {
   with_server(() => {
     for water in ["25", "14.5"] { expect send("READ {a1} {water}") == "PASS {a1} too_warm" }
-
     for water in ["14.5", "25"] { expect send("READ {c1} {water}") == "PASS {c1} unknown_tag" }
   })
 }
