@@ -119,6 +119,8 @@ fn index_tags(groups: Map<Name, List<Text>>) -> Map<Tag, Name> {
 
 fn invalid(reason: LogLine) -> settings.Invalid { settings.invalid("--plan", reason) }
 
+pub fn Station.passage_gap(self) -> Duration { 1s * @passage_gap_seconds }
+
 // The offset is fixed, so every day is 24 hours long.
 pub fn Station.day_of(self, moment: Moment) -> time.Date {
   // Dates only cover the years 0 to 9999.

@@ -17,7 +17,7 @@ data Passage { verdict: Verdict, last_read: Moment }
 
 // A passage goes on for as long as its reads keep coming.
 fn Passage.includes(self, station: Station, arrived: Moment) -> Bool {
-  arrived - @last_read <= 1s * station.passage_gap_seconds
+  arrived - @last_read <= station.passage_gap()
 }
 
 // This is only for a fish that's listed, since all of its later passages are `recently_handled`.

@@ -1,8 +1,24 @@
-// How long each fish has been at the antennas. It's kept in memory, so that it includes the reads
-// that couldn't be saved.
+// When a fish arrived at the antennas.
 //
-// A request came at some time from `since` until now, and is given the benefit of that doubt: a
-// silence is measured up to `since`, and the next one from now.
+// A *passage* is saved in the state. It has the fish's verdict, and the time of its last saved
+// read. A *visit* is kept here, in memory. It has no verdict, but it follows all of the fish's
+// reads, including those that got RETRY and those that the socket lost. Both end after a silence
+// longer than the plan's gap. A request belongs to a passage if the fish's visit began within the
+// gap of that passage's last read, and so reads that weren't saved keep a passage going.
+//
+// A request has these times, from the earliest to the latest:
+//
+//   arrived  When the fish's visit began. With no visit under way, it's the same instant as `since`.
+//   since    The earliest that the request can have come, which backlog.stet works out.
+//   now      In this file, when the server received the request. In the state, when its turn to be
+//            saved came.
+//
+// A request came at some time from `since` until it was received, and is given the benefit of that
+// doubt: the silence before it is measured up to `since`, and the next one from its receipt.
+//
+// This file uses the monotonic clock, and the state uses the wall clock, which the operator may
+// set. `arrival` goes from one to the other, by taking the visit's length off the wall clock's
+// time.
 import ./plan { Plan }
 import ./tag { Tag }
 
@@ -16,34 +32,26 @@ pub type LatestVisits {
 
 pub fn LatestVisits.new() -> LatestVisits { LatestVisits {} }
 
-pub shared port Visits = LatestVisits { add_read, add_lost, length }
+pub shared port Visits = LatestVisits { add_read, add_lost, start }
 
-// When the silence before a request ended, counting lost reads.
-spec fn LatestVisits.silence_end(self, gap: Duration, since: MonotonicTime) -> MonotonicTime {
-  match @lost {
+// When the visit that a request belongs to began. Only a silence longer than the gap ends a visit,
+// and it always does. Lost datagrams break a silence, as reads do.
+spec fn LatestVisits.began(self, tag: Tag, gap: Duration, since: MonotonicTime) -> MonotonicTime {
+  silence_end = match @lost {
     some(lost) if since - lost.last_read <= gap => lost.first_read
     else => since
   }
-}
 
-// Returns how long ago the fish's visit began, or would have if this request were a read.
-pub fn LatestVisits.length(
-  self,
-  tag: Tag,
-  gap: Duration,
-  since: MonotonicTime,
-  now: MonotonicTime,
-) -> Duration {
-  spec end = @silence_end(gap, since)
-  claim match @by_tag.get(tag) {
-    some(visit) if end - visit.last_read <= gap => result == now - visit.first_read
-    else => result == now - end
+  match @by_tag.get(tag) {
+    some(visit) if silence_end - visit.last_read <= gap => visit.first_read
+    else => silence_end
   }
-
-  now - @start(tag, gap, since)
 }
 
-fn LatestVisits.start(self, tag: Tag, gap: Duration, since: MonotonicTime) -> MonotonicTime {
+// Returns when the fish's visit began, or would have if this request were a read.
+pub fn LatestVisits.start(self, tag: Tag, gap: Duration, since: MonotonicTime) -> MonotonicTime {
+  claim result == @began(tag, gap, since)
+
   visit_start(@by_tag.get(tag), gap, visit_start(@lost, gap, since))
 }
 
@@ -52,42 +60,41 @@ fn visit_start(latest: Visit?, gap: Duration, at: MonotonicTime) -> MonotonicTim
   if latest is some(visit) and at - visit.last_read <= gap { visit.first_read } else { at }
 }
 
-// Returns how long ago the visit began.
 pub fn LatestVisits.add_read(
   edit self,
   tag: Tag,
   gap: Duration,
   since: MonotonicTime,
   now: MonotonicTime,
-) -> Duration {
-  // Only a silence longer than the gap ends a visit, and it always does.
-  spec end = (old self).silence_end(gap, since)
-  claim match (old @by_tag).get(tag) {
-    some(visit) if end - visit.last_read <= gap => result == now - visit.first_read
-    else => result == now - end
-  }
-
-  claim @by_tag.get(tag) is some(visit)
-    and visit.last_read == now
-    and now - visit.first_read == result
+) {
+  claim @by_tag.get(tag) == Visit { first_read: (old self).began(tag, gap, since), last_read: now }
   claim every other: Tag {
     other == tag or @by_tag.get(other) == (old @by_tag).get(other)
   }
 
   claim @lost == old @lost
 
-  first_read = @start(tag, gap, since)
-  @by_tag[tag] = Visit { first_read, last_read: now }
-  now - first_read
+  @by_tag[tag] = Visit { first_read: @start(tag, gap, since), last_read: now }
 }
 
 pub fn LatestVisits.add_lost(edit self, gap: Duration, since: MonotonicTime, now: MonotonicTime) {
   @lost = Visit { first_read: visit_start(@lost, gap, since), last_read: now }
 }
 
-// Notes that any fish may have been read.
-pub fn note_lost_reads(plan: Plan, since: MonotonicTime) {
-  Visits.add_lost(1s * plan.station.passage_gap_seconds, since, Clock.monotonic())
+// Returns when the fish arrived. It notes nothing, so it doesn't keep a visit going.
+pub fn arrival(plan: Plan, tag: Tag, since: MonotonicTime) -> Moment {
+  claim before Visits.start(asked, gap, from) {
+    asked == tag and gap == 1s * plan.station.passage_gap_seconds and from == since
+  }
+
+  claim any Visits.start(_, _, _) returned began {
+    any Clock.monotonic() returned now {
+      any Clock.now() returned wall_time { result == wall_time - (now - began) }
+    }
+  }
+
+  began = Visits.start(tag, plan.station.passage_gap(), since)
+  Clock.now() - (Clock.monotonic() - began)
 }
 
 // Notes that the fish was read, and returns when it arrived.
@@ -99,32 +106,21 @@ pub fn note_read(plan: Plan, tag: Tag, is_listed: Bool, since: MonotonicTime) ->
       and Clock.monotonic() returned now
   }
 
+  claim before arrival(given, _, _) { identical(given, plan) }
   claim if plan.group_by_tag.has(tag) or is_listed {
-    any Visits.add_read(_, _, _, _) returned length {
-      any Clock.now() returned now { result == now - length }
-    }
+    Visits.add_read called and arrival(tag: tag, since: since) returned result
   } else {
     Clock.now() returned result
   }
 
   // Any other fish always passes, and has no place. Leaving it out limits the map's size.
   if not plan.group_by_tag.has(tag) and not is_listed { return Clock.now() }
-  Clock.now()
-    - Visits.add_read(tag, 1s * plan.station.passage_gap_seconds, since, Clock.monotonic())
+  arrived = arrival(plan, tag, since)
+  Visits.add_read(tag, plan.station.passage_gap(), since, Clock.monotonic())
+  arrived
 }
 
-// Returns what `note_read` would, but notes nothing, so it doesn't keep a visit going.
-pub fn arrival(plan: Plan, tag: Tag, since: MonotonicTime) -> Moment {
-  claim before Visits.length(asked, gap, from, now) {
-    asked == tag
-      and gap == 1s * plan.station.passage_gap_seconds
-      and from == since
-      and Clock.monotonic() returned now
-  }
-
-  claim any Visits.length(_, _, _, _) returned length {
-    any Clock.now() returned now { result == now - length }
-  }
-
-  Clock.now() - Visits.length(tag, 1s * plan.station.passage_gap_seconds, since, Clock.monotonic())
+// Notes that any fish may have been read.
+pub fn note_lost_reads(plan: Plan, since: MonotonicTime) {
+  Visits.add_lost(plan.station.passage_gap(), since, Clock.monotonic())
 }
