@@ -24,8 +24,10 @@ fn forget_old_passages(plan: Plan) {
     limit = kept + batch_size
     tags = database.state().old_passages(Clock.now(), limit)
 
-    // After a stall, reads may still be waiting to be received.
-    arrivals = Map.of(tags, tag => (copy tag, visits.arrival(plan, tag, Backlog.since())))
+    // After a stall, reads may still be waiting to be received. So each fish is given the arrival
+    // that such a read would have.
+    since = Backlog.waiting_since()
+    arrivals = Map.of(tags, tag => (copy tag, visits.arrival(plan, tag, since)))
     semaphore.with_permit(Turns, () => {
       database.change(rules.no_caller(), (state, tx) => state.forget_passages(arrivals, tx.now))
     })

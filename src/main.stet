@@ -11,7 +11,7 @@ import system
 import tasks
 import server/config
 import server/saved_state
-import ./backlog { Backlog, Looks }
+import ./backlog { Backlog, SocketBacklog }
 import ./cleanup
 import ./plan { Plan }
 import ./requests { Turns }
@@ -54,7 +54,7 @@ fn main() {
   _serving = serving.begin()
   with saved_state.Store = database.open(),
       Turns = semaphore.Semaphore.new(1),
-      Backlog = Looks(Clock.monotonic()),
+      Backlog = SocketBacklog(Clock.monotonic()),
       Visits = LatestVisits() {
     database.upkeep().run(() => {
       tasks.cancel_when(

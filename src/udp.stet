@@ -14,6 +14,8 @@ const time_to_finish = 5s
 // An idle server looks at its socket this often, so it knows this closely when a request came.
 const look_interval = 20ms
 
+// Datagrams of every size are received, and long ones are dropped afterwards. If the socket were
+// left to drop them, a run of them would pass for an empty queue.
 const max_datagram_size = 65_535
 
 // It came no earlier than `since`.
@@ -31,26 +33,36 @@ pub fn serve(socket: net.Socket, token: Token, plan: Plan) -> Bool {
 }
 
 fn next_datagram(socket: net.Socket, plan: Plan) -> tasks.Next<Datagram> {
-  // `receive_now` never waits, so a flood would otherwise hold up every other task.
+  // Taking a queued datagram never waits, so a flood would otherwise hold up every other task.
   if not tasks.yield_now() { return :done }
-  var bytes = List<u8>()
+
+  // One time serves both steps, so that a stall between them is noticed at the next look.
   looked_at = Clock.monotonic()
-  if looked_at - Backlog.since() > requests.max_wait and has_overflowed(socket) {
-    visits.note_lost_reads(plan, Backlog.since())
-  }
+  note_losses(socket, plan, looked_at)
+  next = receive(socket, looked_at)
+  if next is :ok(datagram) and datagram.bytes.size > max_request_size { :not_yet } else { next }
+}
 
-  // If this call were left to drop long datagrams, a run of them would pass for an empty queue.
-  found = Udp.receive_now(socket, edit bytes, max_datagram_size)
-  Backlog.add(looked_at, was_empty: found is :empty)
-  if found is :ok(size, sender) {
-    if size > max_request_size { return :not_yet }
-    return :ok(Datagram { sender, bytes, since: Backlog.since() })
-  }
+// Takes the first datagram in the queue, or if that's empty, waits for one until the next look.
+fn receive(socket: net.Socket, looked_at: MonotonicTime) -> tasks.Next<Datagram> {
+  var bytes = List<u8>()
+  queued = Udp.receive_now(socket, edit bytes, max_datagram_size)
+  Backlog.note_look(looked_at, was_empty: queued is :empty)
+  since = Backlog.waiting_since()
+  if queued is :ok(_, sender) { return :ok(Datagram { sender, bytes, since }) }
 
-  match tasks.limit_waits(look_interval, () => Udp.receive(socket, edit bytes, max_request_size)) {
-    :ok(_, sender) => :ok(Datagram { sender, bytes, since: Backlog.since() })
+  match tasks.limit_waits(look_interval, () => Udp.receive(socket, edit bytes, max_datagram_size)) {
+    :ok(_, sender) => :ok(Datagram { sender, bytes, since })
     :refused | :timed_out => :not_yet
     :closed | :canceled | :malformed => :done
+  }
+}
+
+// If a stall has filled the socket, the datagrams that it lost may have been any fish's reads.
+fn note_losses(socket: net.Socket, plan: Plan, looked_at: MonotonicTime) {
+  since = Backlog.waiting_since()
+  if looked_at - since > requests.max_wait and has_overflowed(socket) {
+    visits.note_lost_reads(plan, since)
   }
 }
 
