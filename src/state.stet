@@ -12,12 +12,23 @@ import ./verdict { Reason, Verdict }
 // No river is colder, but a broken probe can say that it is.
 const coldest_water: Celsius = -2
 
-// One fish's way past the antennas, which may read it many times.
+// One fish's way past the antennas, which may read it many times. visits.stet says how it differs
+// from a visit, and what `arrived` and `now` are.
 data Passage { verdict: Verdict, last_read: Moment }
 
+// How long the fish went unread before it arrived. If the clock was set back while its request
+// waited, `arrived` can be later than `now`. The earlier time is taken, so that the change can't
+// end the passage.
+fn Passage.silence(self, arrived: Moment, now: Moment) -> Duration {
+  min(arrived, now) - @last_read
+}
+
+// The same choice of time, for claims.
+spec fn silence_end(arrived: Moment, now: Moment) -> Moment { min(arrived, now) }
+
 // A passage goes on for as long as its reads keep coming.
-fn Passage.includes(self, station: Station, arrived: Moment) -> Bool {
-  arrived - @last_read <= station.passage_gap()
+fn Passage.includes(self, station: Station, arrived: Moment, now: Moment) -> Bool {
+  @silence(arrived, now) <= station.passage_gap()
 }
 
 // This is only for a fish that's listed, since all of its later passages are `recently_handled`.
@@ -193,7 +204,7 @@ spec fn State.reason_to_pass(self, plan: Plan, read: Read, now: Moment) -> Reaso
 pub fn State.answer(edit self, plan: Plan, read: Read, arrived: Moment, now: Moment) -> Verdict {
   spec before = old self
   spec station = plan.station
-  spec is_repeat = before.is_repeat(station, read.tag, min(arrived, now))
+  spec is_repeat = before.is_repeat(station, read.tag, silence_end(arrived, now))
 
   // **Repeats.** Every read is remembered, and one that follows soon enough counts for nothing.
   claim @passages.row(read.tag) == Passage {
@@ -337,7 +348,7 @@ pub fn State.answer(edit self, plan: Plan, read: Read, arrived: Moment, now: Mom
     }
   }
 
-  verdict = @ongoing_verdict(plan.station, read, min(arrived, now)) else @judge(plan, read, now)
+  verdict = @ongoing_verdict(plan.station, read, arrived, now) else @judge(plan, read, now)
 
   // A clock that was set back mustn't end the passage early.
   last_read = max(now, @passages.get(read.tag)?.last_read else now)
@@ -345,9 +356,15 @@ pub fn State.answer(edit self, plan: Plan, read: Read, arrived: Moment, now: Mom
   verdict
 }
 
-fn State.ongoing_verdict(self, station: Station, read: Read, arrived: Moment) -> Verdict? {
+fn State.ongoing_verdict(
+  self,
+  station: Station,
+  read: Read,
+  arrived: Moment,
+  now: Moment,
+) -> Verdict? {
   passage = try @passages.get(read.tag)
-  if not passage.includes(station, arrived) { return none }
+  if not passage.includes(station, arrived, now) { return none }
 
   // The fish may already be through the gate, so it keeps its place and its studies their credit.
   if passage.verdict is :divert(_) and water_hazard(station, read.water) is some(reason) {
@@ -465,7 +482,8 @@ pub fn State.mark_missed(
   claim result
     == (before.tank.row(tag) is not none
       and before.credited_on.row(tag) is not none
-      and not (before.was_just_diverted(tag) and before.is_repeat(station, tag, min(arrived, now))))
+      and not (before.was_just_diverted(tag)
+        and before.is_repeat(station, tag, silence_end(arrived, now))))
 
   claim if not result { identical(self, before) }
 
@@ -480,7 +498,7 @@ pub fn State.mark_missed(
   }
 
   // A passage that's still going is left as it was, so it can't count twice.
-  claim if before.is_repeat(station, tag, min(arrived, now)) {
+  claim if before.is_repeat(station, tag, silence_end(arrived, now)) {
     identical(@passages, before.passages)
   }
 
@@ -495,7 +513,7 @@ pub fn State.mark_missed(
   day = @credited_on.get(tag) else return false
   if @passages.get(tag) is some(passage) {
     // The fish may be on its way in, so it still needs its place and its studies.
-    if passage.began_with_divert() and passage.includes(station, min(arrived, now)) { return false }
+    if passage.began_with_divert() and passage.includes(station, arrived, now) { return false }
 
     // A longer gap, or a clock that's set back, mustn't revive the DIVERT.
     if passage.verdict is :divert(_) { @passages.remove(tag) }
@@ -535,7 +553,7 @@ pub fn State.forget_passages(edit self, arrivals: Map<Tag, Moment>, now: Moment)
 
   // Each passage is left just as it was, or else was over and is gone.
   claim every tag: Tag {
-    if arrivals.get(tag) is some(arrived) and (old self).is_over(tag, min(arrived, now)) {
+    if arrivals.get(tag) is some(arrived) and (old self).is_over(tag, silence_end(arrived, now)) {
       @passages.row(tag) is none
     } else {
       @passages.row(tag) == (old @passages).row(tag)
@@ -544,12 +562,12 @@ pub fn State.forget_passages(edit self, arrivals: Map<Tag, Moment>, now: Moment)
 
   // No plan would have taken such a read as a repeat of a passage that's gone.
   claim every station: Station, tag: Tag {
-    arrived = min(arrivals.get(tag) else now, now)
+    arrived = silence_end(arrivals.get(tag) else now, now)
     if (old self).is_repeat(station, tag, arrived) { @is_repeat(station, tag, arrived) }
   }
 
   for tag, arrived in arrivals {
     passage = @passages.get(tag) else continue
-    if min(arrived, now) - passage.last_read > 1s * max_gap_seconds { @passages.remove(tag) }
+    if passage.silence(arrived, now) > 1s * max_gap_seconds { @passages.remove(tag) }
   }
 }
