@@ -31,8 +31,9 @@ fn Passage.includes(self, station: Station, arrived: Moment, now: Moment) -> Boo
   @silence(arrived, now) <= station.passage_gap()
 }
 
-// This is only for a fish that's listed, since all of its later passages are `recently_handled`.
-fn Passage.began_with_divert(self) -> Bool {
+// For a fish that's listed, this picks out the passage that diverted it, since all of its later
+// ones are `recently_handled`.
+fn Passage.is_divert_or_withdrawal(self) -> Bool {
   @verdict is :divert(_) | :pass(:too_warm | :no_temperature)
 }
 
@@ -68,7 +69,7 @@ pub State is saved_state.Stored {
     leaves_to_rest = after.tank.all_changes(before.tank, (tag, _, studies) => {
       studies is not none
         or (after.handled_at.get(tag) is some(then) and then >= now and not after.passages.has(tag))
-        or after.has_taken_back(before, tag)
+        or after.has_cleared_as_missed(before, tag)
     })
 
     kept_leaves_to_rest = tx.keeps_rule(
@@ -82,7 +83,7 @@ pub State is saved_state.Stored {
       passage = before.passages.get(tag) else return true
       studies is not none
         or (after.handled_at.get(tag) is some(then) and then >= now)
-        or not passage.began_with_divert()
+        or not passage.is_divert_or_withdrawal()
         or now - passage.last_read > 1s
     })
 
@@ -96,7 +97,9 @@ pub State is saved_state.Stored {
       passage is not none
         or (was is some(ended) and now - ended.last_read > 1s * max_gap_seconds)
         or (after.handled_at.get(tag) is some(then) and then >= now)
-        or (was is some(ended) and now - ended.last_read > 1s and after.has_taken_back(before, tag))
+        or (was is some(ended)
+          and now - ended.last_read > 1s
+          and after.has_cleared_as_missed(before, tag))
     })
 
     kept_passages_last = tx.keeps_rule(
@@ -130,13 +133,13 @@ pub State is saved_state.Stored {
     // This one is only proved, since testing it would read two rows a study for each verdict.
     if not tx.skips_proof {
       proved require after.tallies.keeps_counts_of(before.tallies)
-        or any tag: Tag { after.has_taken_back_only(before, tag) }
+        or any tag: Tag { after.has_lost_exactly_the_credit_of(before, tag) }
     }
   }
 }
 
 // Whether the fish has left the list, each of its studies has lost it, and it has no DIVERT.
-fn State.has_taken_back(self, before: State, tag: Tag) -> Bool {
+fn State.has_cleared_as_missed(self, before: State, tag: Tag) -> Bool {
   studies = before.tank.get(tag) else return false
   day = before.credited_on.get(tag) else return false
   not @tank.has(tag)
@@ -145,7 +148,7 @@ fn State.has_taken_back(self, before: State, tag: Tag) -> Bool {
 }
 
 // Whether the fish has left the list, and the counts have lost exactly the credit that it gave.
-spec fn State.has_taken_back_only(self, before: State, tag: Tag) -> Bool {
+spec fn State.has_lost_exactly_the_credit_of(self, before: State, tag: Tag) -> Bool {
   before.tank.row(tag) is some(studies)
     and before.credited_on.row(tag) is some(day)
     and @tank.row(tag) is none
@@ -162,12 +165,12 @@ spec fn State.is_repeat(self, station: Station, tag: Tag, arrived: Moment) -> Bo
 
 // Whether the fish is listed, and its latest passage is the one that diverted it. `answer` claims
 // that this is what these verdicts mean.
-spec fn State.was_just_diverted(self, tag: Tag) -> Bool {
+spec fn State.is_listed_by_latest_passage(self, tag: Tag) -> Bool {
   @tank.row(tag) is not none
     and @passages.row(tag)?.verdict is some(:divert(_) | :pass(:too_warm | :no_temperature))
 }
 
-spec fn State.is_resting(self, station: Station, tag: Tag, now: Moment) -> Bool {
+spec fn State.is_resting_or_listed(self, station: Station, tag: Tag, now: Moment) -> Bool {
   @tank.row(tag) is not none
     or (@handled_at.row(tag) is some(then) and now - then < 1h * station.rest_hours)
 }
@@ -188,7 +191,7 @@ spec fn Read.reason_to_pass(self, station: Station) -> Reason? {
 // README.md's table of the reasons for a new passage to pass. It's none if the fish is diverted.
 spec fn State.reason_to_pass(self, plan: Plan, read: Read, now: Moment) -> Reason? {
   station = plan.station
-  if @is_resting(station, read.tag, now) { return :recently_handled }
+  if @is_resting_or_listed(station, read.tag, now) { return :recently_handled }
   group = plan.group_by_tag.get(read.tag) else return :unknown_tag
   if read.reason_to_pass(station) is some(reason) { return reason }
   if @tank.size() >= station.tank_places { return :tank_full }
@@ -226,8 +229,8 @@ pub fn State.answer(edit self, plan: Plan, read: Read, arrived: Moment, now: Mom
   }
 
   // The passage that diverts a fish is known as such to its end, withdrawn or not, and no other is.
-  claim @was_just_diverted(read.tag)
-    == if is_repeat { before.was_just_diverted(read.tag) } else { result is :divert(_) }
+  claim @is_listed_by_latest_passage(read.tag)
+    == if is_repeat { before.is_listed_by_latest_passage(read.tag) } else { result is :divert(_) }
 
   // Whatever the clock says, no read brings the end of a passage forward.
   claim every tag: Tag, moment: Moment {
@@ -242,9 +245,9 @@ pub fn State.answer(edit self, plan: Plan, read: Read, arrived: Moment, now: Mom
   // No plan can make it safe above 30 °C.
   claim if result is :divert(_) { read.water is some(celsius) and celsius <= 30 }
 
-  // No passage is diverted if its fish is resting, or would have no place.
+  // No passage is diverted if its fish is resting or listed, or would have no place.
   claim if not is_repeat and result is :divert(_) {
-    not before.is_resting(station, read.tag, now)
+    not before.is_resting_or_listed(station, read.tag, now)
       and @tank.size() == before.tank.size() + 1
       and @tank.size() <= station.tank_places
   }
@@ -306,8 +309,8 @@ pub fn State.answer(edit self, plan: Plan, read: Read, arrived: Moment, now: Mom
   }
 
   // **Intervals.** A study's interval starts again with each fish that it takes. Any other fish
-  // that it follows counts once, whatever the verdict, unless it's resting.
-  spec is_counted = not is_repeat and not before.is_resting(station, read.tag, now)
+  // that it follows counts once, whatever the verdict, unless it's resting or listed.
+  spec is_counted = not is_repeat and not before.is_resting_or_listed(station, read.tag, now)
   claim every name: Name {
     @tallies.skipped(name)
       == if is_counted and result.credits(name) {
@@ -331,7 +334,7 @@ pub fn State.answer(edit self, plan: Plan, read: Read, arrived: Moment, now: Mom
   claim every name: Name {
     if not is_repeat
         and before.is_due(plan, name, read.tag, now)
-        and not before.is_resting(station, read.tag, now)
+        and not before.is_resting_or_listed(station, read.tag, now)
         and read.water is some(celsius)
         and -2 <= celsius <= station.max_water_celsius
         and 2 * before.tank.size() < station.tank_places {
@@ -417,7 +420,7 @@ fn water_hazard(station: Station, water: Celsius?) -> Reason? {
 }
 
 // A new plan can leave the tank with more fish than places.
-pub fn State.room(self, station: Station) -> Places { max(station.tank_places - @tank.size(), 0) }
+fn State.room(self, station: Station) -> Places { max(station.tank_places - @tank.size(), 0) }
 
 // Records that someone has handled this fish and put it back in the river. Returns whether it was
 // listed in the tank.
@@ -436,7 +439,7 @@ pub fn State.mark_handled(edit self, tag: Tag, now: Moment) -> Bool {
   claim every station: Station, moment: Moment {
     if (old @passages).row(tag) is some(passage)
         and moment - passage.last_read < 1h * station.rest_hours {
-      @is_resting(station, tag, moment)
+      @is_resting_or_listed(station, tag, moment)
     }
   }
 
@@ -465,7 +468,7 @@ fn State.rest_start(self, tag: Tag, now: Moment) -> Moment {
 }
 
 // Whether a read of a fish that arrived at this time would repeat a DIVERT, in safe water.
-spec fn State.is_being_diverted(self, station: Station, tag: Tag, arrived: Moment) -> Bool {
+spec fn State.would_repeat_a_divert(self, station: Station, tag: Tag, arrived: Moment) -> Bool {
   @is_repeat(station, tag, arrived) and @passages.row(tag)?.verdict is some(:divert(_))
 }
 
@@ -482,19 +485,19 @@ pub fn State.mark_missed(
   claim result
     == (before.tank.row(tag) is not none
       and before.credited_on.row(tag) is not none
-      and not (before.was_just_diverted(tag)
+      and not (before.is_listed_by_latest_passage(tag)
         and before.is_repeat(station, tag, silence_end(arrived, now))))
 
   claim if not result { identical(self, before) }
 
   // The fish is no longer listed, so the same report would now be refused.
   claim if result {
-    @has_taken_back_only(before, tag) and @credited_on.row(tag) is none
+    @has_lost_exactly_the_credit_of(before, tag) and @credited_on.row(tag) is none
   }
 
   // Under no plan or clock can the old verdict send the fish to a tank that has no place for it.
   claim every any_station: Station, moment: Moment {
-    if result { not @is_being_diverted(any_station, tag, moment) }
+    if result { not @would_repeat_a_divert(any_station, tag, moment) }
   }
 
   // A passage that's still going is left as it was, so it can't count twice.
@@ -513,7 +516,9 @@ pub fn State.mark_missed(
   day = @credited_on.get(tag) else return false
   if @passages.get(tag) is some(passage) {
     // The fish may be on its way in, so it still needs its place and its studies.
-    if passage.began_with_divert() and passage.includes(station, arrived, now) { return false }
+    if passage.is_divert_or_withdrawal() and passage.includes(station, arrived, now) {
+      return false
+    }
 
     // A longer gap, or a clock that's set back, mustn't revive the DIVERT.
     if passage.verdict is :divert(_) { @passages.remove(tag) }
