@@ -1,4 +1,6 @@
 // What the station remembers, and how each request changes it.
+part state/rules
+
 import time
 import server/saved_state
 import server/store
@@ -61,99 +63,6 @@ pub State is store.Tables
 pub fn State.new() -> State { State {} }
 
 pub const database = saved_state.Database<State>.new()
-
-pub State is saved_state.Stored {
-  // This runs after every change, and nothing is saved if a rule is broken.
-  fn rules(before: State, after: State, edit tx: saved_state.Tx) {
-    now: Moment = tx.now
-    leaves_to_rest = after.tank.all_changes(before.tank, (tag, _, studies) => {
-      studies is not none
-        or (after.handled_at.get(tag) is some(then) and then >= now and not after.passages.has(tag))
-        or after.has_cleared_as_missed(before, tag)
-    })
-
-    kept_leaves_to_rest = tx.keeps_rule(
-      "a fish that leaves the tank begins its rest and ends its passage, or its credit is taken back",
-      leaves_to_rest,
-    )
-    proved require kept_leaves_to_rest
-
-    // The store doesn't know the plan, so the next three rules allow for the shortest possible gap.
-    places_last = after.tank.all_changes(before.tank, (tag, _, studies) => {
-      passage = before.passages.get(tag) else return true
-      studies is not none
-        or (after.handled_at.get(tag) is some(then) and then >= now)
-        or not passage.is_divert_or_withdrawal()
-        or now - passage.last_read > 1s
-    })
-
-    kept_places_last = tx.keeps_rule(
-      "only handling frees a fish's place during the passage in which it was diverted",
-      places_last,
-    )
-    proved require kept_places_last
-
-    passages_last = after.passages.all_changes(before.passages, (tag, was, passage) => {
-      passage is not none
-        or (was is some(ended) and now - ended.last_read > 1s * max_gap_seconds)
-        or (after.handled_at.get(tag) is some(then) and then >= now)
-        or (was is some(ended)
-          and now - ended.last_read > 1s
-          and after.has_cleared_as_missed(before, tag))
-    })
-
-    kept_passages_last = tx.keeps_rule(
-      "a passage is forgotten only once it's over, or its fish is handled",
-      passages_last,
-    )
-    proved require kept_passages_last
-
-    verdicts_stand = after.passages.all_changes(before.passages, (_, was, passage) => {
-      (some(earlier), some(later)) = (was, passage) else return true
-      is_withdrawn =
-        earlier.verdict is :divert(_) and later.verdict is :pass(:too_warm | :no_temperature)
-      later.last_read == max(earlier.last_read, now)
-        and (later.verdict == earlier.verdict or is_withdrawn or now - earlier.last_read > 1s)
-    })
-
-    kept_verdicts_stand = tx.keeps_rule(
-      "a passage's time never goes back, and its verdict changes only to pass for the water",
-      verdicts_stand,
-    )
-    proved require kept_verdicts_stand
-
-    rests_last = after.handled_at.all_changes(before.handled_at, (tag, was, handled) => {
-      last_read = before.passages.get(tag)?.last_read else now
-      handled == max(now, max(was else now, last_read))
-    })
-
-    kept_rests_last = tx.keeps_rule("a handling is never forgotten or backdated", rests_last)
-    proved require kept_rests_last
-
-    // This one is only proved, since testing it would read two rows a study for each verdict.
-    if not tx.skips_proof {
-      proved require after.tallies.keeps_counts_of(before.tallies)
-        or any tag: Tag { after.has_lost_exactly_the_credit_of(before, tag) }
-    }
-  }
-}
-
-// Whether the fish has left the list, each of its studies has lost it, and it has no DIVERT.
-fn State.has_cleared_as_missed(self, before: State, tag: Tag) -> Bool {
-  studies = before.tank.get(tag) else return false
-  day = before.credited_on.get(tag) else return false
-  not @tank.has(tag)
-    and studies.all(name => @tallies.has_lost_a_fish(before.tallies, name, day))
-    and @passages.get(tag)?.verdict is not some(:divert(_))
-}
-
-// Whether the fish has left the list, and the counts have lost exactly the credit that it gave.
-spec fn State.has_lost_exactly_the_credit_of(self, before: State, tag: Tag) -> Bool {
-  before.tank.row(tag) is some(studies)
-    and before.credited_on.row(tag) is some(day)
-    and @tank.row(tag) is none
-    and @tallies.lacks_one_fish_of(before.tallies, studies, day)
-}
 
 // An antenna's read of a tag. `water` is none if the controller has no temperature.
 pub data Read { tag: Tag, water: Celsius? }
