@@ -53,25 +53,29 @@ pub fn parse(line: [u8]) -> Request fails Mistake {
     if spells_missed(line, tag) { succeeds and result == :missed(tag) }
   }
 
-  // An ERROR has no tag, so it would leave the fish's DIVERT standing when the probe fails.
   words = line.words().list()
-  if words is ["READ", word, ..] and word.utf8() is some(code) and parse_tag(code) is some(tag) {
-    return :read(Read { tag, water: if words is [_, _, water] { read_water(water) } else { none } })
-  }
+  match words {
+    ["READ", word, ..] => {
+      // With a good tag, it's a read whatever follows. An ERROR has no tag, so it would leave the
+      // fish's DIVERT standing when the probe fails.
+      tag = read_tag(word) else {
+        is_only_mistake = words.size == 3 and line.utf8() is not none
+        fail if is_only_mistake { :bad_tag } else { :bad_request }
+      }
 
-  text = line.utf8() else fail :bad_request
-  match text.words().list() {
-    ["READ", _, _] => fail :bad_tag
-    ["HANDLED", tag] => :handled(read_tag(tag))
-    ["MISSED", tag] => :missed(read_tag(tag))
+      :read(Read { tag, water: if words is [_, _, water] { read_water(water) } else { none } })
+    }
+    _ if line.utf8() is none => fail :bad_request
+    ["HANDLED", tag] => :handled(read_tag(tag) else fail :bad_tag)
+    ["MISSED", tag] => :missed(read_tag(tag) else fail :bad_tag)
     ["TANK"] => :tank(none)
-    ["TANK", after] => :tank(read_tag(after))
-    ["STUDY", name] => :study(Name.of(name) else fail :unknown_study)
+    ["TANK", after] => :tank(some(read_tag(after) else fail :bad_tag))
+    ["STUDY", name] => :study(Name.of(name.utf8_lossy()) else fail :unknown_study)
     else => fail :bad_request
   }
 }
 
-fn read_tag(word: Str) -> Tag fails Mistake { parse_tag(word) else fail :bad_tag }
+fn read_tag(word: [u8]) -> Tag? { parse_tag(try word.utf8()) }
 
 fn read_water(word: [u8]) -> Celsius? { Celsius.read(try word.utf8()) }
 
