@@ -5,7 +5,7 @@ import server/rules
 import server/saved_state
 import ./plan { Plan }
 import ./protocol
-import ./reports
+import ./queries
 import ./state { Read, State, database }
 import ./tag { Tag }
 import ./visits
@@ -104,8 +104,8 @@ pub fn respond(plan: Plan, line: [u8], since: MonotonicTime) -> Text {
         }
       })
     }
-    :tank(after) => reports.tank(database.state(), plan, after)
-    :study(name) => reports.study(database.state(), plan, name, Clock.now())
+    :tank(after) => queries.tank(database.state(), plan, after)
+    :study(name) => queries.study(database.state(), plan, name, Clock.now())
       else protocol.error_line(:unknown_study)
   }
 }
