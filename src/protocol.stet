@@ -1,5 +1,6 @@
 // The text of requests and replies. README.md describes the protocol.
-import ./plan { Celsius, Name }
+import ./plan { Celsius, Name, Places }
+import ./sampling { Standing }
 import ./state { Read }
 import ./tag { Tag, parse_tag, spells_tag }
 import ./verdict { Verdict }
@@ -112,6 +113,32 @@ pub fn verdict_line(tag: Tag, verdict: Verdict) -> Text {
       "DIVERT {tag} {studies.join(",")}"
     }
   }
+}
+
+pub fn handled_line(tag: Tag, was_listed: Bool) -> Text {
+  if was_listed { "HANDLED {tag}" } else { "HANDLED {tag} unlisted" }
+}
+
+pub fn missed_line(tag: Tag, was_accepted: Bool) -> Text {
+  if was_accepted { "MISSED {tag}" } else { "REFUSED {tag}" }
+}
+
+pub fn retry_line(tag: Tag) -> Text { "RETRY {tag}" }
+
+// The reply to TANK is this line, and then one for each fish on the page.
+pub fn tank_line(listed: Int, places: Places) -> Text { "TANK {listed}/{places}" }
+
+pub fn add_fish_line(edit reply: Text, tag: Tag, studies: [Name]) {
+  reply.add("\n{tag} {studies.join(",")}")
+}
+
+pub fn study_line(standing: Standing) -> Text {
+  study = standing.study
+  today = "{standing.taken_today}/{study.daily_quota}"
+  season = "{standing.taken_in_season}/{study.season_quota}"
+  shortfall = standing.shortfall()
+  ready = if study.hours is some(hours) { " ready={standing.ready(hours)}" } else { "" }
+  "STUDY {standing.name} {standing.day} today={today} season={season} shortfall={shortfall}{ready}"
 }
 
 pub fn error_line(mistake: Mistake) -> Text { "ERROR {mistake.name}" }

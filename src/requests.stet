@@ -92,21 +92,16 @@ pub fn respond(plan: Plan, line: [u8], since: MonotonicTime) -> Text {
       })
     }
     :handled(tag) => save(tag, since, (state, now) => {
-      if state.mark_handled(tag, now) { "HANDLED {tag}" } else { "HANDLED {tag} unlisted" }
+      protocol.handled_line(tag, was_listed: state.mark_handled(tag, now))
     })
     :missed(tag) => {
       arrived = visits.arrival(plan, tag, since)
       save(tag, since, (state, now) => {
-        if state.mark_missed(plan.station, tag, arrived, now) {
-          "MISSED {tag}"
-        } else {
-          "REFUSED {tag}"
-        }
+        protocol.missed_line(tag, was_accepted: state.mark_missed(plan.station, tag, arrived, now))
       })
     }
     :tank(after) => queries.tank(database.state(), plan, after)
     :study(name) => queries.study(database.state(), plan, name, Clock.now())
-      else protocol.error_line(:unknown_study)
   }
 }
 
@@ -121,7 +116,7 @@ fn save(tag: Tag, since: MonotonicTime, change: pure fn(edit State, Moment) -> T
     })
   }) catch e {
     Log.line("can't save a change for {tag}: {e}")
-    "RETRY {tag}"
+    protocol.retry_line(tag)
   }
 }
 
