@@ -1,25 +1,31 @@
 // How many fish a study should have had by now.
 import time
-import ./plan { Percent, Quota, Study, Timing }
+import ./plan { Percent, Quota, Study, earliest_day, latest_day }
 
-// A season can begin on the first day of the year 0.
-const day_before_any_season = -719_529
+// The percent of the run that has passed by the end of a day. It's like the plan's Point, but has
+// the day's number, since the day before a season may be too early to have a date.
+data RunPoint { day: Int where earliest_day - 1 <= it <= latest_day, percent: Percent }
 
-// A day's number, and the percent of the run that has passed by its end. Point 0 is the day before
-// the season, then come those of `timing`, and the last is the season's last day.
-spec fn run_point(study: Study, index: Int) -> (Int, Int) {
-  if index <= 0 { return (study.first_day.day_number() - 1, 0) }
-  point = study.timing.get(index - 1) else return (study.last_day.day_number(), 100)
-  (point.day.day_number(), point.percent)
+// Point 0 is the day before the season, then come those of `timing`, and the last is the season's
+// last day.
+spec fn run_point(study: Study, index: Int) -> RunPoint {
+  if index <= 0 {
+    return RunPoint { day: study.first_day.day_number() - 1, percent: 0 }
+  }
+
+  match study.timing.get(index - 1) {
+    some(point) => RunPoint { day: point.day.day_number(), percent: point.percent }
+    none => RunPoint { day: study.last_day.day_number(), percent: 100 }
+  }
 }
 
 // Whether this many fish are the quota's share, rounded up, on a day between two points. The run
 // rises by the same amount each day from one to the other.
-spec fn is_share(fish: Int, quota: Int, day: Int, from: (Int, Int), to: (Int, Int)) -> Bool {
+spec fn is_share(fish: Int, quota: Int, day: Int, from: RunPoint, to: RunPoint) -> Bool {
   opaque
-  ((start, low), (end, high)) = (from, to)
-  whole = 100 * (end - start)
-  (fish - 1) * whole < quota * (low * (end - day) + high * (day - start)) <= fish * whole
+  whole = 100 * (to.day - from.day)
+  part = from.percent * (to.day - day) + to.percent * (day - from.day)
+  (fish - 1) * whole < quota * part <= fish * whole
 }
 
 // How many fish the study should have by the end of the day. It's rounded up, so that a small study
@@ -31,7 +37,7 @@ pub fn target(study: Study, day: time.Date) -> Quota {
   claim if tonight < study.first_day.day_number() { result == 0 }
   claim if tonight >= study.last_day.day_number() { result == quota }
   claim every i in 0..study.timing.size + 1 {
-    if run_point(study, i).0 < tonight <= run_point(study, i + 1).0 {
+    if run_point(study, i).day < tonight <= run_point(study, i + 1).day {
       is_share(result, quota, tonight, run_point(study, i), run_point(study, i + 1))
     }
   }
@@ -63,33 +69,28 @@ pub fn target(study: Study, day: time.Date) -> Quota {
 
   next = study.timing.partition_point(point => point.day < day)
   from = match study.timing.get(next - 1) {
-    some(point) => (point.day.day_number(), point.percent)
-    none => (study.first_day.day_number() - 1, 0)
+    some(point) => RunPoint { day: point.day.day_number(), percent: point.percent }
+    none => RunPoint { day: study.first_day.day_number() - 1, percent: 0 }
   }
 
   to = match study.timing.get(next) {
-    some(point) => (point.day.day_number(), point.percent)
-    none => (study.last_day.day_number(), 100)
+    some(point) => RunPoint { day: point.day.day_number(), percent: point.percent }
+    none => RunPoint { day: study.last_day.day_number(), percent: 100 }
   }
 
   share_between(study.season_quota, day.day_number(), from, to)
 }
 
-fn share_between(
-  quota: Quota,
-  day: time.DayNumber,
-  from: (Int, Percent),
-  to: (time.DayNumber, Percent),
-) -> Quota {
-  require day_before_any_season <= from.0 < day <= to.0, from.1 <= to.1
+fn share_between(quota: Quota, day: time.DayNumber, from: RunPoint, to: RunPoint) -> Quota {
+  require from.day < day <= to.day, from.percent <= to.percent
   claim is_share(result, quota, day, from, to)
-  claim quota * from.1 <= 100 * result and 100 * (result - 1) < quota * to.1
-  claim if day == to.0 { quota * to.1 <= 100 * result }
-  claim if from.1 == 0 and to.1 == 100 {
-    result == (quota * (day - from.0)).ceil_div(to.0 - from.0)
+  claim quota * from.percent <= 100 * result and 100 * (result - 1) < quota * to.percent
+  claim if day == to.day { quota * to.percent <= 100 * result }
+  claim if from.percent == 0 and to.percent == 100 {
+    result == (quota * (day - from.day)).ceil_div(to.day - from.day)
   }
 
-  ((start, low), (end, high)) = (from, to)
-  (days_so_far, days) = (day - start, end - start)
-  (quota * (low * days + (high - low) * days_so_far)).ceil_div(100 * days)
+  (days_so_far, days) = (day - from.day, to.day - from.day)
+  rise = to.percent - from.percent
+  (quota * (from.percent * days + rise * days_so_far)).ceil_div(100 * days)
 }

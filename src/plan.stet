@@ -11,6 +11,10 @@ pub const max_name_size = 32
 
 pub const max_gap_seconds = 3_600
 
+// Dates only cover the years 0 to 9999. These are the numbers of their first and last days.
+pub const earliest_day = -719_528
+pub const latest_day = 2_932_896
+
 pub type Name = Text where is_name(it), "must be 1 to 32 lower-case letters, digits or hyphens"
 pub type Quota = Int where 0 <= it <= 1_000_000
 pub type Interval = Int where 1 <= it <= 1_000_000
@@ -40,7 +44,7 @@ pub data Station {
 // How much of the run should have passed by the end of a day.
 pub data Point { day: time.Date, percent: Percent }
 
-pub type Timing = List<Point>
+type Timing = List<Point>
   where it.size <= 366, "timing can have at most 366 points",
     every i in 1..it.size { it[i - 1].day < it[i].day },
     "each day in timing must be later than the one before",
@@ -123,16 +127,17 @@ pub fn Station.passage_gap(self) -> Duration { 1s * @passage_gap_seconds }
 
 // The offset is fixed, so every day is 24 hours long.
 pub fn Station.day_of(self, moment: Moment) -> time.Date {
-  // Dates only cover the years 0 to 9999.
   spec days = (moment.ms() + 60_000 * @utc_offset_minutes).floor_div(86_400_000)
-  claim if -719_528 <= days <= 2_932_896 { result.day_number() == days }
+  claim if earliest_day <= days <= latest_day { result.day_number() == days }
 
   time.date(moment + 1m * @utc_offset_minutes)
 }
 
 pub fn Station.minute_of(self, moment: Moment) -> Minute {
   spec minutes = moment.ms().floor_div(60_000) + @utc_offset_minutes
-  claim if -719_528 <= minutes.floor_div(1_440) <= 2_932_896 { result == minutes.floor_mod(1_440) }
+  claim if earliest_day <= minutes.floor_div(1_440) <= latest_day {
+    result == minutes.floor_mod(1_440)
+  }
 
   time.time_of_day(moment + 1m * @utc_offset_minutes).ms_since_midnight() / 60_000
 }
