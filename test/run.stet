@@ -1,16 +1,13 @@
-// Runs the built server on real sockets, with the largest replies and a million tags. Several
-// antennas read the same fish at once, and then the server is killed and started again. Last,
-// every study is given hours and the longest timing, and its first fish are reported missed.
-//
-// It runs in an empty folder, with the program's path in PROGRAM and a free port in PORT.
+// Runs the built server on real sockets, with the largest replies and a million tags. Each story
+// goes on from the data that the one before it left.
 import exec
-import io
-import net
-import settings
 import tasks
 import time
+import ./server { ask, check, token }
 
-const token = "0123456789abcdef"
+// This machine's disk may be busy, so a change may get RETRY before it's saved.
+const tries = 20
+
 const tag_count = 1_000_000
 const fish_count = 200
 const quota = 150
@@ -18,6 +15,9 @@ const quota = 150
 fn fish(number: Int) -> Text { "3DD.{number.zero_pad(10)}" }
 
 fn study_names() -> List<Text> { List.filled_by(100, number => number.zero_pad(32)) }
+
+// What a DIVERT or a line of TANK says of a fish that every study took.
+fn listing(number: Int) -> Text { "{fish(number)} {study_names().join(",")}" }
 
 // The season's quota is reached before the day's, and by today its pace has caught up with it. So
 // the counts are the same even if midnight comes during the run.
@@ -52,94 +52,74 @@ fn largest_plan(study: Str, gap_seconds: Int = 3_600) -> Text {
     """
 }
 
-fn start_server(port: net.Port) -> exec.Child {
-  program = Env.get("PROGRAM") else panic("PROGRAM isn't set")
-  command = exec.any_program(program, ["--listen", "127.0.0.1:{port}", "--plan", "plan.json"])
-  options = exec.Start {
-    output: :pipe,
-    error: :inherit,
-    settings: [exec.EnvVar { name: "STATION_TOKEN", value: "0123456789abcdef" }],
-  }
-
-  :started(server) = exec.start(command, options) else panic("the server didn't start")
-  if Exec.stream(server, :output)?.next() is none { panic("the server didn't listen") }
-  server
+fn check_read(number: Int, is_diverted: Bool) {
+  verdict = if is_diverted { "DIVERT {listing(number)}" } else { "PASS {fish(number)} not_wanted" }
+  check("READ {fish(number)} 12.5", verdict, tries)
 }
 
-// Asks again when it's told to, as a client should, since this machine's disk may be busy.
-fn ask(port: net.Port, request: Str) -> Text {
-  :ok(socket) = Udp.connect("127.0.0.1", port) else panic("there's no socket")
-  for _ in 0..20 {
-    _ = Udp.write(socket, "{token} {request}")
-    var bytes = List<u8>()
-    received = tasks.limit_waits(20s, () => Udp.receive(socket, edit bytes, 65_507))
-    if received is not :ok(_, _) { panic("{request} got no reply") }
-    if not bytes.starts_with("RETRY") { return bytes.utf8_lossy().trim_end() }
-  }
-
-  panic("{request} was never saved")
+fn check_last_study_has(counts: Str) {
+  standing = ask("STUDY {study_names()[99]}")
+  if not standing.contains(" {counts} ready=") { panic("expected {counts}, but got {standing}") }
 }
 
-fn check(reply: Str, expected: Str) {
-  if reply != expected { panic("expected {expected}, but got {reply}") }
-}
+// Fills out the request with spaces, so that its datagram has this many bytes.
+fn padded(request: Str, size: Size) -> Text { request.pad_end(size - token.size - 1) }
 
 // A real socket can cut a datagram to fit, which would leave a valid request here.
-fn check_is_ignored(port: net.Port, request: Str, size: Size) {
-  :ok(socket) = Udp.connect("127.0.0.1", port) else panic("there's no socket")
-  if Udp.write(socket, "{token} {request}".pad_end(size)) is not :sent { panic("it wasn't sent") }
-  var bytes = List<u8>()
-  received = tasks.limit_waits(500ms, () => Udp.receive(socket, edit bytes, 65_507))
-  if received is not :timed_out { panic("a datagram of {size} bytes wasn't ignored") }
+fn long_datagrams_are_ignored() {
+  for size in [513, 9_000] {
+    reply = server.try_asking(padded("HANDLED {fish(0)}", size), 500ms)
+    if reply is not none { panic("a datagram of {size} bytes wasn't ignored") }
+  }
 }
 
-fn expected_verdict(number: Int) -> Text {
-  if number >= quota { return "PASS {fish(number)} not_wanted" }
-  "DIVERT {fish(number)} {study_names().join(",")}"
-}
-
-fn main() {
-  port = settings.port("PORT") else panic("PORT isn't set")
-  io.save("plan.json", largest_plan(even_study()))
-
-  first = start_server(port)
-  for size in [513, 9_000] { check_is_ignored(port, "HANDLED {fish(0)}", size) }
+fn antennas_that_read_a_fish_at_once_count_it_once() {
   for number in 0..fish_count {
-    for reply in tasks.map_index(3, _ => ask(port, "READ {fish(number)} 12.5")) {
-      check(reply, expected_verdict(number))
-    }
+    tasks.each_index(3, _ => check_read(number, is_diverted: number < quota))
   }
+}
 
-  _ = exec.stop(first, :kill, 10s)
-  second = start_server(port)
+fn verdicts_and_counts_outlast_a_kill() {
   for number in [0, quota - 1, quota, tag_count - 1] {
-    check(ask(port, "READ {fish(number)} 12.5"), expected_verdict(number))
+    check_read(number, is_diverted: number < quota)
   }
+}
 
-  page = List.filled_by(16, number => "{fish(number)} {study_names().join(",")}").join("\n")
-  check(ask(port, "TANK".pad_end(512 - token.size - 1)), "TANK {quota}/1000000\n{page}")
-  if exec.stop(second, :term, 10s) is not :exited(0) { panic("the server didn't stop cleanly") }
+fn the_longest_request_gets_the_longest_reply() {
+  page = List.filled_by(16, number => listing(number)).join("\n")
+  check(padded("TANK", 512), "TANK {quota}/1000000\n{page}")
+}
 
-  io.save("plan.json", largest_plan(paced_study(), gap_seconds: 1))
-  third = start_server(port)
-  for number in fish_count..fish_count + 50 {
-    check(ask(port, "READ {fish(number)} 12.5"), "DIVERT {fish(number)} {study_names().join(",")}")
-  }
+fn studies_with_hours_and_the_longest_timing_take_fish() {
+  for number in fish_count..fish_count + 50 { check_read(number, is_diverted: true) }
+  check_last_study_has("season=200/1000000 shortfall=499800")
+}
 
-  standing = ask(port, "STUDY {study_names()[99]}")
-  if not standing.contains(" season=200/1000000 shortfall=499800 ready=") {
-    panic("got {standing}")
-  }
-
+fn missed_fish_are_taken_back_once() {
   _ = tasks.sleep(1s)  // so that the first fish's passages are over
   for number in 0..quota {
     for word in ["MISSED", "REFUSED"] {
-      check(ask(port, "MISSED {fish(number)}"), "{word} {fish(number)}")
+      check("MISSED {fish(number)}", "{word} {fish(number)}", tries)
     }
   }
 
-  left = ask(port, "STUDY {study_names()[99]}")
-  if not left.contains(" season=50/1000000 shortfall=499950 ready=") { panic("got {left}") }
+  check_last_study_has("season=50/1000000 shortfall=499950")
+}
 
-  if exec.stop(third, :term, 10s) is not :exited(0) { panic("the server didn't stop cleanly") }
+fn main() {
+  even_plan = largest_plan(even_study())
+  first = server.start(even_plan)
+  long_datagrams_are_ignored()
+  antennas_that_read_a_fish_at_once_count_it_once()
+  _ = exec.stop(first, :kill, 10s)
+
+  second = server.start(even_plan)
+  verdicts_and_counts_outlast_a_kill()
+  the_longest_request_gets_the_longest_reply()
+  server.stop(second)
+
+  third = server.start(largest_plan(paced_study(), gap_seconds: 1))
+  studies_with_hours_and_the_longest_timing_take_fish()
+  missed_fish_are_taken_back_once()
+  server.stop(third)
 }

@@ -1,58 +1,37 @@
 // Has strace delay one write of the built server, which freezes it, and sends requests meanwhile.
-//
-// It runs in an empty folder, with the program's path in PROGRAM and a free port in PORT.
 import exec
 import io
-import net
-import settings
 import tasks
 import time
+import ./server { ask, check, connect, token }
 
-const example_plan: Str = embed "../plan.example.json"
-
-const token = "0123456789abcdef"
 const b1 = "3DD.00000000B1"
 const b2 = "3DD.00000000B2"
 const b3 = "3DD.00000000B3"
 
 type CannotTrace {}
 
-// The example plan, moved so that it's around noon on the seventh day of a season of 365.
+// A real clock can't be set, so the plan is fitted to it. The station's time is around noon, far
+// from a change of day, on the seventh day of a season of 365. The study is the example's genetics.
 fn plan_text(gap_seconds: Int = 60, interval: Int = 1) -> Text {
   offset = 720 - time.time_of_day(Clock.now()).ms_since_midnight() / 60_000
   noon = Clock.now() + 1m * offset
-  example_plan
-    .replace("2027-01-01", "FIRST")
-    .replace("2027-06-30", "2027-12-31")
-    .replace("2027-12-31", "{time.date(noon + 24h * 358)}")
-    .replace("FIRST", "{time.date(noon - 24h * 6)}")
-    .replace("-480", "{offset}")
-    .replace(`"passage_gap_seconds": 60`, "\"passage_gap_seconds\": {gap_seconds}")
-    .replace(`"interval": 1`, "\"interval\": {interval}")
+  (first_day, last_day) = (time.date(noon - 24h * 6), time.date(noon + 24h * 358))
+  """
+    \{"station": \{"tank_places": 4, "max_water_celsius": 21, "rest_hours": 72,
+                 "passage_gap_seconds": {gap_seconds}, "utc_offset_minutes": {offset}},
+     "groups": \{"all": ["{b1}", "{b2}", "{b3}"]},
+     "studies": \{"genetics": \{"groups": ["all"], "first_day": "{first_day}", "last_day": "{last_day}",
+                              "season_quota": 730, "daily_quota": 3, "interval": {interval}}}}
+    """
 }
-
-fn server_port() -> net.Port { settings.port("PORT") else panic("PORT isn't set") }
 
 // Starts a server with its data in `folder`, and has its next write take this long.
 fn with_stalled_server<E>(folder: Str, plan: Str, stall: Duration, scenario: fn() fails E) {
-  io.save("plan.json", plan)
-  program = Env.get("PROGRAM") else panic("PROGRAM isn't set")
-  command =
-    exec.any_program(program, ["--listen", "127.0.0.1:{server_port()}", "--plan", "plan.json"])
-  options = exec.Start {
-    output: :pipe,
-    settings: [
-      exec.EnvVar { name: "STATION_TOKEN", value: "0123456789abcdef" },
-      exec.any_env("DATA", folder),
-    ],
-  }
-
-  :started(server) = exec.start(command, options) else panic("the server didn't start")
-  if Exec.stream(server, :output)?.next() is none { panic("the server didn't listen") }
-
+  child = server.start(plan, folder)
   delay = "inject=pwrite64:delay_enter={stall.micros()}:when=1"
   trace_command =
-    exec.any_program("strace", ["-f", "-o", "/dev/null", "-p", "{Exec.pid(server)}", "-e", delay])
+    exec.any_program("strace", ["-f", "-o", "/dev/null", "-p", "{Exec.pid(child)}", "-e", delay])
   :started(tracer) = exec.start(trace_command, exec.Start { error: :pipe }) else fail CannotTrace {}
   news = Exec.stream(tracer, :error)?.next() else fail CannotTrace {}
   if not news.contains("attached") { fail CannotTrace {} }
@@ -60,26 +39,7 @@ fn with_stalled_server<E>(folder: Str, plan: Str, stall: Duration, scenario: fn(
   _ = tasks.sleep(200ms)  // It reports that just before it starts to watch calls.
   scenario()
   _ = exec.stop(tracer, :term, 10s)
-  if exec.stop(server, :term, 10s) is not :exited(0) { panic("the server didn't stop cleanly") }
-}
-
-fn connect() -> net.Socket {
-  :ok(socket) = Udp.connect("127.0.0.1", server_port()) else panic("there's no socket")
-  socket
-}
-
-fn ask(request: Str) -> Text {
-  socket = connect()
-  _ = Udp.write(socket, "{token} {request}")
-  var bytes = List<u8>()
-  received = tasks.limit_waits(30s, () => Udp.receive(socket, edit bytes, 65_507))
-  if received is not :ok(_, _) { panic("{request} got no reply") }
-  bytes.utf8_lossy().trim_end()
-}
-
-fn check(request: Str, expected: Str) {
-  reply = ask(request)
-  if reply != expected { panic("{request} should get {expected}, but got {reply}") }
+  server.stop(child)
 }
 
 // Sends each request at its time, without waiting for the replies to the others.
