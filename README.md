@@ -1,14 +1,18 @@
 # Salmon sorting gate
 
-A UDP server that tells a fish ladder's gate whether to divert a tagged salmon into the holding tank. It shares the fish among several studies, and spreads each study's sample across the run.
+This is a UDP server for a counting station on a fish ladder, where several research teams each want a few of the tagged salmon that pass. When an antenna reads a tag, the gate's controller asks the server whether to let the fish pass or divert it into the holding tank. The reply gives the gate's position, and the studies that are credited with the fish.
+
+The station's operator writes a plan, which has the tank's size, the release groups and what each study wants. The server shares the fish among those studies, and spreads each sample across the run. It lets a fish pass if the water is too warm, the tank is full or the fish was recently handled. The crew tells it when a fish has been put back in the river, or never reached the tank.
 
 ## Running it
+Run these commands in bash, from this folder. The example plan's seasons are in 2027, so the `sed` line makes a copy in which they cover every date.
 
     stet build
+    sed -E 's/2027-01-01/0001-01-01/; s/2027-(06-30|12-31)/9999-12-31/' plan.example.json > tmp/plan.json
     export STATION_TOKEN=$(python3 -c 'import secrets; print(secrets.token_hex(16))')
-    tmp/main --listen 127.0.0.1:7400 --plan plan.example.json &
+    DATA=$(mktemp -d) tmp/main --listen 127.0.0.1:7400 --plan tmp/plan.json &
 
-Once it says that it's listening, ask about a fish, in bash:
+Once the server says that it's listening, play the parts of the controller and the crew. Each comment shows the reply, and the last line stops the server.
 
     exec 3<>/dev/udp/127.0.0.1/7400
     ask() { echo "$STATION_TOKEN $*" >&3; timeout 2 dd bs=64k count=1 status=none <&3; }
@@ -17,10 +21,21 @@ Once it says that it's listening, ask about a fish, in bash:
     ask READ 3DD.00000000B1 22.0    # PASS 3DD.00000000B1 too_warm
     ask HANDLED 3DD.00000000A1      # HANDLED 3DD.00000000A1
     ask READ 3DD.00000000A1 14.5    # PASS 3DD.00000000A1 recently_handled
+    kill $!
 
-Those replies are for the first half of 2027, when both of the example's studies are in season. The server saves its data in the folder that `DATA` names, or in ./data.
+The server saves its data in the folder that `DATA` names, or in ./data. The example uses a new, temporary folder each time, but a real station needs one that lasts.
 
 **After the first start, set `DATA_THERE=1`.** The server then refuses to start if that folder has no data. Otherwise a mistyped `DATA` or a missing disk starts it empty, with no rests, counts or listed fish.
+
+| Exit code | Meaning |
+|-|-|
+| 0 | The server was told to stop, by SIGTERM or SIGINT, and did so cleanly |
+| 1 | Something failed that isn't listed below. For example, the address was already in use |
+| 2 | An argument, the token or the plan is wrong, or `DATA_THERE` is set and there's no data |
+| 3 | Another server is using the data |
+| 4 | The data is damaged |
+
+Stet's runtime has three more: 101 after a bug outside any request, 102 if memory ran out, and 143 if a shutdown interrupted a write.
 
 ## The plan
 [plan.example.json](plan.example.json) shows every field that's required. Only `timing` and `hours` are optional. If the plan breaks a rule below, the server says what's wrong and exits with 2. To change the plan, restart the server.

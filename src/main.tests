@@ -4,7 +4,7 @@ import net
 import system
 import tasks
 import server/scenarios {
-  checkpoint, send_sigterm, set_disk_fault, start, start_command, wait, write_file,
+  checkpoint, move_clock, send_sigterm, set_disk_fault, start, start_command, wait, write_file,
 }
 import ./scenes/helpers { a1, b1, b2, b3, c1, send, send_datagram, set_clock, token }
 import ./scenes/plans { TestPlan, example_plan, plan_with_run, tags_json }
@@ -54,6 +54,27 @@ pub fn expect_plan_is_refused(plan: TestPlan, complaint: Str) {
     since = checkpoint()
     expect launch().wait_for_exit(5s) == 2
     expect since.was_logged(complaint)
+  })
+}
+
+const readme: Str = embed "../README.md"
+
+test "the example in README.md gets the replies that it shows, whatever the date" {
+  var plan = example_plan()
+  for study in ["genetics", "telemetry"] {
+    plan = plan
+      .set("studies.{study}.first_day", `"0001-01-01"`)
+      .set("studies.{study}.last_day", `"9999-12-31"`)
+  }
+
+  steps = readme.lines().filter_map(line => line.strip_prefix("    ask "))
+  expect steps.size == 5
+  with_server(plan, () => {
+    move_clock(24h * each(-20_000, 0, 200, 400, 20_000))
+    for step in steps {
+      (request, reply) = step.cut('#')
+      expect send(request.trim()) == reply?.trim()
+    }
   })
 }
 
