@@ -129,7 +129,11 @@ pub fn retry_line(tag: Tag) -> Text { "RETRY {tag}" }
 pub fn tank_line(listed: Int, places: Places) -> Text { "TANK {listed}/{places}" }
 
 pub fn add_fish_line(edit reply: Text, tag: Tag, studies: [Name]) {
-  reply.add("\n{tag} {studies.join(",")}")
+  reply.add("\n{tag} ")
+  for i, name in studies {
+    if i > 0 { reply.push(',') }
+    reply.add(name)
+  }
 }
 
 pub fn study_line(standing: Standing) -> Text {
