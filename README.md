@@ -138,11 +138,25 @@ A repeated read gets its passage's verdict, with one exception. If that's `DIVER
 - **Have a controller ask about one tag at most twice a second.** Every read is saved, one at a time, so reads that come faster than the disk syncs get other fish a `RETRY`.
 
 ## What's proved
+A proved rule has been shown to hold for every input, while a tested one has only been tried on examples. In short, these are proved:
+
+- **The fish are protected.** No read gets `DIVERT` unless its water is known to be safe. No new passage is diverted if the tank is full, or if the fish is resting or still listed in the tank.
+- **The studies get only their share.** A study never gains a fish that puts it over a quota or ahead of its pace, or that comes outside its hours.
+- **A repeated read counts for nothing.** It gets its passage's verdict again, except that unsafe water withdraws a `DIVERT`.
+- **A missed fish is taken back fairly.** Just its own studies lose it, at most once for each diversion, and never during the passage that diverted it.
+- **Only those with the token are heard.** A request without it is neither carried out nor answered.
+
+It's only tested that the plan's file is read correctly, that verdicts outlast crashes and disk faults, and that a passage holds together while the disk is stalled. [What's only tested](#whats-only-tested) has the whole list.
+
 The proofs are about the server's own list, counts and clock. It can't see the real tank, so a mistaken `MISSED` can put the tank or a study over its limit. A wrong clock can cut a rest short.
 
-**The plan:** in any that's accepted, every study has at least one tag in its groups.
+The rest of this section says exactly what's proved.
 
-**Verdicts,** for every plan, state and read:
+### The plan
+In any plan that's accepted, every study has at least one tag in its groups.
+
+### Verdicts
+These hold for every plan, state and read.
 - A new passage gets the verdict that "How a fish is judged" gives. That includes the reason, each target and shortfall, what a study's hours have released, the held places, and the station's day and minute (in the years 0 to 9999).
 - No read, first or repeated, gets `DIVERT` unless its own temperature is known, and is from -2 °C up to the limit. Under no plan is that above 30 °C.
 - No new passage is diverted if the fish is resting or in the tank, or if the tank has no place for it.
@@ -152,48 +166,57 @@ The proofs are about the server's own list, counts and clock. It can't see the r
 - A study's interval starts again when it gains a fish. Any other new passage counts toward it once, if the study is in season, the fish is of its groups, and the fish isn't resting or in the tank. No other read counts.
 - Held places never cost a study a fish that it's due if over half the tank is free, or if no study is further behind.
 
-**Repeated reads:**
+### Repeated reads
 - A read is a repeat if it comes within the gap of the passage's last saved read. For a fish in a release group, reads that got `RETRY` keep the passage going too. But a restart forgets those, so it can split the passage and the fish is then judged again.
 - A repeat gets the saved verdict, unless its water withdraws a `DIVERT`, and then that `PASS` is saved in its place. It changes neither the tank, nor any study's counts, nor another fish's passage.
 - No read makes a passage end sooner, even if the clock has gone back.
 - A cleanup of old passages removes only those with no saved read for over an hour, and changes nothing else. Given when a lingering fish arrived, it keeps any passage that the fish's next read would repeat.
 
-**The crew's reports:**
+### The crew's reports
 - `HANDLED` frees the fish's place, starts its rest and ends its passage. Even if the clock has gone back, the rest begins no earlier than the fish's last saved read, unless that passage has been forgotten.
 - `MISSED` is accepted exactly when the fish is listed with its day of credit, and isn't still in the passage that diverted it, withdrawn or not. Every new diversion records that day. A refused report changes nothing.
 - An accepted `MISSED` takes the fish off the list. Each study that it was listed for loses one fish, for the season and for that day. No other count, interval, rest or fish changes, nor does a passage that's still going. No plan or clock can revive the old `DIVERT`.
 - Each diversion's credit is taken back at most once. A resent `MISSED` is refused until the fish is diverted again, but **after that it can take back the new credit.**
 
-**Requests,** for every datagram that's received:
+### Requests
+These hold for every datagram that's received.
 - One that doesn't begin with the token isn't carried out or answered. A token with a space, or of the wrong size, is refused at startup.
 - A fish is judged or marked as handled or missed only by a request that names it, and is judged by the temperature in that request.
 - A `READ` with a good tag, whatever follows that, or a well-formed `HANDLED` or `MISSED`, is answered, to its sender, once the store has accepted the change. It gets `RETRY` instead only if that failed, or it gave up waiting for its turn.
 - None of those is carried out without a check that it has waited no more than half a second, by the server's own reckoning of when it came.
 - The reply to a `READ` has that fish's tag and verdict, with exactly its reason or its studies. The reply to a `HANDLED` says whether its fish was listed, and the reply to a `MISSED` whether it was accepted.
 
-**Saved data,** for every change that the server can make. All but the last are also checked at each save.
+### Saved data
+These hold for every change that the server can make. All but the last are also checked at each save.
 - A fish that leaves the tank either begins its rest or has its credit taken back, and a handling is never forgotten or backdated. So nothing shortens a rest but a change of plan or of the clock.
 - Within a second of a read of the passage that diverted it, a fish leaves the tank only to begin its rest.
 - A passage is forgotten only after an hour with no saved read, or when its fish is handled or has its credit taken back.
 - The time of a passage's last read never goes back. Within a second of that read, which is the shortest gap that a plan can have, its verdict changes only if a `DIVERT` is withdrawn.
 - No study's count of fish taken, for a day or the season, goes down, except by exactly the credit of one fish that leaves the list.
 
+### What the proofs assume
 The proofs take the store and the other libraries at their word, including how a decimal is read. Those about verdicts start from the plan as it was loaded, and stop where a reply is handed to the socket. They don't say that a request finishes, or how soon, and they assume that no time limit runs out.
 
 ## What's only tested
-- Reading the plan, including its `timing` and `hours`, that a good one is accepted, the exit code and message for a bad one, and restarting on the same data with a changed one.
-- Dropping a datagram of over 512 bytes.
-- The replies to `TANK` and `STUDY`, and which `ERROR` is given. The sums behind `shortfall` and `ready` are proved, but not that the reply shows them.
-- That a verdict names no study twice.
-- That data from before `MISSED` opens, and that its listed fish have no day of credit.
-- That a listed fish is still in its studies' counts. Each `MISSED` checks that no count would go below 0.
-- That a `READ` or a `MISSED` is judged against the saved data, at the clock's present time.
-- That a verdict or a report is really in what's saved, and that a verdict or a `MISSED` which was sent outlasts crashes and disk faults.
-- Simultaneous reads and reports, and that a reply is sent however long the disk took.
-- What a stall does: when the server reckons that a request came, that its wait is checked just before its change, and that reads which waited or were lost keep a passage going. test/stalls.stet stalls the built server with strace, and is skipped where that can't attach.
-- That a cleanup is told when each lingering fish arrived, and that a listed fish's unsaved reads count even if it has left its group.
-- That cleanups run, that a token which isn't UTF-8 is refused, that a good one is accepted, and that a refused one isn't logged.
+Tests check each of these, and no proof covers them.
+- The plan is read correctly, including its `timing` and `hours`. A good one is accepted, a bad one gets its exit code and message, and the server restarts on the same data with a changed one.
+- A good token is accepted, one that isn't UTF-8 is refused, and a refused one isn't logged.
+- A second server on the same data exits with 3.
+- A datagram of over 512 bytes is dropped.
+- `TANK` and `STUDY` get the right replies, and a malformed request gets the right `ERROR`. The sums behind `shortfall` and `ready` are proved, but not that the reply shows them.
+- A verdict names no study twice.
+- A `READ` or a `MISSED` is judged against the saved data, at the clock's present time.
+- A listed fish is still in its studies' counts. Each `MISSED` checks that no count would go below 0.
+- A verdict or a report is really in what's saved, and a verdict or a `MISSED` that was sent outlasts crashes and disk faults.
+- Data from before `MISSED` opens, and its listed fish have no day of credit.
+- Simultaneous reads and reports keep the rules, and a reply is sent however long the disk took.
+- In a stall, the server reckons correctly when a request came, and checks its wait just before its change. Reads that waited or were lost keep a passage going. test/stalls.stet stalls the built server with strace, and is skipped where that can't attach.
+- A listed fish's unsaved reads count even if it has left its group.
+- Cleanups run, and each is told when every lingering fish arrived.
 
 The verdicts are also compared with a separate, plain model on random runs, in which the clock goes back and the limits, timings and hours change.
 
-With a million tags and 100 studies that all take every fish, a verdict took 0.3 ms on the development machine, and 21 ms at worst. Giving every study hours and 366 points added under half a millisecond. Each verdict needs one sync, so a slower disk will add to that.
+To run the proofs, use `stet prove --thorough`, and for the tests, `stet test --thorough --scripts`. [AGENTS.md](AGENTS.md) says where things are in the code, and [NOTES.md](NOTES.md) has the rules that a change has to keep.
+
+## Speed
+With a million tags and 100 studies that all take every fish, a verdict took about 1.0 ms on the development machine. When every study also had `hours` and a `timing` of 366 points, it took about 1.3 ms. Those are the median times from request to reply, over 5,000 new fish sent one at a time on the same machine, and the slowest took 23 ms. Each verdict needs one sync, so a slower disk will add to that.
